@@ -69,6 +69,10 @@ pub fn Kind.figure_after(self, previous: Figure?) -> Figure {
   Figure { move: @move, beats: @beats }
 }
 
+pub fn Role.other(self) -> Role {
+  if self is :lark { :robin } else { :lark }
+}
+
 pub fn Role.both(self) -> Who {
   if self is :lark { :larks } else { :robins }
 }

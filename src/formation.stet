@@ -1,0 +1,228 @@
+// Where the dancers of one hands four stand, and where each figure takes them.
+//
+// Seen from above, with the band at the top, a dance starts like this. The ones face down the hall
+// and the twos face up, each robin on the lark's right.
+//
+//            left        right
+//     upper  robin one   lark one
+//     lower  lark two    robin two
+import ./figures { Move, Role, Who }
+
+pub type Line = left | right
+pub type Row = upper | lower
+pub data Corner { line: Line, row: Row }
+
+// A part in a hands four. Different dancers take it as they move along the hall.
+pub table Part | role: Role | is_one: Bool {
+  lark_one     | :lark      | true
+  robin_one    | :robin     | true
+  lark_two     | :lark      | false
+  robin_two    | :robin     | false
+}
+
+pub fn Part.of(role: Role, is_one: Bool) -> Part {
+  claim result.role == role and result.is_one == is_one
+
+  match role {
+    :lark => if is_one { :lark_one } else { :lark_two }
+    :robin => if is_one { :robin_one } else { :robin_two }
+  }
+}
+
+pub fn Part.partner(self) -> Part { Part.of(@role.other(), @is_one) }
+pub fn Part.neighbor(self) -> Part { Part.of(@role.other(), not @is_one) }
+pub fn Part.counterpart(self) -> Part { Part.of(@role, not @is_one) }
+
+// Returns whom this dancer pairs up with, or none if they sit the figure out.
+pub fn Part.paired_with(self, who: Who) -> Part? {
+  match who {
+    :neighbors => @neighbor()
+    :partners => @partner()
+    :larks | :robins => if who == @role.both() { @counterpart() } else { none }
+    :ones | :twos => if (who is :ones) == @is_one { @partner() } else { none }
+  }
+}
+
+pub fn Corner.across(self) -> Corner {
+  Corner { line: if @line is :left { :right } else { :left }, row: @row }
+}
+
+pub fn Corner.along(self) -> Corner {
+  Corner { line: @line, row: if @row is :upper { :lower } else { :upper } }
+}
+
+pub fn Corner.diagonal(self) -> Corner { @across().along() }
+
+// Whether this is the right-hand place on its side, for someone who faces across the set.
+pub fn Corner.is_on_the_right(self) -> Bool { (@line is :left) == (@row is :lower) }
+
+fn Corner.turned(self, is_clockwise: Bool, quarters: Int) -> Corner {
+  match (if is_clockwise { quarters } else { -quarters }).floor_mod(4) {
+    0 => self
+    1 => if @is_on_the_right() { @along() } else { @across() }
+    2 => @diagonal()
+    else => if @is_on_the_right() { @across() } else { @along() }
+  }
+}
+
+pub type Formation { lark_one: Corner, robin_one: Corner, lark_two: Corner, robin_two: Corner }
+  // No two dancers are ever on one spot.
+  claim @lark_one != @robin_one and @lark_one != @lark_two and @lark_one != @robin_two
+  claim @robin_one != @lark_two and @robin_one != @robin_two and @lark_two != @robin_two
+
+pub fn Formation.improper() -> Formation {
+  Formation {
+    robin_one: Corner { line: :left, row: :upper },
+    lark_one: Corner { line: :right, row: :upper },
+    lark_two: Corner { line: :left, row: :lower },
+    robin_two: Corner { line: :right, row: :lower },
+  }
+}
+
+pub fn Formation.corner(self, part: Part) -> Corner {
+  match part {
+    :lark_one => @lark_one
+    :robin_one => @robin_one
+    :lark_two => @lark_two
+    :robin_two => @robin_two
+  }
+}
+
+// Returns whoever stands on the same side of the set as this dancer.
+pub fn Formation.beside(self, part: Part) -> Part {
+  claim @corner(result) == @corner(part).along()
+
+  place = @corner(part).along()
+  if @corner(part.partner()) == place { return part.partner() }
+  if @corner(part.neighbor()) == place { part.neighbor() } else { part.counterpart() }
+}
+
+// Why a dancer can't get to the person that a figure needs.
+pub type Obstacle = across_the_set | on_the_diagonal | not_on_the_diagonal | on_the_wrong_side
+pub data Gap { other: Part, obstacle: Obstacle }
+
+// Returns who is out of this dancer's reach for the move, if anyone is.
+pub fn Formation.gap(self, move: Move, part: Part) -> Gap? {
+  match move {
+    :swing(who) => @swing_gap(who, part)
+    :balance(who) | :allemande(who, _, _) | :do_si_do(who, _) => @pair_gap(who, part)
+    :twirl => @pair_gap(:partners, part)
+    :chain(_) | :right_and_left => @courtesy_turn_gap(part)
+    :hey(role, _) => if part.role == role { @middle_gap(part) } else { none }
+    :balance_ring | :circle(_, _) | :star(_, _) | :petronella => none
+    :long_lines | :pass_through(_) | :pause => none
+  }
+}
+
+// One pair can meet in the middle, but two pairs can't both do so.
+fn Formation.pair_gap(self, who: Who, part: Part) -> Gap? {
+  other = try part.paired_with(who)
+  if who is :neighbors | :partners and @corner(other) == @corner(part).diagonal() {
+    return Gap { other, obstacle: :on_the_diagonal }
+  }
+
+  none
+}
+
+// A swing takes more room, so two pairs have to be on the sides.
+fn Formation.swing_gap(self, who: Who, part: Part) -> Gap? {
+  other = try part.paired_with(who)
+  if who is :neighbors | :partners and @corner(other) == @corner(part).across() {
+    return Gap { other, obstacle: :across_the_set }
+  }
+
+  @pair_gap(who, part)
+}
+
+fn Formation.middle_gap(self, part: Part) -> Gap? {
+  if @corner(part.counterpart()) == @corner(part).diagonal() { return none }
+  Gap { other: part.counterpart(), obstacle: :not_on_the_diagonal }
+}
+
+// A courtesy turn needs a lark on each side, with a robin on their right.
+fn Formation.courtesy_turn_gap(self, part: Part) -> Gap? {
+  if @middle_gap(part) is some(gap) { return gap }
+  if part.role is :robin and not @corner(part).is_on_the_right() {
+    return Gap { other: @beside(part), obstacle: :on_the_wrong_side }
+  }
+
+  none
+}
+
+pub fn Formation.can_dance(self, move: Move) -> Bool {
+  claim result == every part in Part.all { @gap(move, part) is none }
+
+  Part.all.all(part => @gap(move, part) is none)
+}
+
+// Returns where the dancers stand after the move. If anyone is out of reach, nobody moves.
+pub fn Formation.after(self, move: Move) -> Formation {
+  claim if not @can_dance(move) { result == self }
+
+  if not @can_dance(move) { return self }
+  Formation {
+    lark_one: @destination(move, :lark_one),
+    robin_one: @destination(move, :robin_one),
+    lark_two: @destination(move, :lark_two),
+    robin_two: @destination(move, :robin_two),
+  }
+}
+
+fn Formation.destination(self, move: Move, part: Part) -> Corner {
+  here = @corner(part)
+  match move {
+    :swing(who) => @after_swing(who, part)
+    :allemande(who, _, halves) | :do_si_do(who, halves) => if halves % 2 == 1 {
+      @traded(who, part)
+    } else {
+      here
+    }
+    :circle(hand, quarters) => here.turned(hand is :left, quarters)
+    :star(hand, quarters) => here.turned(hand is :right, quarters)
+    :petronella => here.turned(false, 1)
+    :chain(role) => @traded(role.both(), part)
+    :twirl => @traded(:partners, part)
+    :right_and_left | :hey(_, :half) => here.diagonal()
+    :pass_through(:along) => here.along()
+    :pass_through(:across) => here.across()
+    :balance(_) | :balance_ring | :hey(_, :full) | :long_lines | :pause => here
+  }
+}
+
+fn Formation.traded(self, who: Who, part: Part) -> Corner {
+  @corner(part.paired_with(who) else part)
+}
+
+// A swing ends with the robin on the right. On a side the pair faces across. In the middle the ones
+// face down and the twos face up. Any other pair goes back to where it came from.
+fn Formation.after_swing(self, who: Who, part: Part) -> Corner {
+  here = @corner(part)
+  other = part.paired_with(who) else return here
+  there = @corner(other)
+  if other.role == part.role or there == here.diagonal() { return here }
+
+  is_here_right = if there == here.along() {
+    here.is_on_the_right()
+  } else {
+    (here.line is :left) == part.is_one
+  }
+
+  if is_here_right == (part.role is :robin) { here } else { there }
+}
+
+// However the dancers stood, a swing on the sides leaves them ready to chain, and moves nobody over
+// to the other line.
+pub proof fn swing_ends_with_robins_on_the_right(start: Formation, who: Who, part: Part) {
+  require who is :neighbors | :partners and start.can_dance(:swing(who))
+
+  claim start.after(:swing(who)).corner(part).is_on_the_right() == (part.role is :robin)
+  claim start.after(:swing(who)).corner(part).line == start.corner(part).line
+}
+
+// Everyone can swing exactly when the person they're to swing is on their own side of the set.
+pub proof fn nobody_swings_across_the_set(start: Formation) {
+  claim start.can_dance(:swing(:partners))
+    == (start.corner(:lark_one).line == start.corner(:robin_one).line)
+  claim start.can_dance(:swing(:neighbors))
+    == (start.corner(:lark_one).line == start.corner(:robin_two).line)
+}
