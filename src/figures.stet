@@ -39,7 +39,9 @@ pub const phrase_beats = 16
 pub const tune_beats = 64
 
 pub type Beats = Int where 1 <= it <= tune_beats
-pub data Figure { move: Move, beats: Beats }
+
+// A figure that's with the next neighbors begins by taking hands four with them.
+pub data Figure { move: Move, beats: Beats, is_with_next: Bool = false }
 
 // The key that inserts each figure, and the form that it starts in.
 pub table Kind   | key: Char | title: Str   | move: Move                        | beats: Beats {
@@ -62,11 +64,15 @@ pub table Kind   | key: Char | title: Str   | move: Move                        
 
 // A swing that follows a balance is with the same person, and fills the rest of 16 beats.
 pub fn Kind.figure_after(self, previous: Figure?) -> Figure {
-  if self is :swing and previous?.move is some(:balance(who)) {
-    return Figure { move: :swing(who), beats: 12 }
+  if self is :swing and previous is some(balance) and balance.move is :balance(who) {
+    return Figure { ..balance, move: :swing(who), beats: 12 }
   }
 
   Figure { move: @move, beats: @beats }
+}
+
+pub fn Role.name_in(self, couple: Int) -> Text {
+  if self is :lark { "Lark {couple}" } else { "Robin {couple}" }
 }
 
 pub fn Role.other(self) -> Role {
@@ -108,4 +114,9 @@ pub fn Move.call(self) -> Text {
   }
 }
 
-pub fn Figure.call(self) -> Text { @move.call() }
+pub fn Figure.call(self) -> Text {
+  call = @move.call()
+  if not @is_with_next { return call }
+  if call.strip_prefix(Who.neighbors.call) is some(rest) { return "Next neighbors{rest}" }
+  "{call} with the next"
+}

@@ -2,6 +2,10 @@ test "a figure is called as a caller would say it" {
   expect Move.allemande(:larks, :left, 3).call() == "Larks allemande left 1 1/2"
   expect Move.circle(:left, 3).call() == "Circle left 3/4"
   expect Move.hey(:robin, :half).call() == "Robins start a half hey"
+  expect Figure { move: :swing(:neighbors), beats: 8, is_with_next: true }.call()
+    == "Next neighbors swing"
+  expect Figure { move: :star(:left, 4), beats: 8, is_with_next: true }.call()
+    == "Star left once with the next"
 }
 
 test "different moves have different calls" (a: Move, b: Move) {

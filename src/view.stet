@@ -2,12 +2,15 @@
 import extra/term_ui as ui
 import ./app { App }
 import ./figures { Kind }
+import ./walkthrough
 
 // This runs again after every key or timer, so change the state only inside a handler.
 pub fn show(edit app: App) {
   ui.panel("Dance", height: :fill, () => {
     for figure in app.figures { ui.label("({figure.beats}) {figure.call()}") }
   })
+
+  ui.text(walkthrough.walk(app.figures).end.verdict())
 
   for kind in Kind.all {
     if ui.is_pressed(:char(kind.key), help: kind.title) { app.insert(kind) }

@@ -9,3 +9,8 @@ fn screen_after(keys: Str) -> Text {
 }
 
 test "a key inserts its figure" { expect screen_after("bs").contains("(12) Neighbors swing") }
+
+test "the verdict follows the dancers" {
+  expect screen_after("").contains("Doesn't progress")
+  expect screen_after("s").contains("Progresses")
+}

@@ -1,0 +1,104 @@
+// How far the dancers have come along the hall, and whether that's a progression.
+import ./figures { Figure }
+import ./formation { Formation, Part }
+
+// Once the dancers have moved on to the next neighbors, `formation` is that of the new hands four.
+pub data Standing { formation: Formation, has_moved_on: Bool }
+
+pub fn Standing.start() -> Standing {
+  Standing { formation: Formation.improper(), has_moved_on: false }
+}
+
+// How many places this dancer has come since the round began: down the hall for a one, and up it
+// for a two.
+pub fn Standing.places_along(self, part: Part) -> Int {
+  claim 0 <= result <= 2
+
+  has_passed = (@formation.corner(part).row is :lower) == part.is_one
+  (if has_passed { 1 } else { 0 }) + (if @has_moved_on { 1 } else { 0 })
+}
+
+pub fn Standing.is_on_own_side(self, part: Part) -> Bool {
+  @formation.corner(part).line == Formation.improper().corner(part).line
+}
+
+// The verdict. It looks only at where the dancers are, and not at the figures that took them there.
+pub fn Standing.has_progressed(self) -> Bool {
+  claim result == every part in Part.all { @places_along(part) == 1 and @is_on_own_side(part) }
+
+  Part.all.all(part => @places_along(part) == 1 and @is_on_own_side(part))
+}
+
+// The next neighbors are in reach once both couples have passed each other.
+pub fn Standing.can_reach_next(self) -> Bool { Part.all.all(part => @places_along(part) > 0) }
+
+// Takes hands four with the next neighbors, if they're in reach and that hasn't been done yet.
+pub fn Standing.moved_on(self) -> Standing {
+  // The dancers are grouped anew, but nobody takes a step.
+  claim every part in Part.all {
+    result.places_along(part) == @places_along(part)
+      and result.is_on_own_side(part) == @is_on_own_side(part)
+  }
+
+  claim result.has_moved_on == (@has_moved_on or @can_reach_next())
+
+  if @has_moved_on or not @can_reach_next() { return self }
+
+  // The lower row of one hands four is the upper row of the next.
+  Standing { formation: @formation.after(:pass_through(:along)), has_moved_on: true }
+}
+
+// The hands four in which the figure is danced.
+pub fn Standing.ready_for(self, figure: Figure) -> Standing {
+  if figure.is_with_next { @moved_on() } else { self }
+}
+
+pub fn Standing.can_dance(self, figure: Figure) -> Bool {
+  ready = @ready_for(figure)
+  (ready.has_moved_on or not figure.is_with_next) and ready.formation.can_dance(figure.move)
+}
+
+pub fn Standing.after(self, figure: Figure) -> Standing {
+  // A figure that's out of reach can't help a dance to progress.
+  claim if not @can_dance(figure) { result.has_progressed() == @has_progressed() }
+
+  ready = @ready_for(figure)
+  if not @can_dance(figure) { return ready }
+  Standing { ..ready, formation: ready.formation.after(figure.move) }
+}
+
+// Names a dancer of couple 1's hands four as the floor does. Couple 1 meets couple 2 and then 4.
+pub fn Standing.name(self, part: Part) -> Text {
+  part.role.name_in(if part.is_one { 1 } else if @has_moved_on { 4 } else { 2 })
+}
+
+// Joins names as in "Lark 1, Robin 1 and Lark 2".
+pub fn Standing.names(self, parts: [Part]) -> Text {
+  names = parts.map(part => @name(part))
+  if names.size <= 1 { return names.join("") }
+  "{names[..names.size - 1].join(", ")} and {names[names.size - 1]}"
+}
+
+pub fn Standing.verdict(self) -> Text {
+  if @has_progressed() {
+    return "Progresses: each couple ends one place along, on the proper sides, with new neighbors."
+  }
+
+  if self == Standing.start() { return "Doesn't progress: everyone ends where they began." }
+
+  faults = [
+    @fault(Part.all.filter(part => @places_along(part) == 0), "no further along"),
+    @fault(Part.all.filter(part => @places_along(part) == 2), "two places along"),
+    @fault(Part.all.filter(part => not @is_on_own_side(part)), "on the wrong side"),
+  ]
+  "Doesn't progress: {faults.filter_map(fault => fault).join("; ")}."
+}
+
+fn Standing.fault(self, parts: [Part], place: Str) -> Text? {
+  match parts.size {
+    0 => none
+    1 => "{@names(parts)} ends {place}"
+    4 => "everyone ends {place}"
+    else => "{@names(parts)} end {place}"
+  }
+}

@@ -1,0 +1,67 @@
+// Well-known dances, which halls full of people have shown to work.
+import ./figures { Beats, Figure, Move }
+
+pub fn figure(beats: Beats, move: Move) -> Figure { Figure { move, beats } }
+pub fn with_next(beats: Beats, move: Move) -> Figure { Figure { move, beats, is_with_next: true } }
+
+// By David Kaynor.
+pub fn baby_rose() -> List<Figure> {
+  [
+    figure(4, :balance(:neighbors)),
+    figure(12, :swing(:neighbors)),
+    figure(8, :circle(:left, 3)),
+    figure(8, :do_si_do(:partners, 2)),
+    figure(4, :balance(:partners)),
+    figure(12, :swing(:partners)),
+    figure(8, :chain(:robin)),
+    figure(8, :star(:left, 4)),
+  ]
+}
+
+// By Lisa Greenleaf.
+pub fn airpants() -> List<Figure> {
+  [
+    figure(4, :balance(:neighbors)),
+    figure(12, :swing(:neighbors)),
+    figure(8, :long_lines),
+    figure(8, :allemande(:robins, :right, 3)),
+    figure(4, :balance(:partners)),
+    figure(12, :swing(:partners)),
+    figure(8, :circle(:left, 3)),
+    figure(8, :do_si_do(:neighbors, 3)),
+  ]
+}
+
+// By Don Flaherty.
+pub fn heartbeat() -> List<Figure> {
+  [
+    figure(4, :balance_ring),
+    figure(4, :petronella),
+    figure(4, :balance_ring),
+    figure(4, :petronella),
+    figure(4, :balance(:neighbors)),
+    figure(12, :swing(:neighbors)),
+    figure(6, :circle(:left, 3)),
+    figure(10, :swing(:partners)),
+    figure(4, :balance_ring),
+    figure(4, :petronella),
+    figure(4, :balance_ring),
+    figure(4, :twirl),
+  ]
+}
+
+// By Becky Hill.
+pub fn simplicity_swing() -> List<Figure> {
+  [
+    figure(4, :balance(:neighbors)),
+    figure(12, :swing(:neighbors)),
+    figure(8, :circle(:left, 3)),
+    figure(8, :swing(:partners)),
+    figure(8, :long_lines),
+    figure(8, :chain(:robin)),
+    figure(8, :star(:left, 4)),
+    with_next(8, :do_si_do(:neighbors, 2)),
+  ]
+}
+
+pub fn all() -> List<List<Figure>> { [baby_rose(), airpants(), heartbeat(), simplicity_swing()] }

@@ -1,0 +1,43 @@
+// One round of a dance, walked through figure by figure.
+import ./figures { Figure }
+import ./progression { Standing }
+
+// `start` counts the beats before the figure, so the first figure's is 0.
+pub data Step { figure: Figure, start: Size, before: Standing }
+
+pub fn Step.end(self) -> Int { @start + @figure.beats }
+pub fn Step.ready(self) -> Standing { @before.ready_for(@figure) }
+pub fn Step.is_danced(self) -> Bool { @before.can_dance(@figure) }
+pub fn Step.after(self) -> Standing { @before.after(@figure) }
+
+pub data Walkthrough { steps: List<Step>, beats: Size, end: Standing }
+
+pub fn walk(figures: [Figure]) -> Walkthrough {
+  // Every figure is walked, in order, from where and when the one before it ended.
+  claim result.steps.size == figures.size
+  claim every i in 0..figures.size { result.steps[i].figure == figures[i] }
+  claim every i in 0..figures.size {
+    follows(result.steps[..i], result.steps[i].start, result.steps[i].before)
+  }
+
+  claim follows(result.steps, result.beats, result.end)
+
+  var steps = List<Step>(), beats: Size = 0, standing = Standing.start()
+  for at, figure in figures {
+    invariant steps.size == at and follows(steps, beats, standing)
+    invariant every i in 0..at { steps[i].figure == figures[i] }
+    invariant every i in 0..at { follows(steps[..i], steps[i].start, steps[i].before) }
+
+    steps.push(Step { figure, start: beats, before: standing })
+    beats += figure.beats
+    standing = standing.after(figure)
+  }
+
+  Walkthrough { steps, beats, end: standing }
+}
+
+// Whether the earlier steps end at this beat, with the dancers standing like this.
+spec fn follows(earlier: [Step], beat: Int, standing: Standing) -> Bool {
+  last = earlier.last() else return beat == 0 and standing == Standing.start()
+  beat == last.start + last.figure.beats and standing == last.before.after(last.figure)
+}

@@ -1,0 +1,37 @@
+import ./repertoire { figure, with_next }
+
+fn verdict(dance: [Figure]) -> Text { walk(dance).end.verdict() }
+
+test "well-known dances progress" {
+  walked = walk(repertoire.all()[each(0..4)])
+  expect walked.end.has_progressed() and walked.beats == 64
+  expect walked.steps.all(step => step.is_danced())
+}
+
+test "a quarter turn too many spoils a dance" {
+  var dance = repertoire.baby_rose()
+  dance[7] = figure(8, :star(:left, 5))
+  expect verdict(dance)
+    == "Doesn't progress: Lark 1 and Lark 2 end no further along; Robin 1 and Robin 2 end on the wrong side."
+}
+
+test verdict {
+  []                             => "Doesn't progress: everyone ends where they began."
+  [figure(4, :circle(:left, 2))] => "Doesn't progress: everyone ends on the wrong side."
+  [figure(8, :swing(:neighbors)), figure(4, :allemande(:ones, :right, 1))] => "Doesn't progress: Lark 1 and Robin 1 end on the wrong side."
+  [figure(8, :swing(:neighbors)), with_next(8, :swing(:neighbors))] => "Doesn't progress: everyone ends two places along."
+}
+
+test "the next neighbors are out of reach until the couples have passed" {
+  walked = walk([with_next(8, :swing(:neighbors))])
+  expect not walked.steps[0].is_danced() and walked.end == Standing.start()
+}
+
+test "the next neighbors are the same people for the rest of the round" {
+  walked = walk([
+    figure(2, :pass_through(:along)),
+    with_next(2, :pass_through(:along)),
+    with_next(2, :pass_through(:along)),
+  ])
+  expect walked.end.has_progressed()
+}
