@@ -3,6 +3,7 @@ import extra/term_ui as ui
 import ./app { App }
 import ./figures { Kind }
 import ./walkthrough
+import ./warnings
 
 // This runs again after every key or timer, so change the state only inside a handler.
 pub fn show(edit app: App) {
@@ -10,7 +11,9 @@ pub fn show(edit app: App) {
     for figure in app.figures { ui.label("({figure.beats}) {figure.call()}") }
   })
 
-  ui.text(walkthrough.walk(app.figures).end.verdict())
+  walked = walkthrough.walk(app.figures)
+  ui.text(walked.end.verdict())
+  for warning in warnings.find(walked) { ui.text(warning.text()) }
 
   for kind in Kind.all {
     if ui.is_pressed(:char(kind.key), help: kind.title) { app.insert(kind) }

@@ -14,3 +14,5 @@ test "the verdict follows the dancers" {
   expect screen_after("").contains("Doesn't progress")
   expect screen_after("s").contains("Progresses")
 }
+
+test "warnings are shown" { expect screen_after("h").contains("Robin 1 is out of reach") }

@@ -1,0 +1,98 @@
+// What a caller should know before trying a dance. Warnings only inform: nothing that edits or
+// saves a dance depends on them.
+import ./figures { tune_beats }
+import ./formation { Gap, Part }
+import ./progression { Standing }
+import ./timing { Awkwardness }
+import ./walkthrough { Step, Walkthrough }
+
+pub type Topic = reach | timing
+
+// `elapsed` counts the beats before the trouble. `figure` is none if it's about the whole dance.
+pub data Warning { topic: Topic, elapsed: Size, figure: Size?, detail: Text }
+
+pub fn Warning.text(self) -> Text { "{timing.beat_name(@elapsed)}: {@detail}" }
+
+// Returns the warnings figure by figure, and then any about the whole dance.
+pub fn find(walked: Walkthrough) -> List<Warning> {
+  var found = List<Warning>()
+  for index, step in walked.steps {
+    if reach_warning(step, index) is some(warning) { found.push(warning) }
+    for fault in timing.awkwardness(step.figure, step.start) {
+      found.push(timing_warning(step, index, fault))
+    }
+  }
+
+  if length_warning(walked.beats) is some(warning) { found.push(warning) }
+  found
+}
+
+fn reach_warning(step: Step, index: Size) -> Warning? {
+  // Nobody is left standing without a warning, which is for the figure's first beat.
+  claim (result is none) == step.is_danced()
+  claim if result is some(warning) { warning.elapsed == step.start }
+
+  if step.is_danced() { return none }
+  ready = step.ready()
+  reason = if step.figure.is_with_next and not ready.has_moved_on {
+    behind = Part.all.filter(part => ready.places_along(part) == 0)
+    "{ready.names(behind)} can't reach the next neighbors without first passing these ones"
+  } else {
+    gaps_text(step)
+  }
+
+  Warning { topic: :reach, elapsed: step.start, figure: index, detail: "{reason}. Nobody moves." }
+}
+
+fn gaps_text(step: Step) -> Text {
+  ready = step.ready()
+  var phrases = List<Text>(), named = List<Part>()
+  for part in Part.all {
+    gap = ready.formation.gap(step.figure.move, part) else continue
+    if named.has(part) { continue }
+    named.push(gap.other)
+    phrases.push(gap_text(ready, part, gap))
+  }
+
+  phrases.join("; ")
+}
+
+fn gap_text(standing: Standing, part: Part, gap: Gap) -> Text {
+  (dancer, other) = (standing.name(part), standing.name(gap.other))
+  match gap.obstacle {
+    :across_the_set => "{dancer} can't reach {other} across the set"
+    :on_the_diagonal => "{dancer} can't reach {other} on the diagonal"
+    :not_on_the_diagonal => "{dancer} can't reach {other} through the middle"
+    :on_the_wrong_side => "{dancer} is out of reach on {other}'s left"
+  }
+}
+
+fn timing_warning(step: Step, index: Size, fault: Awkwardness) -> Warning {
+  (call, beats) = (step.figure.call(), step.figure.beats.with_noun("beat", "beats"))
+  usual = timing.comfort(step.figure.move).text()
+  detail = match fault {
+    :rushed => "{call} is rushed in {beats}. It takes {usual}."
+    :drags => "{call} drags over {beats}. It takes {usual}."
+    :off_the_beat => "{call} misses the strong beat, which is 1, 5, 9 or 13 of a phrase."
+    :crosses_phrase => {
+      over = step.figure.beats - timing.beats_left_in_phrase(step.start)
+      "{call} runs {over.with_noun("beat", "beats")} past the end of its phrase."
+    }
+  }
+
+  Warning { topic: :timing, elapsed: step.start, figure: index, detail }
+}
+
+fn length_warning(beats: Size) -> Warning? {
+  claim (result is none) == (beats == 64)
+
+  if beats == tune_beats { return none }
+  difference = (beats - tune_beats).abs().with_noun("beat", "beats")
+  detail = if beats < tune_beats {
+    "The dance ends with {difference} of the tune still to fill."
+  } else {
+    "The dance runs {difference} longer than the tune."
+  }
+
+  Warning { topic: :timing, elapsed: min(beats, tune_beats), figure: none, detail }
+}
