@@ -72,6 +72,11 @@ pub fn Standing.name(self, part: Part) -> Text {
   part.role.name_in(if part.is_one { 1 } else if @has_moved_on { 4 } else { 2 })
 }
 
+// Names a neighbor who has just been left behind: couple 1 leaves 2, and couple 4 leaves 3.
+pub fn former_name(part: Part) -> Text {
+  part.role.name_in(if part.is_one { 3 } else { 2 })
+}
+
 // Joins names as in "Lark 1, Robin 1 and Lark 2".
 pub fn Standing.names(self, parts: [Part]) -> Text {
   names = parts.map(part => @name(part))

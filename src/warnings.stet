@@ -2,11 +2,12 @@
 // saves a dance depends on them.
 import ./figures { tune_beats }
 import ./formation { Gap, Part }
+import ./hands { Handover, Hold }
 import ./progression { Standing }
 import ./timing { Awkwardness }
 import ./walkthrough { Step, Walkthrough }
 
-pub type Topic = reach | timing
+pub type Topic = reach | hands | timing
 
 // `elapsed` counts the beats before the trouble. `figure` is none if it's about the whole dance.
 pub data Warning { topic: Topic, elapsed: Size, figure: Size?, detail: Text }
@@ -18,6 +19,7 @@ pub fn find(walked: Walkthrough) -> List<Warning> {
   var found = List<Warning>()
   for index, step in walked.steps {
     if reach_warning(step, index) is some(warning) { found.push(warning) }
+    if hands_warning(walked, index) is some(warning) { found.push(warning) }
     for fault in timing.awkwardness(step.figure, step.start) {
       found.push(timing_warning(step, index, fault))
     }
@@ -65,6 +67,46 @@ fn gap_text(standing: Standing, part: Part, gap: Gap) -> Text {
     :not_on_the_diagonal => "{dancer} can't reach {other} through the middle"
     :on_the_wrong_side => "{dancer} is out of reach on {other}'s left"
   }
+}
+
+// Returns how the figure before this one gives way to it, if both are danced with no gap between.
+// The first figure follows the last, in a dance that fills the tune and goes on to another round.
+fn handover_to(walked: Walkthrough, index: Size) -> Handover? {
+  step = walked.steps[index]
+  if index == 0 and not (walked.beats >= tune_beats and walked.end.has_progressed()) { return none }
+  previous = walked.steps[if index == 0 { walked.steps.size - 1 } else { index - 1 }]
+  if not (previous.is_danced() and step.is_danced()) { return none }
+
+  is_regrouped = not previous.ready().has_moved_on and (index == 0 or step.ready().has_moved_on)
+  Handover { from: previous.figure.move, to: step.figure.move, is_regrouped }
+}
+
+fn hands_warning(walked: Walkthrough, index: Size) -> Warning? {
+  step = walked.steps[index]
+  handover = try handover_to(walked, index)
+
+  // By the time the first figure comes round again, couple 1 is with its next neighbors.
+  standing = if index == 0 { walked.end.moved_on() } else { step.ready() }
+  phrases = Part.all.filter_map(part => {
+    busy_text(standing, part, try handover.busy(part), handover.is_regrouped)
+  })
+
+  if phrases.is_empty() { return none }
+
+  again = if index == 0 { "As the dance repeats, " } else { "" }
+  detail = "{again}{phrases.join("; ")}."
+  Warning { topic: :hands, elapsed: step.start, figure: index, detail }
+}
+
+fn busy_text(standing: Standing, part: Part, hold: Hold, is_regrouped: Bool) -> Text {
+  holder = match hold.grip {
+    :star => "in the star"
+    :person(other) if is_regrouped and other != part.partner() =>
+      "with {progression.former_name(other)}"
+    :person(other) => "with {standing.name(other)}"
+  }
+
+  "{standing.name(part)}'s {hold.hand.name} hand is busy {holder}"
 }
 
 fn timing_warning(step: Step, index: Size, fault: Awkwardness) -> Warning {

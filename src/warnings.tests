@@ -1,4 +1,4 @@
-import ./figures { Figure }
+import ./figures { Figure, Move }
 import ./repertoire { figure, with_next }
 import ./walkthrough
 
@@ -32,6 +32,46 @@ test "a warning about reach names the beat and the dancers" {
 test "after moving on, a warning names the new neighbors" {
   expect texts([figure(2, :pass_through(:along)), with_next(8, :chain(:robin))], :reach)[0]
     .contains("Robin 1 is out of reach on Lark 4's left")
+}
+
+test "a warning about a busy hand names the beat, the dancers and whom they hold" {
+  expect texts([figure(8, :allemande(:neighbors, :right, 3)), figure(8, :chain(:robin))], :hands)
+    == [
+      "Beat 9 (A1:9): Robin 1's right hand is busy with Lark 2; Robin 2's right hand is busy with Lark 1.",
+    ]
+  expect texts([figure(8, :star(:left, 4)), figure(8, :allemande(:ones, :left, 2))], :hands) == [
+    "Beat 9 (A1:9): Lark 1's left hand is busy in the star; Robin 1's left hand is busy in the star.",
+  ]
+}
+
+test "a beat's pause frees a hand, and so does sitting a figure out" {
+  between = each(figure(1, :pause), figure(8, :do_si_do(:larks, 2)), figure(8, :swing(:partners)))
+  expect texts(
+    [figure(8, :allemande(:neighbors, :right, 3)), between, figure(8, :chain(:robin))],
+    :hands,
+  ) == []
+}
+
+test "a hand can be busy with the neighbor who was just left behind" {
+  turn = figure(8, :allemande(:neighbors, :right, 3))
+  expect texts([turn, with_next(8, :allemande(:larks, :right, 2))], :hands) == [
+    "Beat 9 (A1:9): Lark 1's right hand is busy with Robin 2; Lark 4's right hand is busy with Robin 3.",
+  ]
+  expect texts([turn, turn], :hands) == []
+}
+
+test "a hand can be busy from the end of one round into the next" {
+  opening = figure(8, :allemande(:larks, :right, 2))
+  expect texts([opening, figure(48, :pause), figure(8, :swing(:neighbors))], :hands) == [
+    "Beat 1 (A1:1): As the dance repeats, Lark 1's right hand is busy with Robin 2; Lark 4's right hand is busy with Robin 3.",
+  ]
+  expect texts([opening, figure(47, :pause), figure(8, :swing(:neighbors))], :hands) == []
+}
+
+test "a hand that's already with the next neighbor may stay there into the next round" {
+  turn = Move.allemande(:neighbors, :right, 2)
+  dance = [figure(8, turn), figure(48, :pass_through(:along)), with_next(8, turn)]
+  expect texts(dance, :hands) == []
 }
 
 test "awkward timing is explained" {
