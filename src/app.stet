@@ -1,17 +1,34 @@
-// The dance that's being composed, and what the caller can do to it. This module knows nothing
-// about the screen.
-import ./figures { Figure, Kind }
+// The state of the interface, and what the caller can do to it. This module knows nothing about the
+// screen.
+import ./dance { Dance }
+import ./editor { Edit, Editor }
 
-// `cursor` counts the figures above the place where a new one goes. The last of those is the
-// selected figure, so none is selected at 0.
-pub type App { pub readonly figures: List<Figure> = [], pub readonly cursor: Size = 0 }
-  claim @cursor <= @figures.size
+pub data App {
+  editor: Editor,
+  // A message that's shown until the next key.
+  notice: Text = "",
+}
 
-pub fn App.new() -> App { App {} }
+pub fn App.new(take opened: Dance) -> App { App { editor: Editor.new(opened) } }
 
-pub fn App.selected(self) -> Figure? { @figures.get(@cursor - 1) }
+pub fn App.dance(self) -> read Dance { @editor.draft.dance }
+pub fn App.cursor(self) -> Size { @editor.draft.cursor }
 
-pub fn App.insert(edit self, kind: Kind) {
-  @figures.insert(@cursor, kind.figure_after(@selected()))
-  @cursor += 1
+pub fn App.apply(edit self, change: Edit) {
+  if @editor.apply(change) { return }
+  @notice = if @editor.draft.selected() is some(figure) {
+    "{figure.call()} can't change that way."
+  } else {
+    "No figure is selected."
+  }
+}
+
+pub fn App.select(edit self, cursor: Int) { @editor.select(cursor) }
+
+pub fn App.undo(edit self) {
+  if not @editor.undo() { @notice = "There's nothing to undo." }
+}
+
+pub fn App.redo(edit self) {
+  if not @editor.redo() { @notice = "There's nothing to redo." }
 }

@@ -71,6 +71,10 @@ pub fn Kind.figure_after(self, previous: Figure?) -> Figure {
   Figure { move: @move, beats: @beats }
 }
 
+pub fn Hand.other(self) -> Hand {
+  if self is :right { :left } else { :right }
+}
+
 pub fn Role.name_in(self, couple: Int) -> Text {
   if self is :lark { "Lark {couple}" } else { "Robin {couple}" }
 }

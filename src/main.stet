@@ -7,6 +7,7 @@ import screen_io { ScreenIo }
 import terminal
 import extra/term_ui as ui
 import ./app { App }
+import ./dance { Dance }
 import ./view
 
 // Composes a contra dance.
@@ -30,7 +31,7 @@ fn run_on_screen(edit app: App) -> ui.Ending {
 
 fn main() -> u8 {
   _ = cli.read<Options>("contra") catch e { return cli.report(e) }
-  var app = App.new()
+  var app = App.new(Dance {})
   ending = run_on_screen(edit app) catch e {
     return io.report(1, "contra: can't use the terminal: {e}")
   }

@@ -1,0 +1,21 @@
+// A dance as it's written down.
+import unicode
+import ./figures { Figure }
+
+// A title is one line of a calling card.
+pub type Title = Text where not it.is_empty() and it == unicode.trim(it) and not it.contains("\n")
+
+pub data Dance { title: Title = "Untitled", figures: List<Figure> = [] }
+
+// Makes a title of what someone wrote, or returns none if that's blank.
+pub fn title_from(written: Str) -> Title? {
+  var line = ""
+  for char in written.chars {
+    line.push_char(if char.is_unsafe_to_print() { ' ' } else { char })
+  }
+
+  Title.of(unicode.trim(line))
+}
+
+expect title_from("  Two\nlines ") == "Two lines"
+expect title_from(" \t") is none
