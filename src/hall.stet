@@ -1,0 +1,86 @@
+// The whole of the two lines: which couples dance together, and who waits out at the ends.
+//
+// Every hands four dances the same figures, so one `Formation` describes them all.
+import ./figures { Role }
+import ./formation { Formation, Line, Part }
+import ./progression { Standing }
+
+// Four couples show both ends waiting at once, and five show them taking turns. Six is as many as a
+// terminal has room for.
+pub type Couples = Int where 4 <= it <= 6
+
+// Where a couple lines up to meet its neighbors. Row 0 is nearest the band.
+pub data Post { row: Int, is_one: Bool }
+
+pub fn Post.is_out(self, couples: Couples) -> Bool {
+  @row == if @is_one { couples - 1 } else { 0 }
+}
+
+// The upper row of this couple's hands four.
+pub fn Post.upper_row(self) -> Int {
+  if @is_one { @row } else { @row - 1 }
+}
+
+pub fn Post.next(self, couples: Couples) -> Post {
+  require 0 <= @row < couples
+
+  // Nobody leaves the hall.
+  claim 0 <= result.row < couples
+
+  // A couple waits just once, and comes back in from the same end, going the other way.
+  claim if @is_out(couples) {
+    not result.is_out(couples) and result.row == @row and result.is_one != @is_one
+  }
+
+  if @is_out(couples) { return Post { row: @row, is_one: not @is_one } }
+  Post { row: if @is_one { @row + 1 } else { @row - 1 }, is_one: @is_one }
+}
+
+// Returns a couple's post after this many changes of neighbors. Couples count from 1 at the band.
+pub fn post(couples: Couples, couple: Int, changes: Size) -> Post {
+  require 1 <= couple <= couples
+
+  var current = Post { row: couple - 1, is_one: couple % 2 == 1 }
+  for _ in 0..changes { current = current.next(couples) }
+  current
+}
+
+pub data Spot { row: Int, line: Line }
+
+// Where a dancer of this couple stands in the hall, when the hands fours are in this formation.
+pub fn Post.spot(self, role: Role, formation: Formation) -> Spot {
+  corner = formation.corner(Part.of(role, @is_one))
+  Spot { row: @upper_row() + Int(corner.row), line: corner.line }
+}
+
+// Where a dancer stands at the end of a round that they began at this post, as a row of the hall.
+spec fn spot_at_end(post: Post, role: Role, end: Standing, couples: Couples) -> Spot {
+  (if end.has_moved_on { post.next(couples) } else { post }).spot(role, end.formation)
+}
+
+// The verdict is "progresses" exactly when the four dancers of any hands four end the round on the
+// very spots where the next round needs them.
+pub proof fn verdict_matches_the_hall(couples: Couples, upper_row: Int, end: Standing) {
+  require 0 <= upper_row < couples - 1
+
+  spec ones = Post { row: upper_row, is_one: true }
+  spec twos = Post { row: upper_row + 1, is_one: false }
+  claim end.has_progressed()
+    == (spot_at_end(ones, :lark, end, couples) == Spot { row: upper_row + 1, line: :right }
+      and spot_at_end(ones, :robin, end, couples) == Spot { row: upper_row + 1, line: :left }
+      and spot_at_end(twos, :lark, end, couples) == Spot { row: upper_row, line: :left }
+      and spot_at_end(twos, :robin, end, couples) == Spot { row: upper_row, line: :right })
+  claim if end.has_progressed() { end.moved_on().formation == Formation.improper() }
+
+  // The two couples have parted, so any neighbors that they have next are new.
+  claim ones.next(couples).upper_row() != twos.next(couples).upper_row()
+}
+
+// Taking hands four with the next neighbors moves nobody.
+pub proof fn nobody_jumps(couples: Couples, post: Post, role: Role, standing: Standing) {
+  require 0 <= post.row < couples and not post.is_out(couples)
+  require standing.can_reach_next() and not standing.has_moved_on
+
+  claim post.next(couples).spot(role, standing.moved_on().formation)
+    == post.spot(role, standing.formation)
+}
