@@ -35,6 +35,33 @@ pub type Move =
   | twirl
   | pause
 
+pub fn all_moves() -> List<Move> {
+  var moves: List<Move> = [:balance_ring, :right_and_left, :long_lines, :petronella, :twirl, :pause]
+  for who in Who.all {
+    moves.extend([:swing(who), :balance(who)])
+    for halves in 1..=4 {
+      moves.extend([
+        :do_si_do(who, halves),
+        :allemande(who, :right, halves),
+        :allemande(who, :left, halves),
+      ])
+    }
+  }
+
+  for hand in Hand.all {
+    for quarters in 1..=8 {
+      moves.extend([:circle(hand, quarters), :star(hand, quarters)])
+    }
+  }
+
+  for role in Role.all {
+    moves.extend([:chain(role), :hey(role, :half), :hey(role, :full)])
+  }
+
+  for direction in Direction.all { moves.push(:pass_through(direction)) }
+  moves
+}
+
 pub const phrase_beats = 16
 pub const tune_beats = 64
 

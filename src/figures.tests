@@ -21,3 +21,5 @@ test "a swing completes the balance before it" {
   expect Kind.swing.figure_after(balance) == Figure { move: :swing(:partners), beats: 12 }
   expect Kind.swing.figure_after(none) == Figure { move: :swing(:neighbors), beats: 8 }
 }
+
+test "the list of moves leaves none out" (move: Move) { expect all_moves().has(move) }

@@ -1,0 +1,65 @@
+import ./figures { Figure, Move }
+import ./progression { Standing }
+
+fn step_of(move: Move, formation: Formation) -> Step {
+  Step {
+    figure: Figure { move, beats: 8 },
+    start: 0,
+    before: Standing { formation, has_moved_on: false },
+  }
+}
+
+fn is_near(a: Point, b: Point) -> Bool { a.to(b).length() < 0.000001 }
+
+// Every way that four dancers can stand.
+fn all_formations() -> List<Formation> {
+  var found: List<Formation> = [Formation.improper()], next = 0
+  while next < found.size {
+    from = copy found[next]
+    found.push_unique(from.after(:circle(:left, 1)))
+    found.push_unique(from.after(:allemande(:ones, :right, 1)))
+    found.push_unique(from.after(:allemande(:larks, :right, 1)))
+    next += 1
+  }
+
+  found
+}
+
+expect all_formations().size == 24
+
+test "every path starts where the dancer stood, and ends where the verdict puts them" {
+  for formation in all_formations() {
+    for move in figures.all_moves() {
+      step = step_of(move, formation)
+      for part in Part.all {
+        expect is_near(pose(step, part, 0.0).at, place(formation.corner(part)))
+        expect is_near(pose(step, part, 1.0).at, place(step.after().formation.corner(part)))
+      }
+    }
+  }
+}
+
+test "nobody jumps, collides or strays into another hands four" {
+  formation = all_formations()[each(0..24)]
+  for move in figures.all_moves() {
+    step = step_of(move, formation)
+    var previous = Part.all.map(part => pose(step, part, 0.0).at)
+    for frame in 1..=64 {
+      places = Part.all.map(part => pose(step, part, F64(frame) / 64.0).at)
+      for index, at in places {
+        expect at.to(previous[index]).length() < 0.5 and at.y.abs() < 1.7
+        expect places[..index].all(other => at.to(other).length() > 0.4)
+      }
+
+      previous = places
+    }
+  }
+}
+
+test "robins pass right shoulders in the middle, in a chain and in a hey" {
+  (move, done): (Move, F64) = each((:chain(:robin), 0.25), (:hey(:robin, :full), 0.125))
+  step = step_of(move, Formation.improper().after(:swing(:neighbors)))
+
+  // Robin one crosses from the left line, so her right is down the hall.
+  expect pose(step, :robin_one, done).at.y < pose(step, :robin_two, done).at.y
+}
