@@ -83,7 +83,7 @@ fn sense(hand: Hand) -> F64 {
 // Rises from 0 to 1 and falls back, as `done` goes from 0 to 1.
 fn arch(done: F64) -> F64 { (pi * done).sin() }
 
-fn standing(at: Point) -> Pose { Pose { at, facing: Point { x: -at.x, y: 0.0 } } }
+pub fn standing(at: Point) -> Pose { Pose { at, facing: Point { x: -at.x, y: 0.0 } } }
 
 // Each dancer's hand is drawn to the next one round, which closes the ring.
 fn in_ring(at: Point) -> Pose { Pose { at, facing: at.to(origin), hand: at.turned(0.25) } }
