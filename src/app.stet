@@ -1,10 +1,24 @@
 // The state of the interface, and what the caller can do to it. This module knows nothing about the
 // screen.
+//
+// The cursor and the playhead move together. Selecting a figure shows the floor at its end, and
+// playing selects the figure that's being danced.
 import ./dance { Dance }
 import ./editor { Edit, Editor }
+import ./hall { Couples }
+import ./playhead { Playhead, ticks_per_beat }
+import ./scene { Dancer }
+import ./walkthrough { Walkthrough }
+
+// A preview plays until the selected figure ends.
+pub type Transport = stopped | previewing | playing
 
 pub data App {
   editor: Editor,
+  now: Playhead = Playhead {},
+  transport: Transport = :stopped,
+  couples: Couples = 4,
+  followed: Dancer = Dancer { couple: 1, role: :lark },
   // A message that's shown until the next key.
   notice: Text = "",
 }
@@ -13,22 +27,119 @@ pub fn App.new(take opened: Dance) -> App { App { editor: Editor.new(opened) } }
 
 pub fn App.dance(self) -> read Dance { @editor.draft.dance }
 pub fn App.cursor(self) -> Size { @editor.draft.cursor }
+pub fn App.walked(self) -> Walkthrough { walkthrough.walk(@dance().figures) }
 
-pub fn App.apply(edit self, change: Edit) {
-  if @editor.apply(change) { return }
-  @notice = if @editor.draft.selected() is some(figure) {
-    "{figure.call()} can't change that way."
-  } else {
-    "No figure is selected."
-  }
+// Returns the ticks at which the selected figure starts and ends.
+fn App.selected_ticks(self) -> (Size, Size) {
+  walked = @walked()
+  step = walked.steps.get(@cursor() - 1) else return (0, 0)
+  (step.start * ticks_per_beat, step.end() * ticks_per_beat)
 }
 
-pub fn App.select(edit self, cursor: Int) { @editor.select(cursor) }
+// Goes back to the first round, since that's the one whose dancers the warnings name.
+fn App.show_selected(edit self) {
+  @now = Playhead { tick: @selected_ticks().1 }
+  @transport = :stopped
+}
+
+pub fn App.select(edit self, cursor: Int) {
+  @editor.select(cursor)
+  @show_selected()
+}
+
+pub fn App.apply(edit self, change: Edit) {
+  if not @editor.apply(change) {
+    @notice = if @editor.draft.selected() is some(figure) {
+      "{figure.call()} can't change that way."
+    } else {
+      "No figure is selected."
+    }
+
+    return
+  }
+
+  @show_selected()
+  if change is :insert(_) | :revise(_) { @preview() }
+}
 
 pub fn App.undo(edit self) {
-  if not @editor.undo() { @notice = "There's nothing to undo." }
+  if @editor.undo() { @show_selected() } else { @notice = "There's nothing to undo." }
 }
 
 pub fn App.redo(edit self) {
-  if not @editor.redo() { @notice = "There's nothing to redo." }
+  if @editor.redo() { @show_selected() } else { @notice = "There's nothing to redo." }
+}
+
+fn App.go_to(edit self, moment: Playhead) {
+  @now = moment
+  @editor.select(if moment.step_index(@walked()) is some(index) { index + 1 } else { 0 })
+}
+
+pub fn App.preview(edit self) {
+  if @cursor() == 0 { return }
+  @now.tick = @selected_ticks().0 + 1
+  @transport = :previewing
+}
+
+// From the end of a round, where composing leaves the playhead, this starts again at the top.
+pub fn App.play_or_stop(edit self) {
+  if @transport is :playing {
+    @transport = :stopped
+    return
+  }
+
+  if @cursor() == @dance().figures.size
+      and (@transport is :previewing or @now.tick == @selected_ticks().1) {
+    @go_to(Playhead {})
+  }
+
+  @transport = :playing
+}
+
+pub fn App.tick(edit self) {
+  if @transport is :previewing and @now.tick == @selected_ticks().1 {
+    @transport = :stopped
+  } else {
+    @advance_to(@now.next_tick(@walked(), @couples))
+  }
+}
+
+// Goes to a later moment, or stops and says why there's none.
+fn App.advance_to(edit self, later: Playhead?) {
+  if later is some(moment) { return @go_to(moment) }
+  @transport = :stopped
+  @notice = if @walked().end.has_progressed() {
+    "That's the last round, which brings everyone home."
+  } else {
+    "There's no second round until the dance progresses."
+  }
+}
+
+pub fn App.step_forward(edit self) {
+  @transport = :stopped
+  @advance_to(@now.next_beat(@walked(), @couples))
+}
+
+pub fn App.step_back(edit self) {
+  @transport = :stopped
+  if @now.previous_beat(@walked()) is some(earlier) { @go_to(earlier) }
+}
+
+pub fn App.next_round(edit self) { @advance_to(@now.next_round(@walked(), @couples)) }
+
+pub fn App.previous_round(edit self) {
+  if @now.round > 0 { @now.round -= 1 }
+}
+
+pub fn App.follow_next(edit self) {
+  dancers = scene.dancers(@couples)
+  index = dancers.find(@followed) else panic("the followed dancer is in the hall")
+  @followed = dancers[(index + 1) % dancers.size]
+}
+
+// Adds a couple to the hall, or goes back to the smallest. The rounds start over.
+pub fn App.resize_hall(edit self) {
+  @couples = Couples.of(@couples + 1) else 4
+  if @followed.couple > @couples { @followed.couple = 1 }
+  @now.round = 0
 }

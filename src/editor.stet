@@ -74,11 +74,7 @@ pub type Editor {
   earlier: List<Frozen<Draft>> = [],
 }
 
-// The cursor starts at the end, ready for the next figure.
-pub fn Editor.new(take dance: Dance) -> Editor {
-  cursor = dance.figures.size
-  Editor { draft: Draft { dance, cursor } }
-}
+pub fn Editor.new(take dance: Dance) -> Editor { Editor { draft: Draft { dance, cursor: 0 } } }
 
 // Returns false if there's nothing for the edit to change.
 pub fn Editor.apply(edit self, change: Edit) -> Bool {

@@ -27,6 +27,7 @@ pub fn handle(edit app: App) {
   })
 
   handle_editing(edit app)
+  handle_playing(edit app)
   if is_typed('q') { ui.quit() }
 }
 
@@ -42,6 +43,19 @@ fn handle_editing(edit app: App) {
   if ui.is_pressed(:backspace) or ui.is_pressed(:delete) { app.apply(:remove) }
   if ui.is_pressed(:up) or is_typed('k') { app.select(app.cursor() - 1) }
   if ui.is_pressed(:down) or is_typed('j') { app.select(app.cursor() + 1) }
+  if ui.is_pressed(:home) or is_typed('g') { app.select(0) }
+  if ui.is_pressed(:end) or is_typed('G') { app.select(app.dance().figures.size) }
   if is_typed('u') { app.undo() }
   if is_typed('U') { app.redo() }
+}
+
+fn handle_playing(edit app: App) {
+  if is_typed(' ') { app.play_or_stop() }
+  if ui.is_pressed(:enter) { app.preview() }
+  if ui.is_pressed(:right) { app.step_forward() }
+  if ui.is_pressed(:left) { app.step_back() }
+  if is_typed('.') { app.next_round() }
+  if is_typed(',') { app.previous_round() }
+  if is_typed('f') { app.follow_next() }
+  if is_typed('C') { app.resize_hall() }
 }

@@ -31,15 +31,19 @@ pub fn Playhead.done(self, step: Step) -> F64 {
 // The beat that's being danced, counting from 1.
 pub fn Playhead.beat(self) -> Size { @tick.ceil_div(ticks_per_beat) }
 
-// This and the next two return none if there's no further to go.
+// This and the next three return none if there's no further to go.
 pub fn Playhead.next_tick(self, walked: Walkthrough, couples: Couples) -> Playhead? {
   if @tick < last_tick(walked) { return Playhead { ..self, tick: @tick + 1 } }
-  if @round + 1 < rounds(walked, couples) { Playhead { round: @round + 1, tick: 1 } } else { none }
+  Playhead { ..self, tick: 1 }.next_round(walked, couples)
 }
 
 pub fn Playhead.next_beat(self, walked: Walkthrough, couples: Couples) -> Playhead? {
   next = try @next_tick(walked, couples)
   Playhead { ..next, tick: next.beat() * ticks_per_beat }
+}
+
+pub fn Playhead.next_round(self, walked: Walkthrough, couples: Couples) -> Playhead? {
+  if @round + 1 < rounds(walked, couples) { Playhead { ..self, round: @round + 1 } } else { none }
 }
 
 pub fn Playhead.previous_beat(self, walked: Walkthrough) -> Playhead? {

@@ -12,11 +12,13 @@ pub fn phrase_at(elapsed: Size) -> Str? {
   }
 }
 
-// Names that beat as in "Beat 21 (A2:5)", counting from 1 in the tune and in the phrase.
-pub fn beat_name(elapsed: Size) -> Text {
-  phrase = phrase_at(elapsed) else return "Beat {elapsed + 1} (past the tune)"
-  "Beat {elapsed + 1} ({phrase}:{elapsed % phrase_beats + 1})"
+// Gives that beat's place as in "A2:5", which is the fifth beat of A2.
+pub fn place_in_tune(elapsed: Size) -> Text {
+  phrase = phrase_at(elapsed) else return "past the tune"
+  "{phrase}:{elapsed % phrase_beats + 1}"
 }
+
+pub fn beat_name(elapsed: Size) -> Text { "Beat {elapsed + 1} ({place_in_tune(elapsed)})" }
 
 // The lengths at which a move is comfortable to dance.
 pub data Comfort { fewest: Beats, most: Beats }

@@ -1,12 +1,48 @@
 // A Session runs the view with no terminal.
 import ./dance { Dance }
+import ./repertoire
 
-// Returns the text on the screen after these keys are typed.
-fn screen_after(keys: Str) -> Text {
-  var app = App.new(Dance {}), session = ui.Session.new((80, 24))
-  session.send_keys(keys)
-  frame = session.render((edit provider) => with ui.View = edit provider { show(edit app) })
-  frame.text()
+const right = "\x1b[C"
+const left = "\x1b[D"
+
+type Rig { app: App, session: ui.Session }
+
+fn Rig.new(take opened: Dance, size: (Int, Int) = (80, 24)) -> Rig {
+  Rig { app: App.new(opened), session: ui.Session.new(size) }
+}
+
+fn Rig.screen(edit self) -> Text {
+  @session.render((edit provider) => with ui.View = edit provider { show(edit @app) }).text()
+}
+
+fn Rig.press(edit self, typed: Str) -> Text {
+  @session.send_keys(typed)
+  @screen()
+}
+
+fn Rig.wait(edit self, beats: Int) -> Text {
+  for _ in 0..beats * playhead.ticks_per_beat {
+    @session.advance(tick_time)
+    _ = @screen()
+  }
+
+  @screen()
+}
+
+fn baby_rose() -> Rig {
+  Rig(Dance { title: "The Baby Rose", figures: repertoire.baby_rose() })
+}
+
+fn screen_after(typed: Str) -> Text {
+  var rig = Rig(Dance {})
+  rig.press(typed)
+}
+
+// Reads the dancers off the floor, row by row.
+fn dancers_on(screen: Str) -> Text {
+  labels = screen.words()
+    .filter(word => word.char_count() == 3 and word[0] is 'L' | 'R' and word[1].is_digit())
+  labels.join(" ")
 }
 
 test "a key inserts its figure" { expect screen_after("bs").contains("(12) Neighbors swing") }
@@ -25,4 +61,50 @@ test "keys adjust the selected figure" {
 test "a key that changes nothing says so, until the next key" {
   expect screen_after("sm").contains("Neighbors swing can't change that way.")
   expect not screen_after("sm+").contains("can't change")
+}
+
+test "the floor starts in duple improper, and shows where a new figure leaves the dancers" {
+  var rig = Rig(Dance {})
+  expect dancers_on(rig.screen()) == "R1↓ L1↓ L2↑ R2↑ R3↓ L3↓ L4↑ R4↑"
+  _ = rig.press("p")
+  expect dancers_on(rig.wait(3)) == "L2↑ R2↑ R1↓ L1↓ L4↑ R4↑ R3↓ L3↓"
+  expect rig.app.transport is :stopped
+}
+
+test "playing keeps time, selects the figure that's being danced, and goes on to the next round" {
+  var rig = baby_rose()
+  _ = rig.press(" ")
+  expect rig.wait(20).contains("Round 1/8, beat 20, A2:4") and rig.app.cursor() == 3
+  expect rig.wait(45).contains("Round 2/8, beat 1, A1:1") and rig.app.cursor() == 1
+  _ = rig.press(" ")
+  expect rig.wait(2).contains("Round 2/8, beat 1, A1:1")
+}
+
+test "a dance that doesn't progress is played once" {
+  var rig = Rig(Dance {})
+  _ = rig.press("l ")
+  expect rig.wait(9).contains("no second round") and rig.app.transport is :stopped
+}
+
+test "the arrows step by beats, from one round into another" {
+  var rig = baby_rose()
+  expect rig.press(left + right + right).contains("Round 1/8, beat 2,")
+  expect rig.press("G" + right).contains("Round 2/8, beat 1,")
+  expect rig.press(left).contains("Round 2/8, lined up")
+  expect rig.press(left).contains("Round 1/8, beat 63,")
+}
+
+test "a dancer can be followed down the hall, out at the end and back" {
+  var rig = baby_rose()
+  expect rig.press("f..").contains("Robin 1 is a one, going down")
+  expect rig.press(".").contains("Robin 1 waits at the bottom")
+  expect rig.press(".").contains("Robin 1 is a two, going up")
+  expect rig.press("...").contains("Robin 1 waits at the top")
+  expect rig.press(".").contains("That's the last round")
+}
+
+test "the hall can have more couples" {
+  var rig = baby_rose()
+  expect rig.press("Cffffffff").contains("Lark 5 waits at the bottom")
+  expect rig.press("CC").contains("Lark 1 is a one")
 }
