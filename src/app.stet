@@ -9,6 +9,7 @@ import ./hall { Couples }
 import ./playhead { Playhead, ticks_per_beat }
 import ./scene { Dancer }
 import ./walkthrough { Walkthrough }
+import ./warnings { Warning }
 
 // A preview plays until the selected figure ends.
 pub type Transport = stopped | previewing | playing
@@ -19,6 +20,8 @@ pub data App {
   transport: Transport = :stopped,
   couples: Couples = 4,
   followed: Dancer = Dancer { couple: 1, role: :lark },
+  // Which warning Tab last went to, until the selection changes.
+  chosen_warning: Size? = none,
   // A message that's shown until the next key.
   notice: Text = "",
 }
@@ -39,6 +42,7 @@ fn App.selected_ticks(self) -> (Size, Size) {
 // Goes back to the first round, since that's the one whose dancers the warnings name.
 fn App.show_selected(edit self) {
   @now = Playhead { tick: @selected_ticks().1 }
+  @chosen_warning = none
   @transport = :stopped
 }
 
@@ -70,8 +74,27 @@ pub fn App.redo(edit self) {
   if @editor.redo() { @show_selected() } else { @notice = "There's nothing to redo." }
 }
 
+// There may be no room for all the warnings, so the list starts at the selected figure's.
+pub fn App.first_warning(self, found: [Warning]) -> Size {
+  @chosen_warning else found.find_where(warning => warning.figure == @cursor() - 1) else 0
+}
+
+pub fn App.next_warning(edit self) {
+  found = warnings.find(@walked())
+  if found.is_empty() { return }
+  index = match @chosen_warning {
+    some(chosen) => (chosen + 1) % found.size
+    none =>
+      found.find_where(warning => warning.figure is some(figure) and figure + 1 >= @cursor()) else 0
+  }
+
+  @select(if found[index].figure is some(figure) { figure + 1 } else { @dance().figures.size })
+  @chosen_warning = index
+}
+
 fn App.go_to(edit self, moment: Playhead) {
   @now = moment
+  @chosen_warning = none
   @editor.select(if moment.step_index(@walked()) is some(index) { index + 1 } else { 0 })
 }
 

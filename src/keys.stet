@@ -45,6 +45,7 @@ fn handle_editing(edit app: App) {
   if ui.is_pressed(:down) or is_typed('j') { app.select(app.cursor() + 1) }
   if ui.is_pressed(:home) or is_typed('g') { app.select(0) }
   if ui.is_pressed(:end) or is_typed('G') { app.select(app.dance().figures.size) }
+  if ui.is_pressed(:tab) { app.next_warning() }
   if is_typed('u') { app.undo() }
   if is_typed('U') { app.redo() }
 }

@@ -1,33 +1,33 @@
 // What the screen shows.
 import extra/term_ui as ui
-import extra/tui { Style }
 import ./app { App }
+import ./checks_view
 import ./figures { Kind }
 import ./floor_view
 import ./keys
 import ./playhead
+import ./sequence_view
 import ./warnings
 
 // A brisk contra tune has 120 beats a minute.
 const tick_time = 500ms / playhead.ticks_per_beat
 
+// Any more columns than this go to the floor.
+const max_sequence_columns = 66
+
 // This runs again after every key or timer, so change the state only inside a handler.
 pub fn show(edit app: App) {
   walked = app.walked()
-  ui.row(() => {
-    ui.panel(app.dance().title, width: :fill, height: :fill, () => {
-      for index, figure in app.dance().figures {
-        ui.label("({figure.beats}) {figure.call()}", style: Style {
-          reverse: index + 1 == app.cursor(),
-        })
-      }
+  found = warnings.find(walked)
+  ui.with_size((columns, rows) => ui.row(() => {
+    ui.column(width: :fixed(min(columns * 5 / 8, max_sequence_columns)), () => {
+      sequence_view.show(app, walked, found)
+      checks_view.show(app, walked, found, rows * 3 / 7)
     })
 
     floor_view.show(app, walked)
-  })
+  }))
 
-  ui.text(walked.end.verdict())
-  for warning in warnings.find(walked) { ui.text(warning.text()) }
   ui.label(app.notice)
   ui.text(Kind.all.map(kind => "{kind.key} {kind.title}").join("  "))
   keys.handle(edit app)

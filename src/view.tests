@@ -38,6 +38,8 @@ fn screen_after(typed: Str) -> Text {
   rig.press(typed)
 }
 
+fn words_of(screen: Str) -> Text { screen.words().list().join(" ") }
+
 // Reads the dancers off the floor, row by row.
 fn dancers_on(screen: Str) -> Text {
   labels = screen.words()
@@ -45,17 +47,19 @@ fn dancers_on(screen: Str) -> Text {
   labels.join(" ")
 }
 
-test "a key inserts its figure" { expect screen_after("bs").contains("(12) Neighbors swing") }
+test "a key inserts its figure" {
+  expect words_of(screen_after("bs")).contains("Neighbors swing 12 ··▄▄▄▄▄▄")
+}
 
 test "the verdict follows the dancers" {
-  expect screen_after("").contains("Doesn't progress")
+  expect screen_after("l").contains("Doesn't progress")
   expect screen_after("s").contains("Progresses")
 }
 
 test "warnings are shown" { expect screen_after("h").contains("Robin 1 is out of reach") }
 
 test "keys adjust the selected figure" {
-  expect screen_after("acKjwwm[++nuu").contains("(9) Larks allemande left once")
+  expect words_of(screen_after("acKjwwm[++nuu")).contains("Larks allemande left once 9 ····▄▄▄▄")
 }
 
 test "a key that changes nothing says so, until the next key" {
@@ -107,4 +111,29 @@ test "the hall can have more couples" {
   var rig = baby_rose()
   expect rig.press("Cffffffff").contains("Lark 5 waits at the bottom")
   expect rig.press("CC").contains("Lark 1 is a one")
+}
+
+test "the figures are laid against the phrases" {
+  screen = words_of(screen_after("s+y"))
+  expect screen.contains("A1 Neighbors swing 9 ▄▄▄▄▖···")
+  expect screen.contains("!Robins start a full hey 16 ····▗▄▄▄")
+  expect screen.contains("A2 continues ▄▄▄▄▖···")
+  expect screen.contains("B2 16 beats to fill ········")
+}
+
+test "a long dance scrolls to the selected figure" {
+  expect screen_after("z".repeat(40) + "t").contains("Partners California twirl")
+  expect screen_after("t" + "z".repeat(40) + "g").contains("Partners California twirl")
+}
+
+test "Tab brings each warning into view in turn, and selects its figure" {
+  var rig = Rig(Dance {})
+  _ = rig.press("hl-yg")
+  found = warnings.find(rig.app.walked())
+  expect found.size == 4
+  for turn in 0..5 {
+    screen = rig.press("\t")
+    expect screen.contains(found[turn % 4].text().first_bytes(36))
+    expect rig.app.cursor() == [1, 2, 3, 3, 1][turn]
+  }
 }
