@@ -14,8 +14,11 @@ import ./warnings { Warning }
 // A preview plays until the selected figure ends.
 pub type Transport = stopped | previewing | playing
 
+pub type Screen = composing | help
+
 pub data App {
   editor: Editor,
+  screen: Screen = :composing,
   now: Playhead = Playhead {},
   transport: Transport = :stopped,
   couples: Couples = 4,

@@ -20,7 +20,9 @@ data Camera { top_middle: Point, scale: Point }
 // for.
 fn Camera.new(frame: Frame, couples: Int) -> Camera {
   length = F64(2 * (couples - 1))
-  down = ((F64(frame.rows) - 1.0) / (length + 1.0)).clamp(0.5, 4.0)
+
+  // Rows of the hall are a whole number of lines apart, so that they look evenly spaced.
+  down = (((F64(frame.rows) - 1.0) / (length + 1.0) * 2.0).floor() / 2.0).clamp(0.5, 4.0)
   across = ((F64(frame.columns) - 4.0) / 4.0).clamp(1.0, 3.0 * max(down, 2.0))
   margin = ((F64(frame.rows) - length * down) / 2.0).floor()
   Camera {
@@ -35,7 +37,6 @@ fn Camera.position(self, at: Point) -> Point {
 
 pub fn show(app: App, walked: Walkthrough) {
   ui.panel(title(app, walked), width: :fill, height: :fill, () => {
-    ui.label("♪ band ♪", style: Style { dim: true }, align: :center)
     ui.canvas((edit frame) => draw_floor(edit frame, app, walked))
     ui.label(following(app, walked), style: Style { color: color_of(app.followed) }, align: :center)
   })
@@ -61,6 +62,7 @@ fn color_of(dancer: Dancer) -> tui.Color { couple_colors[dancer.couple - 1] }
 
 fn draw_floor(edit frame: Frame, app: App, walked: Walkthrough) {
   camera = Camera(frame, app.couples)
+  frame.put(frame.columns / 2 - 4, 0, "♪ band ♪", Style { dim: true })
   trail(app, walked, camera).draw(edit frame, Style { color: color_of(app.followed), dim: true })
 
   // The followed dancer is drawn last, so as never to be hidden.

@@ -28,6 +28,7 @@ pub fn handle(edit app: App) {
 
   handle_editing(edit app)
   handle_playing(edit app)
+  if is_typed('?') { app.screen = :help }
   if is_typed('q') { ui.quit() }
 }
 

@@ -2,8 +2,8 @@
 import extra/term_ui as ui
 import ./app { App }
 import ./checks_view
-import ./figures { Kind }
 import ./floor_view
+import ./help_view
 import ./keys
 import ./playhead
 import ./sequence_view
@@ -17,6 +17,17 @@ const max_sequence_columns = 66
 
 // This runs again after every key or timer, so change the state only inside a handler.
 pub fn show(edit app: App) {
+  match app.screen {
+    :composing => {
+      main_screen(app)
+      keys.handle(edit app)
+      if app.transport is not :stopped and ui.every("tick", tick_time) { app.tick() }
+    }
+    :help => page(edit app, "Help", help_view.page)
+  }
+}
+
+fn main_screen(app: App) {
   walked = app.walked()
   found = warnings.find(walked)
   ui.with_size((columns, rows) => ui.row(() => {
@@ -28,8 +39,18 @@ pub fn show(edit app: App) {
     floor_view.show(app, walked)
   }))
 
-  ui.label(app.notice)
-  ui.text(Kind.all.map(kind => "{kind.key} {kind.title}").join("  "))
-  keys.handle(edit app)
-  if app.transport is not :stopped and ui.every("tick", tick_time) { app.tick() }
+  help_view.footer(app)
+}
+
+// A page that takes the place of the main screen, until it's closed.
+fn page(edit app: App, title: Str, content: fn()) {
+  ui.panel(
+    "{title} · ↑↓ scroll · Esc closes",
+    height: :fill,
+    padding: (1, 0),
+    () => ui.scroll(title, content),
+  )
+  if ui.is_pressed(:escape) or ui.is_pressed(:char('q')) or ui.is_pressed(:enter) {
+    app.screen = :composing
+  }
 }

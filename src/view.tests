@@ -1,5 +1,6 @@
 // A Session runs the view with no terminal.
 import ./dance { Dance }
+import ./figures { Kind }
 import ./repertoire
 
 const right = "\x1b[C"
@@ -135,5 +136,20 @@ test "Tab brings each warning into view in turn, and selects its figure" {
     screen = rig.press("\t")
     expect screen.contains(found[turn % 4].text().first_bytes(36))
     expect rig.app.cursor() == [1, 2, 3, 3, 1][turn]
+  }
+}
+
+test "the selected figure is explained, and so is every figure on the page of help" {
+  expect screen_after("h").contains("Robins pull by the right")
+  var rig = Rig(Dance {}, (80, 70))
+  help = rig.press("?")
+  expect Kind.all.all(kind => help.contains(kind.move.call()))
+  expect rig.press("q").contains("Take hands four") and not rig.session.has_quit()
+}
+
+test "nothing is cut short at 80 by 24" {
+  var rig = baby_rose()
+  for _ in 0..9 {
+    expect not rig.press("j").contains("…") and rig.screen().contains("Star left once")
   }
 }

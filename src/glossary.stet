@@ -1,0 +1,78 @@
+// How each figure is interpreted, in a caller's words. formation.stet and hands.stet are the rules
+// that these describe.
+import ./figures { Move }
+import ./timing
+
+pub const line_up: Text =
+  "Duple improper: the ones face down the hall and the twos face up, with each robin (R) on the "
+    + "right of a lark (L). New figures go below the selected row."
+
+pub const with_next: Text =
+  "First take hands four with the next couple, which is in reach once you've passed this one."
+
+pub fn explain(move: Move) -> Text {
+  if move is :pause {
+    meaning(move)
+  } else {
+    "{meaning(move)} Takes {timing.comfort(move).text()}."
+  }
+}
+
+fn meaning(move: Move) -> Text {
+  match move {
+    :swing(:neighbors | :partners) =>
+      "Needs both on one side. Ends facing across, robin on the right. The lark's right "
+        + "hand and the robin's left stay busy."
+    :swing(:ones | :twos) =>
+      "Robin ends on the right: ones facing down, twos up, or across if on a side. Lark's "
+        + "right hand and robin's left stay busy."
+    :swing(:larks | :robins) =>
+      "The two swing, and each goes back to their own place. A lark's right hand stays "
+        + "busy, as does a robin's left."
+    :balance(_) =>
+      "Step toward each other and back, starting on a strong beat. Two pairs can't both "
+        + "reach along the diagonals."
+    :balance_ring =>
+      "All four join hands, and step in and back out, starting on a strong beat. Nobody "
+        + "changes places."
+    :allemande(_, _, _) =>
+      "Turn by that hand, which must be free and stays busy. An odd half trades places. Two "
+        + "pairs can't both use the diagonals."
+    :do_si_do(_, _) =>
+      "Go round back to back, right shoulders first, with no hands. An odd half trades "
+        + "places. Two pairs can't both use the diagonals."
+    :circle(_, _) =>
+      "All four join hands and move one place for each quarter. Left is clockwise from "
+        + "above. Hands drop at the end."
+    :star(_, _) =>
+      "All four put that hand in and move one place for each quarter. Right is clockwise. "
+        + "The hand must be free, and stays busy."
+    :chain(:robin) =>
+      "Needs each robin on a lark's right, facing across. Robins pull by the right hand to "
+        + "trade places, and are courtesy turned."
+    :chain(:lark) =>
+      "Needs each robin on a lark's right, facing across. Larks pull by the left hand to "
+        + "trade places, and are courtesy turned."
+    :right_and_left =>
+      "Needs each robin on a lark's right, facing across. Pass through with no hands and "
+        + "courtesy turn, to end diagonally opposite."
+    :hey(_, _) =>
+      "All weave across with no hands, led by two on a diagonal. A half hey ends diagonally "
+        + "opposite, and a full one back in place."
+    :long_lines =>
+      "Join hands along the sides, and walk four steps in and four back. Nobody changes "
+        + "places, and hands drop at the end."
+    :pass_through(:along) =>
+      "Pass right shoulders up or down the hall, trading places with the dancer on your own "
+        + "side."
+    :pass_through(:across) =>
+      "Pass right shoulders across the set, trading places with the dancer opposite you."
+    :petronella =>
+      "Everyone spins one place to the right round the ring, with no hands. It usually "
+        + "follows a balance of the ring."
+    :twirl =>
+      "Partners side by side trade places under the lark's right hand and the robin's left, "
+        + "which must be free and stay busy."
+    :pause => "Everyone stands still and lets go, so that every hand is free."
+  }
+}
