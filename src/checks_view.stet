@@ -1,40 +1,54 @@
 // The verdict on progression, and the warnings.
 import extra/term_ui as ui
-import extra/tui { Style }
+import extra/tui { Run, Style }
 import ./app { App }
 import ./walkthrough { Walkthrough }
 import ./warnings { Warning }
 
-pub fn show(app: App, walked: Walkthrough, found: [Warning], height: Size) {
-  title = if found.is_empty() {
-    "No warnings"
-  } else {
-    "{found.size.with_noun("warning", "warnings")} · Tab goes to the next"
+const border = 2
+
+// The sequence above keeps this many rows, however long a warning is.
+const rows_for_sequence = 5
+
+// `columns` and `rows` are the room that this shares with the sequence. It takes under half of the
+// rows, unless it needs more to show the verdict and the first warning in full.
+pub fn show(app: App, walked: Walkthrough, found: [Warning], columns: Size, rows: Size) {
+  width = max(1, columns - border)
+  var lines = tui.wrap([verdict(walked)], width), height = rows * 3 / 7
+  first = app.first_warning(found)
+  for offset in 0..min(found.size, rows) {
+    warning = found[(first + offset) % found.size]
+    style = Style { color: :yellow, bold: warning.figure == app.cursor() - 1 }
+    wrapped = tui.wrap([Run { text: "! {warning.text()}", style }], width)
+    if offset == 0 {
+      height = max(height, min(lines.size + wrapped.size + border, rows - rows_for_sequence))
+    }
+
+    if offset > 0 and lines.size + wrapped.size + border > height { break }
+    lines.append(wrapped)
   }
 
-  ui.panel(title, height: :fixed(height), () => {
-    verdict(walked)
-    first = app.first_warning(found)
-    for offset in 0..min(found.size, height) {
-      warning = found[(first + offset) % found.size]
-      ui.text(warning.text(), style: Style {
-        color: :yellow,
-        bold: warning.figure == app.cursor() - 1,
-      })
-    }
-  })
+  ui.panel(title(found.size), height: :fixed(height), () => ui.canvas((edit frame) => {
+    for row, line in lines { frame.put_row(0, row, line) }
+  }))
 }
 
-fn verdict(walked: Walkthrough) {
+fn title(count: Size) -> Text {
+  match count {
+    0 => "No warnings"
+    1 => "1 warning"
+    else => "{count} warnings · Tab goes to the next"
+  }
+}
+
+fn verdict(walked: Walkthrough) -> Run {
   if walked.steps.is_empty() {
-    return ui.text("Press a figure's key to begin, such as b and then s.")
+    return Run { text: "Press a figure's key to begin, such as b and then s." }
   }
 
-  (mark, color): (Str, tui.Color) = if walked.end.has_progressed() {
-    ("✓", :green)
+  if walked.end.has_progressed() {
+    Run { text: "✓ {walked.end.verdict()}", style: Style { color: :green } }
   } else {
-    ("✗", :red)
+    Run { text: "✗ {walked.end.verdict()}", style: Style { color: :red } }
   }
-
-  ui.text("{mark} {walked.end.verdict()}", style: Style { color })
 }

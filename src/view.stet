@@ -31,9 +31,10 @@ fn main_screen(app: App) {
   walked = app.walked()
   found = warnings.find(walked)
   ui.with_size((columns, rows) => ui.row(() => {
-    ui.column(width: :fixed(min(columns * 5 / 8, max_sequence_columns)), () => {
+    width = min(columns * 5 / 8, max_sequence_columns)
+    ui.column(width: :fixed(width), () => {
       sequence_view.show(app, walked, found)
-      checks_view.show(app, walked, found, rows * 3 / 7)
+      checks_view.show(app, walked, found, width, rows)
     })
 
     floor_view.show(app, walked)

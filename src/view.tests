@@ -1,4 +1,5 @@
 // A Session runs the view with no terminal.
+import unicode
 import ./dance { Dance }
 import ./figures { Kind }
 import ./repertoire
@@ -127,16 +128,30 @@ test "a long dance scrolls to the selected figure" {
   expect screen_after("t" + "z".repeat(40) + "g").contains("Partners California twirl")
 }
 
+// Returns the words in the left-hand panels at 80 columns, as one line.
+fn left_side(screen: Str) -> Text {
+  words_of(
+    screen.lines().map(line => unicode.first_graphemes(line, 49).replace("│", " ")).join(" ")
+  )
+}
+
 test "Tab brings each warning into view in turn, and selects its figure" {
   var rig = Rig(Dance {})
   _ = rig.press("hl-yg")
   found = warnings.find(rig.app.walked())
   expect found.size == 4
   for turn in 0..5 {
-    screen = rig.press("\t")
-    expect screen.contains(found[turn % 4].text().first_bytes(36))
+    expect left_side(rig.press("\t")).contains(found[turn % 4].text())
     expect rig.app.cursor() == [1, 2, 3, 3, 1][turn]
   }
+}
+
+test "a warning about all four dancers is shown in full, under the verdict" {
+  var rig = Rig(Dance {})
+  screen = left_side(rig.press("lllaaw"))
+  expect screen.contains(rig.app.walked().end.verdict())
+  expect screen.contains("Beat 33 (B1:1): Lark 1's right hand is busy with Robin 2;")
+  expect screen.contains("Robin 2's right hand is busy with Lark 1.")
 }
 
 test "the selected figure is explained, and so is every figure on the page of help" {
