@@ -14,7 +14,7 @@ import ./warnings { Warning }
 // A preview plays until the selected figure ends.
 pub type Transport = stopped | previewing | playing
 
-pub type Screen = composing | help
+pub type Screen = composing | help | card | retitling(Text)
 
 pub data App {
   editor: Editor,
@@ -67,6 +67,15 @@ pub fn App.apply(edit self, change: Edit) {
 
   @show_selected()
   if change is :insert(_) | :revise(_) { @preview() }
+}
+
+// A blank title leaves the old one.
+pub fn App.finish_retitling(edit self) {
+  if @screen is :retitling(typed) and dance.title_from(typed) is some(title) {
+    @apply(:retitle(title))
+  }
+
+  @screen = :composing
 }
 
 pub fn App.undo(edit self) {

@@ -7,11 +7,14 @@ pub type Title = Text where not it.is_empty() and it == unicode.trim(it) and not
 
 pub data Dance { title: Title = "Untitled", figures: List<Figure> = [] }
 
+// Some editors put this at the start of a file, which is where a card has its title.
+const byte_order_mark = '\u{feff}'
+
 // Makes a title of what someone wrote, or returns none if that's blank.
 pub fn title_from(written: Str) -> Title? {
   var line = ""
   for char in written.chars {
-    line.push_char(if char.is_unsafe_to_print() { ' ' } else { char })
+    line.push_char(if char.is_unsafe_to_print() or char == byte_order_mark { ' ' } else { char })
   }
 
   Title.of(unicode.trim(line))
@@ -19,3 +22,4 @@ pub fn title_from(written: Str) -> Title? {
 
 expect title_from("  Two\nlines ") == "Two lines"
 expect title_from(" \t") is none
+expect title_from("\u{feff}") is none

@@ -21,6 +21,7 @@ const editing_keys: List<KeyHelp> = [
   key("K J", "", "Move it up or down."),
   key("Del", "remove", "Remove it. So does Backspace."),
   key("u", "undo", "Undo. U redoes."),
+  key("T", "", "Give the dance a title."),
   key("N", "", "Clear the dance, to start a new one."),
 ]
 
@@ -32,6 +33,7 @@ const playing_keys: List<KeyHelp> = [
   key("f", "follow", "Follow the next dancer."),
   key("C", "", "Have four, five or six couples in the hall."),
   key("Tab", "", "Go to the next warning."),
+  key("v", "card", "View the calling card."),
   key("?", "help", "Show this page."),
   key("q", "quit", "Quit."),
 ]

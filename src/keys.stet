@@ -29,6 +29,8 @@ pub fn handle(edit app: App) {
   handle_editing(edit app)
   handle_playing(edit app)
   if is_typed('?') { app.screen = :help }
+  if is_typed('v') { app.screen = :card }
+  if is_typed('T') { app.screen = :retitling("") }
   if is_typed('q') { ui.quit() }
 }
 

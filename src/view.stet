@@ -1,6 +1,8 @@
 // What the screen shows.
 import extra/term_ui as ui
-import ./app { App }
+import extra/tui { Style }
+import ./app { App, Screen }
+import ./card
 import ./checks_view
 import ./floor_view
 import ./help_view
@@ -23,7 +25,13 @@ pub fn show(edit app: App) {
       keys.handle(edit app)
       if app.transport is not :stopped and ui.every("tick", tick_time) { app.tick() }
     }
-    :help => page(edit app, "Help", help_view.page)
+    :help => page(edit app.screen, "Help", help_view.page)
+    :card =>
+      page(edit app.screen, "Calling card", () => ui.text(card.write(app.editor.draft.dance)))
+    :retitling(_) => {
+      main_screen(app)
+      title_dialog(edit app)
+    }
   }
 }
 
@@ -44,7 +52,7 @@ fn main_screen(app: App) {
 }
 
 // A page that takes the place of the main screen, until it's closed.
-fn page(edit app: App, title: Str, content: fn()) {
+fn page(edit screen: Screen, title: Str, content: fn()) {
   ui.panel(
     "{title} · ↑↓ scroll · Esc closes",
     height: :fill,
@@ -52,6 +60,18 @@ fn page(edit app: App, title: Str, content: fn()) {
     () => ui.scroll(title, content),
   )
   if ui.is_pressed(:escape) or ui.is_pressed(:char('q')) or ui.is_pressed(:enter) {
-    app.screen = :composing
+    screen = :composing
   }
+}
+
+fn title_dialog(edit app: App) {
+  ui.dialog("title", "Title", () => {
+    if edit app.screen is :retitling(typed)
+        and ui.text_input("title", edit typed, placeholder: app.editor.draft.dance.title) {
+      app.finish_retitling()
+    }
+
+    ui.label("Enter accepts it, and Esc cancels.", style: Style { dim: true })
+    if ui.is_pressed(:escape) { app.screen = :composing }
+  })
 }

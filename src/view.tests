@@ -168,3 +168,11 @@ test "nothing is cut short at 80 by 24" {
     expect not rig.press("j").contains("…") and rig.screen().contains("Star left once")
   }
 }
+
+test "a title is typed without its letters being taken as figures, and heads the card" {
+  var rig = Rig(Dance {})
+  expect rig.press("sTSquash\r").contains("Squash · 8/64 beats")
+  expect rig.press("Tno\x1b").contains("Squash · 8/64")
+    and rig.press("T \r").contains("Squash · 8/64")
+  expect rig.press("v").contains("A1   (8) Neighbors swing") and rig.screen().contains("Squash")
+}

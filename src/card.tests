@@ -1,0 +1,76 @@
+import ./repertoire { figure }
+
+const simplicity_card = """
+  Simplicity Swing
+  Duple improper contra
+
+  A1   (4) Neighbors balance
+      (12) Neighbors swing
+
+  A2   (8) Circle left 3/4
+       (8) Partners swing
+
+  B1   (8) Long lines forward and back
+       (8) Robins chain
+
+  B2   (8) Star left once
+       (8) Next neighbors do-si-do once
+
+  > Progresses: each couple ends one place along, on the proper sides,
+  > with new neighbors.
+
+  """
+
+test "a card gives the figures by phrase, and the verdict" {
+  simplicity = Dance { title: "Simplicity Swing", figures: repertoire.simplicity_swing() }
+  expect write(simplicity) == simplicity_card and read(simplicity_card) == simplicity
+}
+
+test "a dance with warnings has a card too, which lists them" {
+  expect write(Dance { figures: [figure(20, :pause)] }) == """
+    Untitled
+    Duple improper contra
+
+    A1  (20) Pause
+
+    A2       ...
+
+    > Doesn't progress: everyone ends where they began.
+
+    > Warning. Beat 1 (A1:1): Pause runs 4 beats past the end of its phrase.
+
+    > Warning. Beat 21 (A2:5): The dance ends with 44 beats of the tune
+    > still to fill.
+
+    """
+}
+
+test "any dance reads back from its card" (typed_title: Text, listed: List<Figure>) {
+  written = Dance { title: dance.title_from(typed_title) else "Untitled", figures: listed }
+  expect read(write(written)) == written
+}
+
+test "every call reads back, and so does a title that looks like something else" {
+  written = Dance {
+    title: each("> Remark", "A1 (8) Pause", "Duple improper contra", "Été à Noël"),
+    figures: figures.all_moves()
+      .flat_map(move => [figure(64, move), repertoire.with_next(1, move)]),
+  }
+
+  expect read(write(written)) == written
+}
+
+test "a card that was typed by hand may be untidy" {
+  expect read("\u{feff}Mine \r\nduple improper contra\r\nA1\r\n(8)robins   CHAIN \r\n")
+    == Dance { title: "Mine", figures: [figure(8, :chain(:robin))] }
+}
+
+test "a line that can't be read is refused by its number" {
+  expect read("") fails Unreadable { line_number: 1, problem: :no_title }
+  expect read("milk\neggs\n") fails Unreadable { line_number: 2, problem: :no_formation }
+  top = "Mine\nDuple improper contra\n\n"
+  expect read(top + "(8) Mad robin") fails Unreadable { line_number: 4, problem: :unknown_call }
+  expect read(
+    top + each("(0) Pause", "(65) Pause", "(8 Pause", "Call this one slowly")
+  ) fails Unreadable { line_number: 4, problem: :bad_beats }
+}
