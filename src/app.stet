@@ -3,6 +3,7 @@
 //
 // The cursor and the playhead move together. Selecting a figure shows the floor at its end, and
 // playing selects the figure that's being danced.
+import ./card_file { CardFile }
 import ./dance { Dance }
 import ./editor { Edit, Editor }
 import ./hall { Couples }
@@ -14,10 +15,11 @@ import ./warnings { Warning }
 // A preview plays until the selected figure ends.
 pub type Transport = stopped | previewing | playing
 
-pub type Screen = composing | help | card | retitling(Text)
+pub type Screen = composing | help | card | retitling(Text) | quitting
 
 pub data App {
   editor: Editor,
+  file: CardFile,
   screen: Screen = :composing,
   now: Playhead = Playhead {},
   transport: Transport = :stopped,
@@ -29,11 +31,26 @@ pub data App {
   notice: Text = "",
 }
 
-pub fn App.new(take opened: Dance) -> App { App { editor: Editor.new(opened) } }
+pub fn App.new(take file: CardFile) -> App { App { editor: Editor.new(file.saved), file } }
 
 pub fn App.dance(self) -> read Dance { @editor.draft.dance }
 pub fn App.cursor(self) -> Size { @editor.draft.cursor }
 pub fn App.walked(self) -> Walkthrough { walkthrough.walk(@dance().figures) }
+
+pub fn App.has_unsaved_changes(self) -> Bool { @dance() != @file.saved }
+
+// Returns whether the dance was saved. If it wasn't, the notice says why.
+pub fn App.save(edit self) -> Bool {
+  claim CardFile.save called
+
+  @file.save(@editor.draft.dance) catch e {
+    @notice = "Not saved: {e}"
+    return false
+  }
+
+  @notice = "Saved the calling card in {@file.path.display()}."
+  true
+}
 
 // Returns the ticks at which the selected figure starts and ends.
 fn App.selected_ticks(self) -> (Size, Size) {

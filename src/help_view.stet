@@ -22,7 +22,7 @@ const editing_keys: List<KeyHelp> = [
   key("Del", "remove", "Remove it. So does Backspace."),
   key("u", "undo", "Undo. U redoes."),
   key("T", "", "Give the dance a title."),
-  key("N", "", "Clear the dance, to start a new one."),
+  key("N", "", "Clear the dance. Saving it then replaces the card in the file."),
 ]
 
 const playing_keys: List<KeyHelp> = [
@@ -34,6 +34,7 @@ const playing_keys: List<KeyHelp> = [
   key("C", "", "Have four, five or six couples in the hall."),
   key("Tab", "", "Go to the next warning."),
   key("v", "card", "View the calling card."),
+  key("S", "save", "Save the calling card. So does Ctrl-S."),
   key("?", "help", "Show this page."),
   key("q", "quit", "Quit."),
 ]

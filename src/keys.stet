@@ -31,7 +31,10 @@ pub fn handle(edit app: App) {
   if is_typed('?') { app.screen = :help }
   if is_typed('v') { app.screen = :card }
   if is_typed('T') { app.screen = :retitling("") }
-  if is_typed('q') { ui.quit() }
+  if is_typed('S') or ui.is_pressed(:char('s'), mods: :ctrl) { _ = app.save() }
+  if is_typed('q') {
+    if app.has_unsaved_changes() { app.screen = :quitting } else { ui.quit() }
+  }
 }
 
 fn handle_editing(edit app: App) {

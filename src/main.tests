@@ -1,28 +1,62 @@
 // These tests run the real main on a fake terminal. Time is simulated, so waiting takes no time.
 import sockets { FakeSignals }
-import system { FakeEnv, FakeLog, FakeStdin, FakeStdout }
+import system { FakeDisk, FakeEnv, FakeLog, FakeStdin, FakeStdout }
 import unix { FakeTerminal }
 
 with Env = FakeEnv.new(),
+  Fs, Disk, FileInfo, FileControl = FakeDisk.new(),
   Log = FakeLog.new(),
   Signals = FakeSignals.new(),
   Stdin = FakeStdin { input: [], stays_open: true },
   Stdout, Console = FakeStdout.new(),
   Terminal = FakeTerminal.new()
 
-test "q quits, and the terminal is put back" {
-  // If the q were lost, the program would rightly keep running.
-  run_as_written()
-  Stdin.after(1s, "s")
-  Stdin.after(2s, "q")
-  expect main() == 0 and Terminal.mode is :normal
-  expect Stdout.out.contains("Neighbors swing")
+// Types each group of keys a second after the one before, and returns main's exit code.
+fn run_typing(groups: [Str]) -> u8 {
+  run_as_written()  // If a key were lost, the program would rightly keep running.
+  for index, keys in groups { Stdin.after(1s * (index + 1), keys) }
+  main()
 }
 
-test "Ctrl-C isn't a success" {
-  run_as_written()
-  Stdin.after(1s, "\x03")
-  expect main() == 130
+fn calls_in(name: Str) -> List<Text> {
+  card.read(Fs.files[name].utf8_lossy()).figures.map(figure => figure.call())
+}
+
+test "the first run shows a sample that works, and leaves no file and the terminal as it was" {
+  expect run_typing(["q"]) == 0 and Terminal.mode is :normal and Fs.files.is_empty()
+  expect Stdout.out.contains("First Night") and Stdout.out.contains("No warnings")
+  expect card.write(card.read(sample_card)) == sample_card
+}
+
+test "a dance that's full of warnings is saved, opened again and edited" {
+  Env.arguments = ["reel.txt"]
+  expect run_typing(["hay", "S", "q"]) == 0
+  expect Fs.files["reel.txt"].contains("out of reach")
+  expect run_typing(["G\x7fl", "q", "y"]) == 0
+  expect calls_in("reel.txt")
+    == ["Robins chain", "Neighbors allemande right 1 1/2", "Long lines forward and back"]
+}
+
+test "quitting asks before it throws work away" {
+  expect run_typing(["Ns", "q", "\x1b", "S", "c", "q", "n"]) == 0
+  expect calls_in("dance.txt") == ["Neighbors swing"]
+}
+
+test "if the disk is full, the program says so and stays open" {
+  Fs.free_bytes = 0
+  expect run_typing(["Ns", "q", "y", "t", "\x03"]) == 130
+  expect Stdout.out.contains("Not saved") and Stdout.out.contains("(4) Partners California twirl")
+}
+
+test "Ctrl-C prints unsaved work, and doesn't touch the file" {
+  expect run_typing(["Ns", "\x03"]) == 130 and Fs.files.is_empty()
+  expect Stdout.out.contains("A1   (8) Neighbors swing")
+}
+
+test "a file that isn't a card is refused and left alone" {
+  Fs.files["dance.txt"] = copy "milk\neggs\n".bytes
+  expect run_typing(["S", "q"]) == 1 and Fs.files["dance.txt"] == "milk\neggs\n"
+  expect Log.lines.any(line => line.contains("line 2 of the card"))
 }
 
 test "the terminal is put back after SIGTERM" {

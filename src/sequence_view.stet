@@ -13,9 +13,14 @@ const roomy_columns = 60
 const call_column = 4
 
 pub fn show(app: App, walked: Walkthrough, found: [Warning]) {
-  ui.panel("{app.dance().title} · {walked.beats}/{tune_beats} beats", height: :fill, () => {
-    ui.canvas((edit frame) => draw(edit frame, app, walked, found))
-  })
+  unsaved = if app.has_unsaved_changes() { " · unsaved" } else { "" }
+  ui.panel(
+    "{app.dance().title} · {walked.beats}/{tune_beats} beats{unsaved}",
+    height: :fill,
+    () => {
+      ui.canvas((edit frame) => draw(edit frame, app, walked, found))
+    },
+  )
 }
 
 fn draw(edit frame: Frame, app: App, walked: Walkthrough, found: [Warning]) {

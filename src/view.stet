@@ -32,6 +32,10 @@ pub fn show(edit app: App) {
       main_screen(app)
       title_dialog(edit app)
     }
+    :quitting => {
+      main_screen(app)
+      quit_dialog(edit app)
+    }
   }
 }
 
@@ -73,5 +77,17 @@ fn title_dialog(edit app: App) {
 
     ui.label("Enter accepts it, and Esc cancels.", style: Style { dim: true })
     if ui.is_pressed(:escape) { app.screen = :composing }
+  })
+}
+
+fn quit_dialog(edit app: App) {
+  ui.dialog("quit", "Save the dance before you go?", () => {
+    if ui.is_pressed(:char('y'), help: "save and quit") {
+      if app.save() { ui.quit() } else { app.screen = :composing }
+    }
+
+    if ui.is_pressed(:char('n'), help: "discard") { ui.quit() }
+    if ui.is_pressed(:escape, help: "stay") { app.screen = :composing }
+    ui.key_help()
   })
 }

@@ -1,8 +1,12 @@
 // A Session runs the view with no terminal.
+import system { FakeDisk }
 import unicode
+import ./card_file { CardFile }
 import ./dance { Dance }
 import ./figures { Kind }
 import ./repertoire
+
+with Fs, Disk, FileInfo, FileControl = FakeDisk.new()
 
 const right = "\x1b[C"
 const left = "\x1b[D"
@@ -10,7 +14,7 @@ const left = "\x1b[D"
 type Rig { app: App, session: ui.Session }
 
 fn Rig.new(take opened: Dance, size: (Int, Int) = (80, 24)) -> Rig {
-  Rig { app: App.new(opened), session: ui.Session.new(size) }
+  Rig { app: App.new(CardFile { path: "dance.txt", saved: opened }), session: ui.Session.new(size) }
 }
 
 fn Rig.screen(edit self) -> Text {

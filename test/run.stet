@@ -29,9 +29,13 @@ fn main() {
   :started(child) = exec.start(program, options) else panic("it didn't start")
   terminal = Exec.stream(child, :input) else panic("it has no terminal")
   var screen = tui.Pane.new(80, 24, 0)
-  wait_for(terminal, edit screen, "swing")
-  terminal.add("s".bytes)
-  wait_for(terminal, edit screen, "Neighbors swing")
+  wait_for(terminal, edit screen, "First Night")
+  terminal.add(" ".bytes)
+  wait_for(terminal, edit screen, "beat 2,")
+  terminal.add("gh".bytes)
+  wait_for(terminal, edit screen, "Robin 1 is out of reach")
+  terminal.add("S".bytes)
+  wait_for(terminal, edit screen, "Saved the calling card in dance.txt")
   terminal.add("q".bytes)
 
   // Read to the end, since it can't end while the terminal's buffer is full.
