@@ -26,7 +26,7 @@ pub fn write(written: Dance) -> Text {
     card.add("{row.heading()}  {entry}\n")
   }
 
-  card.add(remark(walked.end.verdict()))
+  card.add(remark(walked.verdict()))
   for warning in warnings.find(walked) { card.add(remark("Warning. {warning.text()}")) }
   card
 }

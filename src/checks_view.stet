@@ -46,9 +46,13 @@ fn verdict(walked: Walkthrough) -> Run {
     return Run { text: "Press a figure's key to begin, such as b and then s." }
   }
 
-  if walked.end.has_progressed() {
-    Run { text: "✓ {walked.end.verdict()}", style: Style { color: :green } }
+  (mark, color): (Str, tui.Color) = if not walked.end.has_progressed() {
+    ("✗", :red)
+  } else if walked.undanced() > 0 {
+    ("?", :yellow)
   } else {
-    Run { text: "✗ {walked.end.verdict()}", style: Style { color: :red } }
+    ("✓", :green)
   }
+
+  Run { text: "{mark} {walked.verdict()}", style: Style { color } }
 }

@@ -153,7 +153,7 @@ test "Tab brings each warning into view in turn, and selects its figure" {
 test "a warning about all four dancers is shown in full, under the verdict" {
   var rig = Rig(Dance {})
   screen = left_side(rig.press("lllaaw"))
-  expect screen.contains(rig.app.walked().end.verdict())
+  expect screen.contains(rig.app.walked().verdict())
   expect screen.contains("Beat 33 (B1:1): Lark 1's right hand is busy with Robin 2;")
   expect screen.contains("Robin 2's right hand is busy with Lark 1.")
 }

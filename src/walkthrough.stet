@@ -12,6 +12,14 @@ pub fn Step.after(self) -> Standing { @before.after(@figure) }
 
 pub data Walkthrough { steps: List<Step>, beats: Size, end: Standing }
 
+pub fn Walkthrough.undanced(self) -> Size { @steps.count(step => not step.is_danced()) }
+
+// A dance can progress by luck while figures are out of reach, so the verdict owns up to those.
+pub fn Walkthrough.verdict(self) -> Text {
+  if @undanced() == 0 or not @end.has_progressed() { return @end.verdict() }
+  "Progresses, but with {@undanced().with_noun("figure", "figures")} out of reach and not danced."
+}
+
 pub fn walk(figures: [Figure]) -> Walkthrough {
   // Every figure is walked, in order, from where and when the one before it ended.
   claim result.steps.size == figures.size

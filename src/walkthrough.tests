@@ -1,6 +1,6 @@
 import ./repertoire { figure, with_next }
 
-fn verdict(dance: [Figure]) -> Text { walk(dance).end.verdict() }
+fn verdict(dance: [Figure]) -> Text { walk(dance).verdict() }
 
 test "well-known dances progress" {
   walked = walk(repertoire.all()[each(0..4)])
@@ -16,6 +16,7 @@ test "a quarter turn too many spoils a dance" {
 }
 
 test verdict {
+  [figure(8, :chain(:robin)), figure(8, :swing(:neighbors))] => "Progresses, but with 1 figure out of reach and not danced."
   []                             => "Doesn't progress: everyone ends where they began."
   [figure(4, :circle(:left, 2))] => "Doesn't progress: everyone ends on the wrong side."
   [figure(8, :swing(:neighbors)), figure(4, :allemande(:ones, :right, 1))] => "Doesn't progress: Lark 1 and Robin 1 end on the wrong side."
