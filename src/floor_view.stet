@@ -13,6 +13,9 @@ import ./walkthrough { Walkthrough }
 const couple_colors: [tui.Color; 6] = [:cyan, :yellow, :green, :magenta, :blue, :white]
 const arrows = ["→", "↘", "↓", "↙", "←", "↖", "↑", "↗"]
 
+// The middle of a cell is on the edge between two dots, where rounding would make lines wobble.
+const within_cell = 0.55
+
 // Turns a place in the hall into a position in the frame.
 data Camera { top_middle: Point, scale: Point }
 
@@ -26,7 +29,7 @@ fn Camera.new(frame: Frame, couples: Int) -> Camera {
   across = ((F64(frame.columns) - 4.0) / 4.0).clamp(1.0, 3.0 * max(down, 2.0))
   margin = ((F64(frame.rows) - length * down) / 2.0).floor()
   Camera {
-    top_middle: Point { x: F64(frame.columns / 2) + 0.5, y: margin + 0.5 },
+    top_middle: Point { x: F64(frame.columns / 2) + within_cell, y: margin + within_cell },
     scale: Point { x: across.floor(), y: down },
   }
 }
