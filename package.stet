@@ -4,3 +4,7 @@ stet 55 sha384:26ddffcae810c9e652173bd82c143449b901fbec22662ef3d37be99e9c436ea6b
 limits src/main.stet
   may edit args, dance.txt
   only src/card_file may use files
+
+// The script writes a long card for the built program to open.
+limits test/run.stet
+  only test/run may use files

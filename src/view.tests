@@ -180,3 +180,32 @@ test "a title is typed without its letters being taken as figures, and heads the
     and rig.press("T \r").contains("Squash · 8/64")
   expect rig.press("v").contains("A1   (8) Neighbors swing") and rig.screen().contains("Squash")
 }
+
+// Every key of the main screen but q, with Esc to leave the pages and dialogs.
+const all_keys: List<Text> = "sbcahdxlyrpoetz+-wm[]njkJKgGuUNT\x7f \r\t,.fCv?S\x1b".char_list()
+    .map(char => "{char}")
+  + [left, right]
+
+type Choices = List<u8> where it.size <= 60
+
+test "whatever has been pressed, a figure can be inserted and the dance saved" (choices: Choices) {
+  var rig = baby_rose()
+  for choice in choices {
+    _ = rig.press(all_keys[choice % all_keys.size])
+    if choice >= 192 { _ = rig.wait(1) }
+
+    // The floor shows the figure that's selected.
+    expect (rig.app.now.step_index(rig.app.walked()) else -1) + 1 == rig.app.cursor()
+  }
+
+  _ = rig.press("\x1b")
+  count = rig.app.dance().figures.size
+  _ = rig.press("hS")
+  expect rig.app.dance().figures.size == count + 1
+  expect card.read(Fs.files["dance.txt"].utf8_lossy()) == rig.app.dance()
+}
+
+test "a screen of any size can be drawn" (columns: u8, rows: u8) {
+  var rig = Rig(Dance { figures: repertoire.baby_rose() }, (Int(columns), Int(rows)))
+  for typed in ["", "jjjh", "C.", "v", "\x1b", "?", "\x1b", "q"] { _ = rig.press(typed) }
+}

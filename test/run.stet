@@ -1,7 +1,6 @@
 // Types into the built program, PROGRAM, on a terminal of its own, and checks what it draws.
-//
-// Keep this to starting, a key or two and quitting. Test whole screens with a ui.Session.
 import exec
+import io
 import net
 import settings
 import tasks
@@ -10,12 +9,13 @@ import extra/tui
 // Plays the program's output on `screen`, which is a terminal emulator, until that shows `text`.
 fn wait_for(terminal: net.Conn, edit screen: tui.Pane, text: Str) {
   while not screen.frame(0).text().contains(text) {
-    output = tasks.limit_waits(10s, () => terminal.next()) catch _ { none }
+    output = tasks.limit_waits(30s, () => terminal.next()) catch _ { none }
     _ = screen.push(output else panic("it didn't show {text}, but {screen.frame(0).text()}"))
   }
 }
 
-fn main() {
+// Runs the program once. Each exchange is some keys, and what they have to bring to the screen.
+fn converse(exchanges: [(Str, Str)]) {
   program = settings.program("PROGRAM") else panic("PROGRAM isn't set")
   options = exec.Start {
     input: :terminal,
@@ -25,20 +25,31 @@ fn main() {
     input_permit: exec.any_input(),
   }
 
-  // To pass arguments, write "{program} ARG" in place of `program`.
   :started(child) = exec.start(program, options) else panic("it didn't start")
   terminal = Exec.stream(child, :input) else panic("it has no terminal")
   var screen = tui.Pane.new(80, 24, 0)
-  wait_for(terminal, edit screen, "First Night")
-  terminal.add(" ".bytes)
-  wait_for(terminal, edit screen, "beat 2,")
-  terminal.add("gh".bytes)
-  wait_for(terminal, edit screen, "Robin 1 is out of reach")
-  terminal.add("S".bytes)
-  wait_for(terminal, edit screen, "Saved the calling card in dance.txt")
+  wait_for(terminal, edit screen, "Take hands four")
+  for (keys, expected) in exchanges {
+    terminal.add(keys.bytes)
+    wait_for(terminal, edit screen, expected)
+  }
+
   terminal.add("q".bytes)
 
   // Read to the end, since it can't end while the terminal's buffer is full.
-  while tasks.limit_waits(10s, () => terminal.next()) is not none {}
+  while tasks.limit_waits(30s, () => terminal.next()) is not none {}
   if not exec.wait_for_end(child) is :exited(0) { panic("it didn't end cleanly") }
+}
+
+fn main() {
+  converse([
+    (" ", "Round 1/8, beat"),
+    ("gh", "Robin 1 is out of reach"),
+    ("S", "Saved the calling card in dance.txt"),
+  ])
+  converse([("j", "First Night · 72/64 beats")])
+
+  // A dance has no limit on its length, and this is a thousand times a real one.
+  io.save("dance.txt", "Long\nDuple improper contra\n" + "(7) Robins chain\n".repeat(10_000))
+  converse([("G", "beat 70000"), ("tS", "Saved the calling card")])
 }
