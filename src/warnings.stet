@@ -16,17 +16,52 @@ pub fn Warning.text(self) -> Text { "{timing.beat_name(@elapsed)}: {@detail}" }
 
 // Returns the warnings figure by figure, and then any about the whole dance.
 pub fn find(walked: Walkthrough) -> List<Warning> {
+  // No trouble goes without a warning, on the first beat of its figure.
+  claim every index in 0..walked.steps.size { is_reported(walked, index, result) }
+  claim if walked.beats != 64 { result.any(warning => warning.figure is none) }
+
   var found = List<Warning>()
-  for index, step in walked.steps {
-    if reach_warning(step, index) is some(warning) { found.push(warning) }
-    if hands_warning(walked, index) is some(warning) { found.push(warning) }
-    for fault in timing.awkwardness(step.figure, step.start) {
-      found.push(timing_warning(step, index, fault))
-    }
+  for index in 0..walked.steps.size {
+    invariant every earlier in 0..index { is_reported(walked, earlier, found) }
+
+    found.append(find_for_step(walked, index))
   }
 
   if length_warning(walked.beats) is some(warning) { found.push(warning) }
   found
+}
+
+spec fn is_reported(walked: Walkthrough, index: Size, found: [Warning]) -> Bool {
+  step = walked.steps[index]
+  (step.is_danced() or has_warning(found, :reach, index, step.start))
+    and (not has_busy_hand(walked, index) or has_warning(found, :hands, index, step.start))
+    and (timing.awkwardness(step.figure, step.start).is_empty()
+      or has_warning(found, :timing, index, step.start))
+}
+
+spec fn has_busy_hand(walked: Walkthrough, index: Size) -> Bool {
+  handover_to(walked, index) is some(handover)
+    and any part in Part.all { handover.busy(part) is not none }
+}
+
+spec fn has_warning(found: [Warning], topic: Topic, index: Size, elapsed: Int) -> Bool {
+  found.any(
+    warning => warning.topic == topic
+      and warning.figure == some(index)
+      and warning.elapsed == elapsed
+  )
+}
+
+fn find_for_step(walked: Walkthrough, index: Size) -> List<Warning> {
+  require index < walked.steps.size
+  claim is_reported(walked, index, result)
+
+  step = walked.steps[index]
+  var found = List<Warning>()
+  if reach_warning(step, index) is some(warning) { found.push(warning) }
+  if hands_warning(walked, index) is some(warning) { found.push(warning) }
+  found
+    + timing.awkwardness(step.figure, step.start).map(fault => timing_warning(step, index, fault))
 }
 
 fn reach_warning(step: Step, index: Size) -> Warning? {
@@ -82,6 +117,9 @@ fn handover_to(walked: Walkthrough, index: Size) -> Handover? {
 }
 
 fn hands_warning(walked: Walkthrough, index: Size) -> Warning? {
+  require index < walked.steps.size
+  claim (result is not none) == has_busy_hand(walked, index)
+
   step = walked.steps[index]
   handover = try handover_to(walked, index)
 
