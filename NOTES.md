@@ -13,3 +13,17 @@
 5. No warning ever stops me from editing or saving.
 6. A couple that reaches the end waits out one round, crosses over and comes back in the other way.
 7. A card that I saved opens as the same dance, and my work isn't thrown away unless I say so.
+
+## Other rules
+- Turning on the spot is free, so the way that a dancer faces never causes a warning or spoils a progression.
+- Only an allemande, a star, a swing or a California twirl leaves a hand busy. Only an allemande, a star, a chain or a twirl needs one at once. The same hand may stay with the same person.
+- A figure with a busy hand is still danced. A pause, or sitting a figure out, frees the hand.
+- Hands are also checked from the last figure into the first, once a dance fills the tune and progresses.
+- Warnings name the dancers of couple 1's hands four in the first round: couples 1 and 2, and then 1 and 4 once they've moved on. Every other hands four has the same trouble.
+- The next neighbors are in reach once both couples have passed each other. From then on, "neighbors" and "next neighbors" both mean them, for the rest of the round.
+- The verdict is taken after the last figure, even if that isn't beat 64, and the next round starts right then. If it progresses with figures left undanced, it says so.
+- A figure takes 1 to 64 beats, and goes round at most twice. A new swing after a balance is with the same person, for 12 beats.
+- Playing goes at 120 beats a minute, and stops when everyone is home, after two rounds for each couple. Editing or selecting a figure goes back to the first round.
+- Quitting with unsaved changes asks first. Ctrl-C or a signal leaves the file alone, and prints the unsaved card on the terminal.
+- A file with a line that isn't part of a card is refused, by that line's number, and left as it is.
+- A save replaces the file, even if something else has changed it since it was opened.
