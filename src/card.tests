@@ -71,6 +71,6 @@ test "a line that can't be read is refused by its number" {
   top = "Mine\nDuple improper contra\n\n"
   expect read(top + "(8) Mad robin") fails Unreadable { line_number: 4, problem: :unknown_call }
   expect read(
-    top + each("(0) Pause", "(65) Pause", "(8 Pause", "Call this one slowly")
+    top + each("(0) Pause", "(65) Pause", "(8 Pause", "(x) Pause", "Call this one slowly")
   ) fails Unreadable { line_number: 4, problem: :bad_beats }
 }

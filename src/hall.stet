@@ -45,10 +45,10 @@ pub fn post(couples: Couples, couple: Int, changes: Size) -> Post {
   current
 }
 
-pub data Spot { row: Int, line: Line }
+spec data Spot { row: Int, line: Line }
 
 // Where a dancer of this couple stands in the hall, when the hands fours are in this formation.
-pub fn Post.spot(self, role: Role, formation: Formation) -> Spot {
+spec fn Post.spot(self, role: Role, formation: Formation) -> Spot {
   corner = formation.corner(Part.of(role, @is_one))
   Spot { row: @upper_row() + Int(corner.row), line: corner.line }
 }

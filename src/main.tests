@@ -59,6 +59,12 @@ test "a file that isn't a card is refused and left alone" {
   expect Log.lines.any(line => line.contains("line 2 of the card"))
 }
 
+test "a card that can't be read isn't taken for a missing one" {
+  Fs.files["dance.txt"] = [0xff]
+  expect run_typing(["S", "q"]) == 1 and Fs.files["dance.txt"] == [0xff]
+  expect Log.lines.any(line => line.contains("can't open the card"))
+}
+
 test "the terminal is put back after SIGTERM" {
   run_as_written()  // If the signal were lost, the program would rightly keep running.
   Signals.after(1s, :term)

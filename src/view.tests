@@ -111,6 +111,7 @@ test "a dancer can be followed down the hall, out at the end and back" {
   expect rig.press(".").contains("Robin 1 is a two, going up")
   expect rig.press("...").contains("Robin 1 waits at the top")
   expect rig.press(".").contains("That's the last round")
+  expect rig.press(",").contains("Round 7/8")
 }
 
 test "the hall can have more couples" {
