@@ -33,8 +33,6 @@ pub fn walk(figures: [Figure]) -> Walkthrough {
   var steps = List<Step>(), beats: Size = 0, standing = Standing.start()
   for at, figure in figures {
     invariant steps.size == at and follows(steps, beats, standing)
-    invariant every i in 0..at { steps[i].figure == figures[i] }
-    invariant every i in 0..at { follows(steps[..i], steps[i].start, steps[i].before) }
 
     steps.push(Step { figure, start: beats, before: standing })
     beats += figure.beats

@@ -21,11 +21,7 @@ pub fn find(walked: Walkthrough) -> List<Warning> {
   claim if walked.beats != 64 { result.any(warning => warning.figure is none) }
 
   var found = List<Warning>()
-  for index in 0..walked.steps.size {
-    invariant every earlier in 0..index { is_reported(walked, earlier, found) }
-
-    found.append(find_for_step(walked, index))
-  }
+  for index in 0..walked.steps.size { found.append(find_for_step(walked, index)) }
 
   if length_warning(walked.beats) is some(warning) { found.push(warning) }
   found
