@@ -67,11 +67,18 @@ fn App.show_selected(edit self) {
 }
 
 pub fn App.select(edit self, cursor: Int) {
+  claim @dance() == old @dance()
+  claim if 0 <= cursor <= @dance().figures.size { @cursor() == cursor }
+
   @editor.select(cursor)
   @show_selected()
 }
 
 pub fn App.apply(edit self, change: Edit) {
+  // The edit is made just as the editor would make it, whatever else is true of the dance.
+  claim @editor.draft == (old @editor.draft.edited(change) else old @editor.draft)
+  claim if @editor.draft != old @editor.draft { @editor.previous() == old @editor.draft }
+
   if not @editor.apply(change) {
     @notice = if @editor.draft.selected() is some(figure) {
       "{figure.call()} can't change that way."
@@ -88,6 +95,10 @@ pub fn App.apply(edit self, change: Edit) {
 
 // A blank title leaves the old one.
 pub fn App.finish_retitling(edit self) {
+  claim if old @screen is :retitling(typed) and dance.title_from(typed) is some(title) {
+    @dance() == Dance { title, figures: old @dance().figures }
+  }
+
   if @screen is :retitling(typed) and dance.title_from(typed) is some(title) {
     @apply(:retitle(title))
   }
@@ -96,10 +107,14 @@ pub fn App.finish_retitling(edit self) {
 }
 
 pub fn App.undo(edit self) {
+  claim @editor.draft == (old @editor.previous() else old @editor.draft)
+
   if @editor.undo() { @show_selected() } else { @notice = "There's nothing to undo." }
 }
 
 pub fn App.redo(edit self) {
+  claim @editor.draft == (old @editor.next() else old @editor.draft)
+
   if @editor.redo() { @show_selected() } else { @notice = "There's nothing to redo." }
 }
 

@@ -22,7 +22,7 @@ pub type Edit =
 pub fn Draft.selected(self) -> Figure? { @dance.figures.get(@cursor - 1) }
 
 // Returns the draft after the edit, or none if there's nothing for the edit to change.
-fn Draft.edited(self, change: Edit) -> Draft? {
+pub fn Draft.edited(self, change: Edit) -> Draft? {
   // Any figure can go anywhere, and the figures around it are kept.
   claim if change is :insert(kind) {
     result is some(draft)
@@ -34,6 +34,37 @@ fn Draft.edited(self, change: Edit) -> Draft? {
   claim if change is :remove and @cursor > 0 {
     result is some(draft)
       and draft.dance.figures == @dance.figures[..@cursor - 1] + @dance.figures[@cursor..]
+  }
+
+  // Any figure can trade places with the one above or below it, and stays selected.
+  claim if change is :move_up and @cursor > 1 {
+    result is some(draft)
+      and draft.cursor == @cursor - 1
+      and is_swapped(@dance, draft.dance, @cursor - 2)
+  }
+
+  claim if change is :move_down and 0 < @cursor < @dance.figures.size {
+    result is some(draft)
+      and draft.cursor == @cursor + 1
+      and is_swapped(@dance, draft.dance, @cursor - 1)
+  }
+
+  // Whether a figure can be adjusted depends on that figure alone, and no other changes with it.
+  claim if change is :revise(revision)
+      and @selected() is some(figure)
+      and revisions.revised(figure, revision) is some(revised) {
+    result is some(draft)
+      and draft.dance.figures
+        == @dance.figures[..@cursor - 1] + [revised] + @dance.figures[@cursor..]
+  }
+
+  claim if change is :retitle(title) {
+    result is some(draft) and draft.dance == Dance { title, figures: @dance.figures }
+  }
+
+  claim if change is :clear { result is some(draft) and draft.dance == Dance {} }
+  claim if change is not :retitle(_) | :clear and result is some(draft) {
+    draft.dance.title == @dance.title
   }
 
   var dance = @dance, cursor = @cursor
@@ -68,6 +99,14 @@ fn Draft.edited(self, change: Edit) -> Draft? {
   Draft { dance, cursor }
 }
 
+// Whether the figure at `upper` and the one below it have traded places, and no others have moved.
+spec fn is_swapped(before: Dance, after: Dance, upper: Int) -> Bool {
+  after.figures.size == before.figures.size and every i in 0..before.figures.size {
+    after.figures.get(i)
+      == before.figures.get(if i == upper { i + 1 } else if i == upper + 1 { upper } else { i })
+  }
+}
+
 pub type Editor {
   pub readonly draft: Draft,
   undone: List<Frozen<Draft>> = [],
@@ -76,10 +115,15 @@ pub type Editor {
 
 pub fn Editor.new(take dance: Dance) -> Editor { Editor { draft: Draft { dance, cursor: 0 } } }
 
+// The drafts that undo and redo would bring back.
+pub spec fn Editor.previous(self) -> Draft? { (try @earlier.last()).value }
+pub spec fn Editor.next(self) -> Draft? { (try @undone.last()).value }
+
 // Returns false if there's nothing for the edit to change.
 pub fn Editor.apply(edit self, change: Edit) -> Bool {
   claim result == (old @draft.edited(change) is not none)
   claim @draft == (old @draft.edited(change) else old @draft)
+  claim if result { @previous() == old @draft }
 
   edited = @draft.edited(change) else return false
   @earlier.push(Frozen.of(replace(edit @draft, edited)))
@@ -93,12 +137,18 @@ pub fn Editor.select(edit self, cursor: Int) {
 }
 
 pub fn Editor.undo(edit self) -> Bool {
+  claim @draft == (old @previous() else old @draft)
+  claim if result { @next() == old @draft }
+
   restored = @earlier.pop() else return false
   @undone.push(Frozen.of(replace(edit @draft, restored.value)))
   true
 }
 
 pub fn Editor.redo(edit self) -> Bool {
+  claim @draft == (old @next() else old @draft)
+  claim if result { @previous() == old @draft }
+
   restored = @undone.pop() else return false
   @earlier.push(Frozen.of(replace(edit @draft, restored.value)))
   true

@@ -21,6 +21,12 @@ const edit_keys: List<(Char, Edit)> = [
 fn is_typed(char: Char) -> Bool { ui.is_pressed(:char(char)) }
 
 pub fn handle(edit app: App) {
+  claim handle_editing called
+  claim is_typed('S') called
+  claim after is_typed(char) returned true {
+    if char == 'S' { App.save called }
+  }
+
   ui.intercept_keys(_ => {
     app.notice.clear()
     false
@@ -38,6 +44,31 @@ pub fn handle(edit app: App) {
 }
 
 fn handle_editing(edit app: App) {
+  // A key that edits always reaches the editor.
+  claim after is_typed(char) returned true {
+    every kind in Kind.all {
+      if kind.key == char { App.apply(_, :insert(kind)) called }
+    }
+  }
+
+  claim after is_typed(char) returned true {
+    every bound in edit_keys {
+      if bound.0 == char { App.apply(_, bound.1) called }
+    }
+  }
+
+  claim after ui.is_pressed(key: pressed) returned true {
+    if pressed is :backspace | :delete { App.apply(_, :remove) called }
+  }
+
+  claim after is_typed(char) returned true {
+    if char == 'u' { App.undo called }
+  }
+
+  claim after is_typed(char) returned true {
+    if char == 'U' { App.redo called }
+  }
+
   for kind in Kind.all {
     if is_typed(kind.key) { app.apply(:insert(kind)) }
   }

@@ -3,8 +3,10 @@ import system { FakeDisk }
 import unicode
 import ./card_file { CardFile }
 import ./dance { Dance }
-import ./figures { Kind }
-import ./repertoire
+import ./figures { Figure, Kind }
+import ./repertoire { figure }
+import ./revisions
+import ./walkthrough
 
 with Fs, Disk, FileInfo, FileControl = FakeDisk.new()
 
@@ -204,6 +206,101 @@ test "whatever has been pressed, a figure can be inserted and the dance saved" (
   _ = rig.press("hS")
   expect rig.app.dance().figures.size == count + 1
   expect card.read(Fs.files["dance.txt"].utf8_lossy()) == rig.app.dance()
+}
+
+// The figures and the cursor, as the page of help says that the keys change them.
+data Listing { figures: List<Figure>, cursor: Int }
+
+fn Listing.after(self, key: Char) -> Listing {
+  (above, below) = (@figures[..@cursor], @figures[@cursor..])
+  if Kind.all.first_where(kind => kind.key == key) is some(kind) {
+    return Listing {
+      figures: above + [kind.figure_after(above.last())] + below,
+      cursor: @cursor + 1,
+    }
+  }
+
+  if key == 'j' {
+    return Listing { ..self, cursor: min(@cursor + 1, @figures.size) }
+  }
+
+  if key == 'N' { return Listing { figures: [], cursor: 0 } }
+  selected = above.last() else return self
+  earlier = above[..above.size - 1]
+  match key {
+    'k' => Listing { ..self, cursor: @cursor - 1 }
+    '\x7f' => Listing { figures: earlier + below, cursor: @cursor - 1 }
+    'K' if earlier.last() is some(other) => Listing {
+      figures: earlier[..earlier.size - 1] + [selected, other] + below,
+      cursor: @cursor - 1,
+    }
+    'J' if below.first() is some(other) => Listing {
+      figures: earlier + [other, selected] + below[1..],
+      cursor: @cursor + 1,
+    }
+    'K' | 'J' => self
+    else => {
+      revised = revisions.revised(selected, revision_for(key)) else selected
+      Listing { ..self, figures: earlier + [revised] + below }
+    }
+  }
+}
+
+fn revision_for(key: Char) -> revisions.Revision {
+  match key {
+    '+' | '=' => :longer
+    '-' => :shorter
+    'w' => :other_dancers
+    'm' => :mirrored
+    ']' => :further
+    '[' => :less_far
+    'n' => :with_next
+    else => panic("that key doesn't adjust a figure")
+  }
+}
+
+const editing_keys: List<Char> = "jkJK\x7f+=-wm[]nNsbcahdxlyrpoetz".char_list()
+
+// Presses the keys, and checks the dance after each against a plain list. Then it saves.
+fn expect_edits(take opened: List<Figure>, keys: [Char]) {
+  var rig = Rig(Dance { figures: opened }), model = Listing { figures: opened, cursor: 0 }
+  for key in keys {
+    _ = rig.press("{key}")
+    model = model.after(key)
+    expect Listing { figures: rig.app.dance().figures, cursor: rig.app.cursor() } == model
+  }
+
+  _ = rig.press("S")
+  expect card.read(Fs.files["dance.txt"].utf8_lossy()).figures == model.figures
+}
+
+// This has a warning of every kind, and doesn't progress.
+fn troubled() -> List<Figure> {
+  [
+    figure(3, :swing(:partners)),
+    figure(20, :star(:right, 4)),
+    figure(8, :allemande(:ones, :right, 2)),
+    figure(4, :balance_ring),
+  ]
+}
+
+test "every editing key works on every figure of a dance that's full of warnings" {
+  found = warnings.find(walkthrough.walk(troubled()))
+  expect warnings.Topic.all.all(topic => found.any(warning => warning.topic == topic))
+  expect_edits(troubled(), List.filled(each(0..=4), 'j') + [each(editing_keys)])
+}
+
+test "the keys edit any dance as they would a plain list" (opened: List<Figure>, choices: Choices) {
+  expect_edits(opened, choices.map(choice => editing_keys[choice % editing_keys.size]))
+}
+
+test "undo, redo and a new title work on a dance that's full of warnings" {
+  var rig = Rig(Dance { figures: troubled() })
+  _ = rig.press("j\x1b[3~u")
+  expect rig.app.dance().figures == troubled()
+  _ = rig.press("UTKnot\r\x13")
+  expect card.read(Fs.files["dance.txt"].utf8_lossy())
+    == Dance { title: "Knot", figures: troubled()[1..] }
 }
 
 test "a screen of any size can be drawn" (columns: u8, rows: u8) {
