@@ -42,6 +42,17 @@ fn title(count: Size) -> Text {
 }
 
 fn verdict(walked: Walkthrough) -> Run {
+  // The green tick is for a dance that progresses with every figure danced, and for no other.
+  spec is_sound = walked.end.has_progressed() and every step in walked.steps { step.is_danced() }
+  claim if walked.steps.size > 0 {
+    result.text.starts_with("✓") == is_sound and (result.style.color is :green) == is_sound
+  }
+
+  claim if walked.steps.size > 0 {
+    result.text.starts_with("✗") == not walked.end.has_progressed()
+      and result.text.ends_with(walked.verdict())
+  }
+
   if walked.steps.is_empty() {
     return Run { text: "Press a figure's key to begin, such as b and then s." }
   }

@@ -85,6 +85,8 @@ pub fn Standing.names(self, parts: [Part]) -> Text {
 }
 
 pub fn Standing.verdict(self) -> Text {
+  claim result.starts_with(if @has_progressed() { "Progresses:" } else { "Doesn't progress:" })
+
   if @has_progressed() {
     return "Progresses: each couple ends one place along, on the proper sides, with new neighbors."
   }

@@ -60,8 +60,9 @@ test "a key inserts its figure" {
 }
 
 test "the verdict follows the dancers" {
-  expect screen_after("l").contains("Doesn't progress")
-  expect screen_after("s").contains("Progresses")
+  expect screen_after("l").contains("✗ Doesn't progress")
+  expect screen_after("s").contains("✓ Progresses:")
+  expect screen_after("hs").contains("? Progresses, but with 1 figure out of reach")
 }
 
 test "warnings are shown" { expect screen_after("h").contains("Robin 1 is out of reach") }

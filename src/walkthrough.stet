@@ -16,6 +16,10 @@ pub fn Walkthrough.undanced(self) -> Size { @steps.count(step => not step.is_dan
 
 // A dance can progress by luck while figures are out of reach, so the verdict owns up to those.
 pub fn Walkthrough.verdict(self) -> Text {
+  claim result.starts_with("Progresses") == @end.has_progressed()
+  claim result.starts_with("Progresses, but")
+    == (@end.has_progressed() and any step in @steps { not step.is_danced() })
+
   if @undanced() == 0 or not @end.has_progressed() { return @end.verdict() }
   "Progresses, but with {@undanced().with_noun("figure", "figures")} out of reach and not danced."
 }

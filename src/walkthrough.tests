@@ -23,6 +23,12 @@ test verdict {
   [figure(8, :swing(:neighbors)), with_next(8, :swing(:neighbors))] => "Doesn't progress: everyone ends two places along."
 }
 
+test "after moving on, the verdict names the new neighbors" {
+  passed = [figure(2, :pass_through(:along))]
+  expect verdict(passed + [with_next(4, :allemande(:larks, :left, 1))])
+    == "Doesn't progress: Lark 1 and Lark 4 end two places along; Lark 1 and Lark 4 end on the wrong side."
+}
+
 test "the next neighbors are out of reach until the couples have passed" {
   walked = walk([with_next(8, :swing(:neighbors))])
   expect not walked.steps[0].is_danced() and walked.end == Standing.start()
