@@ -24,6 +24,9 @@ pub fn beat_name(elapsed: Size) -> Text { "Beat {elapsed + 1} ({place_in_tune(el
 pub data Comfort { fewest: Beats, most: Beats }
 
 pub fn comfort(move: Move) -> Comfort {
+  // Any figure can be given a length that's neither rushed nor drags, within one phrase.
+  claim result.fewest <= min(result.most, 16)
+
   (fewest, most) = match move {
     :swing(_) => (8, 16)
     :balance(_) | :balance_ring | :petronella => (4, 4)

@@ -12,13 +12,22 @@ pub type Topic = reach | hands | timing
 // `elapsed` counts the beats before the trouble. `figure` is none if it's about the whole dance.
 pub data Warning { topic: Topic, elapsed: Size, figure: Size?, detail: Text }
 
-pub fn Warning.text(self) -> Text { "{timing.beat_name(@elapsed)}: {@detail}" }
+pub fn Warning.text(self) -> Text {
+  claim result.starts_with("Beat {@elapsed + 1} (") and result.ends_with(@detail)
+
+  "{timing.beat_name(@elapsed)}: {@detail}"
+}
 
 // Returns the warnings figure by figure, and then any about the whole dance.
 pub fn find(walked: Walkthrough) -> List<Warning> {
   // No trouble goes without a warning, on the first beat of its figure.
   claim every index in 0..walked.steps.size { is_reported(walked, index, result) }
-  claim if walked.beats != 64 { result.any(warning => warning.figure is none) }
+  claim if walked.beats != 64 {
+    result.any(warning => warning.figure is none and warning.topic is :timing)
+  }
+
+  // There are no false alarms.
+  claim every warning in result { is_deserved(walked, warning) }
 
   var found = List<Warning>()
   for index in 0..walked.steps.size { found.append(find_for_step(walked, index)) }
@@ -31,8 +40,19 @@ spec fn is_reported(walked: Walkthrough, index: Size, found: [Warning]) -> Bool 
   step = walked.steps[index]
   (step.is_danced() or has_warning(found, :reach, index, step.start))
     and (not has_busy_hand(walked, index) or has_warning(found, :hands, index, step.start))
-    and (timing.awkwardness(step.figure, step.start).is_empty()
-      or has_warning(found, :timing, index, step.start))
+    and every fault in timing.awkwardness(step.figure, step.start) {
+      found.has(timing_warning(step, index, fault))
+    }
+}
+
+spec fn is_deserved(walked: Walkthrough, warning: Warning) -> Bool {
+  index = warning.figure else return walked.beats != 64
+  step = walked.steps.get(index) else return false
+  warning.elapsed == step.start and match warning.topic {
+    :reach => not step.is_danced()
+    :hands => has_busy_hand(walked, index)
+    :timing => not timing.awkwardness(step.figure, step.start).is_empty()
+  }
 }
 
 spec fn has_busy_hand(walked: Walkthrough, index: Size) -> Bool {
@@ -51,6 +71,7 @@ spec fn has_warning(found: [Warning], topic: Topic, index: Size, elapsed: Int) -
 fn find_for_step(walked: Walkthrough, index: Size) -> List<Warning> {
   require index < walked.steps.size
   claim is_reported(walked, index, result)
+  claim every warning in result { is_deserved(walked, warning) }
 
   step = walked.steps[index]
   var found = List<Warning>()
@@ -144,6 +165,14 @@ fn busy_text(standing: Standing, part: Part, hold: Hold, is_regrouped: Bool) -> 
 }
 
 fn timing_warning(step: Step, index: Size, fault: Awkwardness) -> Warning {
+  claim result.topic is :timing and result.figure == index and result.elapsed == step.start
+  claim result.detail.contains(match fault {
+    :rushed => "is rushed"
+    :drags => "drags"
+    :off_the_beat => "misses the strong beat"
+    :crosses_phrase => "past the end of its phrase"
+  })
+
   (call, beats) = (step.figure.call(), step.figure.beats.with_noun("beat", "beats"))
   usual = timing.comfort(step.figure.move).text()
   detail = match fault {
