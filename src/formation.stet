@@ -35,6 +35,19 @@ pub fn Part.counterpart(self) -> Part { Part.of(@role, not @is_one) }
 
 // Returns whom this dancer pairs up with, or none if they sit the figure out.
 pub fn Part.paired_with(self, who: Who) -> Part? {
+  claim (result is not none) == match who {
+    :neighbors | :partners => true
+    :larks => @role is :lark
+    :robins => @role is :robin
+    :ones => @is_one
+    :twos => not @is_one
+  }
+
+  claim if result is some(other) {
+    (other.role == @role) == (who is :larks | :robins)
+      and (other.is_one == @is_one) == (who is :partners | :ones | :twos)
+  }
+
   match who {
     :neighbors => @neighbor()
     :partners => @partner()

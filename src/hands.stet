@@ -9,6 +9,11 @@ pub type Grip = person(Part) | star
 pub data Hold { hand: Hand, grip: Grip }
 
 pub fn needed(move: Move, part: Part) -> Hold? {
+  // Whoever dances an allemande, a star, a chain or a twirl needs a hand at once, and nobody else.
+  claim (result is not none)
+    == (move is :allemande(_, _, _) | :star(_, _) | :chain(_) | :twirl and is_in(move, part))
+  claim if result is some(hold) { is_as_called(hold, move, part) }
+
   match move {
     :allemande(who, hand, _) => Hold { hand, grip: :person(try part.paired_with(who)) }
     :star(hand, _) => Hold { hand, grip: :star }
@@ -23,11 +28,39 @@ pub fn needed(move: Move, part: Part) -> Hold? {
 }
 
 pub fn kept(move: Move, part: Part) -> Hold? {
+  // Whoever dances an allemande, a star, a swing or a twirl has a hand left busy, and nobody else.
+  claim (result is not none)
+    == (move is :allemande(_, _, _) | :star(_, _) | :swing(_) | :twirl and is_in(move, part))
+  claim if result is some(hold) { is_as_called(hold, move, part) }
+
   match move {
     :allemande(_, _, _) | :star(_, _) | :twirl => needed(move, part)
     :swing(who) => Hold { hand: inside_hand(part), grip: :person(try part.paired_with(who)) }
     :chain(_) | :balance(_) | :balance_ring | :do_si_do(_, _) | :circle(_, _) => none
     :right_and_left | :hey(_, _) | :long_lines | :pass_through(_) | :petronella | :pause => none
+  }
+}
+
+// Whether this dancer is one of those whom the call names.
+spec fn is_in(move: Move, part: Part) -> Bool {
+  match move {
+    :allemande(who, _, _) | :swing(who) => part.paired_with(who) is not none
+    :chain(role) => part.role == role
+    else => true
+  }
+}
+
+// Whether this is the hand, and the person, that the help gives for the move.
+spec fn is_as_called(hold: Hold, move: Move, part: Part) -> Bool {
+  is_inside = (hold.hand is :right) == (part.role is :lark)
+  match (move, hold.grip) {
+    (:allemande(who, hand, _), :person(other)) =>
+      hold.hand == hand and part.paired_with(who) == other
+    (:star(hand, _), :star) => hold.hand == hand
+    (:swing(who), :person(other)) => is_inside and part.paired_with(who) == other
+    (:twirl, :person(other)) => is_inside and other == part.partner()
+    (:chain(_), :person(other)) => not is_inside and other == part.counterpart()
+    else => false
   }
 }
 
@@ -65,5 +98,12 @@ pub proof fn one_hand_serves_one_person(handover: Handover, part: Part) {
       and part.paired_with(second) is some(b)
       and a != b {
     (handover.busy(part) is not none) == (hand == next_hand)
+  }
+}
+
+// Nobody is left holding on to someone who has let go.
+pub proof fn holds_are_mutual(move: Move, part: Part) {
+  claim if kept(move, part) is some(hold) and hold.grip is :person(other) {
+    other != part and kept(move, other) is some(returned) and returned.grip == :person(part)
   }
 }

@@ -10,7 +10,14 @@ pub fn Step.ready(self) -> Standing { @before.ready_for(@figure) }
 pub fn Step.is_danced(self) -> Bool { @before.can_dance(@figure) }
 pub fn Step.after(self) -> Standing { @before.after(@figure) }
 
-pub data Walkthrough { steps: List<Step>, beats: Size, end: Standing }
+pub type Walkthrough {
+  pub readonly steps: List<Step>,
+  pub readonly beats: Size,
+  pub readonly end: Standing,
+}
+  // Each figure starts where and when the one before it ended.
+  claim every i in 0..@steps.size { follows(@steps[..i], @steps[i].start, @steps[i].before) }
+  claim follows(@steps, @beats, @end)
 
 pub fn Walkthrough.undanced(self) -> Size { @steps.count(step => not step.is_danced()) }
 
@@ -25,14 +32,9 @@ pub fn Walkthrough.verdict(self) -> Text {
 }
 
 pub fn walk(figures: [Figure]) -> Walkthrough {
-  // Every figure is walked, in order, from where and when the one before it ended.
+  // Every figure is walked, in order.
   claim result.steps.size == figures.size
   claim every i in 0..figures.size { result.steps[i].figure == figures[i] }
-  claim every i in 0..figures.size {
-    follows(result.steps[..i], result.steps[i].start, result.steps[i].before)
-  }
-
-  claim follows(result.steps, result.beats, result.end)
 
   var steps = List<Step>(), beats: Size = 0, standing = Standing.start()
   for at, figure in figures {

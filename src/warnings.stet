@@ -56,8 +56,25 @@ spec fn is_deserved(walked: Walkthrough, warning: Warning) -> Bool {
 }
 
 spec fn has_busy_hand(walked: Walkthrough, index: Size) -> Bool {
-  handover_to(walked, index) is some(handover)
-    and any part in Part.all { handover.busy(part) is not none }
+  any part in Part.all { busy_hold(walked, index, part) is not none }
+}
+
+// The hold that keeps this dancer from starting the figure. It's from the figure that was danced
+// just before, which for the first is the last, if there's another round with no music to wait for.
+spec fn busy_hold(walked: Walkthrough, index: Size, part: Part) -> Hold? {
+  if index == 0 and (walked.beats < 64 or not walked.end.has_progressed()) { return none }
+  previous = try if index == 0 { walked.steps.last() } else { walked.steps.get(index - 1) }
+  step = try walked.steps.get(index)
+  if not previous.is_danced() or not step.is_danced() { return none }
+
+  // The neighbors change once in each round.
+  changes_before = if previous.ready().has_moved_on { 1 } else { 0 }
+  changes_now = (if index == 0 { 1 } else { 0 }) + (if step.ready().has_moved_on { 1 } else { 0 })
+  Handover {
+    from: previous.figure.move,
+    to: step.figure.move,
+    is_regrouped: changes_now != changes_before,
+  }.busy(part)
 }
 
 spec fn has_warning(found: [Warning], topic: Topic, index: Size, elapsed: Int) -> Bool {
@@ -124,6 +141,12 @@ fn gap_text(standing: Standing, part: Part, gap: Gap) -> Text {
 // Returns how the figure before this one gives way to it, if both are danced with no gap between.
 // The first figure follows the last, in a dance that fills the tune and goes on to another round.
 fn handover_to(walked: Walkthrough, index: Size) -> Handover? {
+  require index < walked.steps.size
+  claim every part in Part.all {
+    (if result is some(handover) { handover.busy(part) } else { none })
+      == busy_hold(walked, index, part)
+  }
+
   step = walked.steps[index]
   if index == 0 and not (walked.beats >= tune_beats and walked.end.has_progressed()) { return none }
   previous = walked.steps[if index == 0 { walked.steps.size - 1 } else { index - 1 }]
