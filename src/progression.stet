@@ -79,6 +79,8 @@ pub fn former_name(part: Part) -> Text {
 
 // Joins names as in "Lark 1, Robin 1 and Lark 2".
 pub fn Standing.names(self, parts: [Part]) -> Text {
+  claim every part in parts { result.contains(@name(part)) }
+
   names = parts.map(part => @name(part))
   if names.size <= 1 { return names.join("") }
   "{names[..names.size - 1].join(", ")} and {names[names.size - 1]}"

@@ -20,7 +20,7 @@ pub fn Warning.text(self) -> Text {
 
 // Returns the warnings figure by figure, and then any about the whole dance.
 pub fn find(walked: Walkthrough) -> List<Warning> {
-  // No trouble goes without a warning, on the first beat of its figure.
+  // No trouble goes without a warning, on the first beat of its figure, that names the dancers.
   claim every index in 0..walked.steps.size { is_reported(walked, index, result) }
   claim if walked.beats != 64 {
     result.any(warning => warning.figure is none and warning.topic is :timing)
@@ -38,8 +38,16 @@ pub fn find(walked: Walkthrough) -> List<Warning> {
 
 spec fn is_reported(walked: Walkthrough, index: Size, found: [Warning]) -> Bool {
   step = walked.steps[index]
-  (step.is_danced() or has_warning(found, :reach, index, step.start))
-    and (not has_busy_hand(walked, index) or has_warning(found, :hands, index, step.start))
+  (step.is_danced()
+      or found.any(
+        warning => warning.is_about(:reach, index, step.start)
+          and names_the_stranded(warning.detail, step)
+      ))
+    and (not has_busy_hand(walked, index)
+      or found.any(
+        warning => warning.is_about(:hands, index, step.start)
+          and names_busy_hands(warning.detail, walked, index)
+      ))
     and every fault in timing.awkwardness(step.figure, step.start) {
       found.has(timing_warning(step, index, fault))
     }
@@ -77,12 +85,35 @@ spec fn busy_hold(walked: Walkthrough, index: Size, part: Part) -> Hold? {
   }.busy(part)
 }
 
-spec fn has_warning(found: [Warning], topic: Topic, index: Size, elapsed: Int) -> Bool {
-  found.any(
-    warning => warning.topic == topic
-      and warning.figure == some(index)
-      and warning.elapsed == elapsed
-  )
+// Whether the text names everyone who can't do the figure.
+spec fn names_the_stranded(text: Str, step: Step) -> Bool {
+  ready = step.ready()
+  if ready.has_moved_on or not step.figure.is_with_next { return names_gaps(text, step) }
+  every part in Part.all {
+    if ready.places_along(part) == 0 { text.contains(ready.name(part)) }
+  }
+}
+
+// Whether it names everyone who can't reach someone, and the person that they can't reach.
+spec fn names_gaps(text: Str, step: Step) -> Bool {
+  ready = step.ready()
+  every part in Part.all {
+    if ready.formation.gap(step.figure.move, part) is some(gap) {
+      text.contains(ready.name(part)) and text.contains(ready.name(gap.other))
+    }
+  }
+}
+
+spec fn names_busy_hands(text: Str, walked: Walkthrough, index: Size) -> Bool {
+  step = walked.steps.get(index) else return false
+  standing = if index == 0 { walked.end.moved_on() } else { step.ready() }
+  every part in Part.all {
+    if busy_hold(walked, index, part) is not none { text.contains(standing.name(part)) }
+  }
+}
+
+spec fn Warning.is_about(self, topic: Topic, index: Size, elapsed: Int) -> Bool {
+  @topic == topic and @figure == some(index) and @elapsed == elapsed
 }
 
 fn find_for_step(walked: Walkthrough, index: Size) -> List<Warning> {
@@ -101,7 +132,9 @@ fn find_for_step(walked: Walkthrough, index: Size) -> List<Warning> {
 fn reach_warning(step: Step, index: Size) -> Warning? {
   // Nobody is left standing without a warning, which is for the figure's first beat.
   claim (result is none) == step.is_danced()
-  claim if result is some(warning) { warning.elapsed == step.start }
+  claim if result is some(warning) {
+    warning.elapsed == step.start and names_the_stranded(warning.detail, step)
+  }
 
   if step.is_danced() { return none }
   ready = step.ready()
@@ -116,6 +149,8 @@ fn reach_warning(step: Step, index: Size) -> Warning? {
 }
 
 fn gaps_text(step: Step) -> Text {
+  claim names_gaps(result, step)
+
   ready = step.ready()
   var phrases = List<Text>(), named = List<Part>()
   for part in Part.all {
@@ -129,6 +164,8 @@ fn gaps_text(step: Step) -> Text {
 }
 
 fn gap_text(standing: Standing, part: Part, gap: Gap) -> Text {
+  claim result.contains(standing.name(part)) and result.contains(standing.name(gap.other))
+
   (dancer, other) = (standing.name(part), standing.name(gap.other))
   match gap.obstacle {
     :across_the_set => "{dancer} can't reach {other} across the set"
@@ -159,6 +196,7 @@ fn handover_to(walked: Walkthrough, index: Size) -> Handover? {
 fn hands_warning(walked: Walkthrough, index: Size) -> Warning? {
   require index < walked.steps.size
   claim (result is not none) == has_busy_hand(walked, index)
+  claim if result is some(warning) { names_busy_hands(warning.detail, walked, index) }
 
   step = walked.steps[index]
   handover = try handover_to(walked, index)
@@ -177,6 +215,8 @@ fn hands_warning(walked: Walkthrough, index: Size) -> Warning? {
 }
 
 fn busy_text(standing: Standing, part: Part, hold: Hold, is_regrouped: Bool) -> Text {
+  claim result.starts_with(standing.name(part))
+
   holder = match hold.grip {
     :star => "in the star"
     :person(other) if is_regrouped and other != part.partner() =>

@@ -1,5 +1,9 @@
 import ./figures { Figure, Move }
+import ./playhead { Playhead, last_tick, ticks_per_beat }
+import ./point { Point }
 import ./repertoire { figure, with_next }
+import ./routes
+import ./scene
 import ./walkthrough
 
 fn texts(dance: [Figure], topic: Topic) -> List<Text> {
@@ -100,4 +104,113 @@ test "each figure that's left undanced is warned of, by its beat and a dancer's 
   expect found.all(
     warning => warning.detail.starts_with("Lark ") or warning.detail.starts_with("Robin ")
   )
+}
+
+// A dancer as the floor shows them.
+data Seen { name: Text, at: Point, hand: Point?, upper_row: Int }
+
+fn floor_at(walked: Walkthrough, now: Playhead) -> List<Seen> {
+  scene.dancers(4).map(dancer => {
+    seen = scene.find(dancer, walked, 4, now)
+    Seen {
+      name: dancer.name(),
+      at: seen.pose.at,
+      hand: seen.pose.hand,
+      upper_row: seen.post.upper_row(),
+    }
+  })
+}
+
+// The four who dance with Lark 1.
+fn first_four(floor: [Seen]) -> List<Seen> {
+  floor.filter(seen => seen.upper_row == floor[0].upper_row)
+}
+
+// All that can truly be said of how two of these four stand, in the words of a warning.
+fn true_of_places(four: [Seen]) -> List<Text> {
+  var said = List<Text>()
+  for dancer in four {
+    for other in four {
+      (is_same_line, is_same_row) = (dancer.at.x == other.at.x, dancer.at.y == other.at.y)
+      cannot = "{dancer.name} can't reach {other.name}"
+      if is_same_line != is_same_row { said.push("{cannot} through the middle") }
+      if is_same_row and not is_same_line { said.push("{cannot} across the set") }
+      if not is_same_row and not is_same_line { said.push("{cannot} on the diagonal") }
+
+      // Someone in the left line who faces across has the band on their left.
+      if is_same_line and not is_same_row and (dancer.at.y < other.at.y) == (other.at.x < 0.0) {
+        said.push("{dancer.name} is out of reach on {other.name}'s left")
+      }
+    }
+  }
+
+  said
+}
+
+test "wherever the dancers stand, what a warning says of their reach is what the floor shows" {
+  route = routes.all[each(0..48)]
+  for move in figures.all_moves() {
+    walked = walkthrough.walk(route + [figure(8, move)])
+    warning = reach_warning(walked.steps[route.size], route.size) else continue
+    truths = true_of_places(first_four(floor_at(walked, Playhead {
+      tick: warning.elapsed * ticks_per_beat + 1,
+    })))
+
+    expect warning.detail.trim_suffix(". Nobody moves.")
+      .split_text("; ")
+      .all(said => truths.has(said))
+  }
+}
+
+// All that can truly be said of whose hands these four have, less which hand it is.
+fn true_of_hands(four: [Seen], floor: [Seen]) -> List<Text> {
+  var said = List<Text>()
+  for dancer in floor {
+    if not four.any(seen => seen.name == dancer.name) { continue }
+    hand = dancer.hand else continue
+    others = floor.filter(
+      other => other.name != dancer.name
+        and other.hand is some(at)
+        and at.to(hand).length() < 0.000001
+    )
+    if others is [other] { said.push("{dancer.name} is busy with {other.name}") }
+    if others.size == 3 { said.push("{dancer.name} is busy in the star") }
+  }
+
+  said
+}
+
+// The floor just before the figure has to show the holds that its warning speaks of.
+fn expect_true_of_hands(dance: [Figure], index: Size) {
+  walked = walkthrough.walk(dance)
+  warning = hands_warning(walked, index) else return
+  start = warning.elapsed * ticks_per_beat
+  (before, during) = if index == 0 {
+    (Playhead { tick: last_tick(walked) }, Playhead { round: 1, tick: 1 })
+  } else {
+    (Playhead { tick: start }, Playhead { tick: start + 1 })
+  }
+
+  truths = true_of_hands(first_four(floor_at(walked, during)), floor_at(walked, before))
+  for said in warning.detail.trim_prefix("As the dance repeats, ")
+      .trim_suffix(".")
+      .split_text("; ") {
+    expect truths.has(said.replace("'s right hand", "").replace("'s left hand", ""))
+  }
+}
+
+// Every move that takes a hand, going round just once.
+const holding_moves: List<Move> = figures.all_moves()
+  .filter(move => move is :allemande(_, _, 2) | :star(_, 4) | :swing(_) | :chain(_) | :twirl)
+
+test "whoever a warning says is holding a hand is shown holding it on the floor" {
+  (first, second) = (each(holding_moves), each(holding_moves))
+  for route in routes.all {
+    for next in [figure(8, second), with_next(8, second)] {
+      expect_true_of_hands(route + [figure(8, first), next], route.size + 1)
+    }
+  }
+
+  opening = routes.completed([figure(8, second), figure(64, :pause)])
+  for last in [figure(8, first), with_next(8, first)] { expect_true_of_hands(opening + [last], 0) }
 }

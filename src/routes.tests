@@ -1,0 +1,39 @@
+// Ways to get the dancers anywhere, for tests that have to start from every place.
+import ./figures { Figure }
+import ./progression { Standing }
+import ./repertoire { figure, with_next }
+import ./walkthrough
+
+// Returns a short run of figures to each standing that can be reached from this one.
+pub fn from(start: Standing) -> List<(Standing, List<Figure>)> {
+  moves = [
+    figure(8, :circle(:left, 1)),
+    figure(8, :allemande(:ones, :right, 1)),
+    figure(8, :do_si_do(:larks, 1)),
+    with_next(8, :pause),
+  ]
+  var found: List<(Standing, List<Figure>)> = [(start, [])], next = 0
+  while next < found.size {
+    (standing, route) = copy found[next]
+    for move in moves {
+      reached = standing.after(move)
+      if not found.any(known => known.0 == reached) { found.push((reached, route + [move])) }
+    }
+
+    next += 1
+  }
+
+  found
+}
+
+// There are 24 ways to stand with the first neighbors, and 24 with the next.
+pub const all: List<List<Figure>> = from(Standing.start()).map(known => known.1)
+
+expect all.size == 48
+
+// Adds whatever figures it takes for the dance to progress.
+pub fn completed(dance: [Figure]) -> List<Figure> {
+  (_, route) = from(walkthrough.walk(dance).end).first_where(known => known.0.has_progressed())
+    else panic("any dance can be made to progress")
+  dance + route
+}
