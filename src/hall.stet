@@ -39,10 +39,69 @@ pub fn Post.next(self, couples: Couples) -> Post {
 // Returns a couple's post after this many changes of neighbors. Couples count from 1 at the band.
 pub fn post(couples: Couples, couple: Int, changes: Size) -> Post {
   require 1 <= couple <= couples
+  claim 0 <= result.row < couples
+  claim result.on_circuit(couples) == (first_on_circuit(couples, couple) + changes) % (2 * couples)
 
   var current = Post { row: couple - 1, is_one: couple % 2 == 1 }
-  for _ in 0..changes { current = current.next(couples) }
+  for done in 0..changes {
+    invariant 0 <= current.row < couples
+    invariant current.on_circuit(couples)
+      == (first_on_circuit(couples, couple) + done) % (2 * couples)
+
+    current = current.next(couples)
+  }
+
   current
+}
+
+// Every couple goes round one circuit, down the hall and back up it, a place at each change.
+pub spec fn Post.on_circuit(self, couples: Couples) -> Int {
+  if @is_one { @row } else { 2 * couples - 1 - @row }
+}
+
+pub spec fn first_on_circuit(couples: Couples, couple: Int) -> Int {
+  if couple % 2 == 1 { couple - 1 } else { 2 * couples - couple }
+}
+
+// However long the dance goes on, the couples keep to separate rows, and the ones and twos
+// alternate.
+pub proof fn couples_keep_apart(couples: Couples, a: Int, b: Int, changes: Size) {
+  require 1 <= a <= couples and 1 <= b <= couples
+
+  spec first = post(couples, a, changes)
+  spec second = post(couples, b, changes)
+  claim (first.row == second.row) == (a == b) by { cases couples }
+  claim (first.is_one == second.is_one) == ((first.row - second.row) % 2 == 0) by { cases couples }
+}
+
+pub proof fn posts_follow_on(couples: Couples, couple: Int, changes: Size, later: Size) {
+  require 1 <= couple <= couples and later == changes + 1
+
+  claim post(couples, couple, later) == post(couples, couple, changes).next(couples) by {
+    cases couples
+  }
+}
+
+// The verdict and the warnings call each dancer of couple 1's hands four what the floor calls them.
+pub proof fn names_match_the_hall(couples: Couples, couple: Int, role: Role, standing: Standing) {
+  require 1 <= couple <= couples
+
+  spec changes = if standing.has_moved_on { 1 } else { 0 }
+  spec theirs = post(couples, couple, changes)
+  claim if theirs.upper_row() == post(couples, 1, changes).upper_row() {
+    standing.name(Part.of(role, theirs.is_one)) == role.name_in(couple)
+  }
+
+  // Whoever has just been left behind was in the same hands four before the change.
+  spec earlier = post(couples, couple, 0)
+  claim every left in 1..=couples {
+    if standing.has_moved_on
+        and theirs.upper_row() == post(couples, 1, 1).upper_row()
+        and left != couple
+        and post(couples, left, 0).upper_row() == earlier.upper_row() {
+      progression.former_name(Part.of(role, not earlier.is_one)) == role.name_in(left)
+    }
+  }
 }
 
 spec data Spot { row: Int, line: Line }
