@@ -7,8 +7,9 @@ import ./card_file { CardFile }
 import ./dance { Dance }
 import ./editor { Edit, Editor }
 import ./hall { Couples }
+import ./legs { Dancer }
 import ./playhead { Playhead, ticks_per_beat }
-import ./scene { Dancer }
+import ./scene
 import ./walkthrough { Walkthrough }
 import ./warnings { Warning }
 

@@ -4,9 +4,10 @@ import extra/term_ui as ui
 import extra/tui { Frame, Style }
 import ./app { App }
 import ./dots { Dots, whole }
+import ./legs { Dancer }
 import ./playhead { Playhead, ticks_per_beat }
 import ./point { Point }
-import ./scene { Dancer, Sighting }
+import ./scene { Sighting }
 import ./timing
 import ./walkthrough { Walkthrough }
 

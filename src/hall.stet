@@ -39,6 +39,7 @@ pub fn Post.next(self, couples: Couples) -> Post {
 // Returns a couple's post after this many changes of neighbors. Couples count from 1 at the band.
 pub fn post(couples: Couples, couple: Int, changes: Size) -> Post {
   require 1 <= couple <= couples
+  claim never panics
   claim 0 <= result.row < couples
   claim result.on_circuit(couples) == (first_on_circuit(couples, couple) + changes) % (2 * couples)
 
@@ -104,10 +105,10 @@ pub proof fn names_match_the_hall(couples: Couples, couple: Int, role: Role, sta
   }
 }
 
-spec data Spot { row: Int, line: Line }
+pub data Spot { row: Int, line: Line }
 
 // Where a dancer of this couple stands in the hall, when the hands fours are in this formation.
-spec fn Post.spot(self, role: Role, formation: Formation) -> Spot {
+pub fn Post.spot(self, role: Role, formation: Formation) -> Spot {
   corner = formation.corner(Part.of(role, @is_one))
   Spot { row: @upper_row() + Int(corner.row), line: corner.line }
 }

@@ -18,6 +18,17 @@ pub fn last_tick(walked: Walkthrough) -> Size { walked.beats * ticks_per_beat }
 // Returns the position of the figure that's being danced.
 pub fn Playhead.step_index(self, walked: Walkthrough) -> Size? {
   require @tick <= last_tick(walked)
+  claim never panics
+  claim terminates
+  claim (result is none) == (@tick == 0)
+  claim if result is some(index) {
+    index < walked.steps.size
+      and walked.steps[index].start * ticks_per_beat
+        < @tick
+        <= walked.steps[index].end() * ticks_per_beat
+  }
+
+  proof walkthrough.steps_are_in_order(walked)
 
   if @tick == 0 { return none }
   walked.steps.partition_point(step => step.end() * ticks_per_beat < @tick)

@@ -1,5 +1,6 @@
 // One round of a dance, walked through figure by figure.
 import ./figures { Figure }
+import ./formation { Formation, Part }
 import ./progression { Standing }
 
 // `start` counts the beats before the figure, so the first figure's is 0.
@@ -20,6 +21,31 @@ pub type Walkthrough {
   claim follows(@steps, @beats, @end)
 
 pub fn Walkthrough.undanced(self) -> Size { @steps.count(step => not step.is_danced()) }
+
+// When the dancers take hands four with the next neighbors, and how they stand in the new ones.
+pub data Change { beat: Size, formation: Formation }
+
+// If no figure is with the next neighbors, they're met as the next round lines up.
+pub fn Walkthrough.change_of_neighbors(self) -> Change {
+  claim never panics
+  claim terminates
+  claim result.beat <= @beats and @end.has_moved_on == (result.beat < @beats)
+  claim if not @end.has_moved_on { result.formation == Formation.improper() }
+  claim every part in Part.all { (result.formation.corner(part).row is :upper) == part.is_one }
+  claim every step in @steps { result.is_in_line_with(step) }
+
+  proof steps_are_in_order(self)
+  match @steps.first_where(step => step.ready().has_moved_on) {
+    some(step) => Change { beat: step.start, formation: step.ready().formation }
+    none => Change { beat: @beats, formation: Formation.improper() }
+  }
+}
+
+pub spec fn Change.is_in_line_with(self, step: Step) -> Bool {
+  if not step.ready().has_moved_on { return step.start + step.figure.beats <= @beat }
+  if step.before.has_moved_on { return step.start > @beat }
+  step.start == @beat and step.ready().formation == @formation
+}
 
 // A dance can progress by luck while figures are out of reach, so the verdict owns up to those.
 pub fn Walkthrough.verdict(self) -> Text {
@@ -52,4 +78,21 @@ pub fn walk(figures: [Figure]) -> Walkthrough {
 spec fn follows(earlier: [Step], beat: Int, standing: Standing) -> Bool {
   last = earlier.last() else return beat == 0 and standing == Standing.start()
   beat == last.start + last.figure.beats and standing == last.before.after(last.figure)
+}
+
+// Time only goes forward, and dancers who have moved on stay with their new neighbors.
+pub proof fn steps_are_in_order(walked: Walkthrough) {
+  claim every j in 0..walked.steps.size {
+    every i in 0..j { is_earlier(walked.steps[i], walked.steps[j]) }
+  }
+
+  claim every step in walked.steps {
+    step.start + step.figure.beats <= walked.beats
+      and (walked.end.has_moved_on or not step.ready().has_moved_on)
+  }
+}
+
+pub spec fn is_earlier(first: Step, second: Step) -> Bool {
+  first.start + first.figure.beats <= second.start
+    and (second.before.has_moved_on or not first.ready().has_moved_on)
 }

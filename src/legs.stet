@@ -1,0 +1,138 @@
+// Which spot of the hall each dancer is leaving at one moment, and which they're making for. The
+// floor draws a path between the two.
+part proofs/legs
+
+import ./figures { Role }
+import ./formation { Formation, Part }
+import ./hall { Couples, Post, Spot }
+import ./playhead { Playhead, last_tick, ticks_per_beat }
+import ./progression
+import ./walkthrough { Change, Walkthrough }
+
+pub data Dancer { couple: Int, role: Role }
+
+pub fn Dancer.name(self) -> Text { @role.name_in(@couple) }
+
+// A leg is one figure, or the whole of a wait at the end. It lasts `length` ticks, of which `done`
+// have gone by. Lining up takes none.
+pub data Leg { post: Post, from: Spot, to: Spot, done: Int, length: Int }
+
+pub fn Leg.is_over(self) -> Bool { @done == @length }
+
+pub fn Dancer.leg(self, walked: Walkthrough, couples: Couples, now: Playhead) -> Leg {
+  require 1 <= @couple <= couples and now.tick <= last_tick(walked) and now.round < 2 * couples
+  claim never panics
+  claim terminates
+
+  stage = Stage.at(walked, now)
+  post = hall.post(couples, @couple, now.round + stage.changes())
+  if not post.is_out(couples) { return stage.leg(post, @role) }
+  wait(post, @role, walked.change_of_neighbors(), now.tick, last_tick(walked))
+}
+
+// The leg that every hands four is on.
+data Stage { has_moved_on: Bool, from: Formation, to: Formation, done: Int, length: Int }
+
+fn Stage.at(walked: Walkthrough, now: Playhead) -> Stage {
+  require now.tick <= last_tick(walked)
+  claim never panics
+  claim terminates
+
+  index = now.step_index(walked) else return Stage {
+    has_moved_on: false,
+    from: Formation.improper(),
+    to: Formation.improper(),
+    done: 0,
+    length: 0,
+  }
+
+  step = walked.steps[index]
+  Stage {
+    has_moved_on: step.ready().has_moved_on,
+    from: step.ready().formation,
+    to: step.after().formation,
+    done: now.tick - step.start * ticks_per_beat,
+    length: step.figure.beats * ticks_per_beat,
+  }
+}
+
+// How often the neighbors have changed in this round.
+fn Stage.changes(self) -> Size {
+  if @has_moved_on { 1 } else { 0 }
+}
+
+fn Stage.leg(self, post: Post, role: Role) -> Leg {
+  Leg { post, from: post.spot(role, @from), to: post.spot(role, @to), done: @done, length: @length }
+}
+
+// A couple waits from one change of neighbors to the next, which may be partway through a round.
+// They end on the sides on which they'll be needed.
+fn wait(post: Post, role: Role, change: Change, tick: Size, length: Size) -> Leg {
+  since_change = tick - change.beat * ticks_per_beat
+  from = post.spot(role, change.formation)
+  Leg {
+    post,
+    from,
+    to: Spot { ..from, line: change.formation.corner(Part.of(role, not post.is_one)).line },
+    done: if since_change > 0 { since_change } else { since_change + length },
+    length,
+  }
+}
+
+// Whether this dancer is in the hall, and the walk-through has this moment.
+pub spec fn is_shown(dancer: Dancer, walked: Walkthrough, couples: Couples, now: Playhead) -> Bool {
+  1 <= dancer.couple <= couples
+    and now.round < playhead.rounds(walked, couples)
+    and last_tick(walked) returns _
+    and now.tick <= last_tick(walked)
+}
+
+// From each tick to the next, even into another round, a dancer either goes on with the same leg or
+// starts one from the spot where the last one ended.
+pub proof fn legs_join_up(
+  dancer: Dancer,
+  walked: Walkthrough,
+  couples: Couples,
+  now: Playhead,
+  next: Playhead,
+) {
+  require is_shown(dancer, walked, couples, now) and now.next_tick(walked, couples) == next
+
+  spec before = dancer.leg(walked, couples, now)
+  spec after = dancer.leg(walked, couples, next)
+  claim if before.is_over() {
+    after.from == before.to and after.done == 1
+  } else {
+    after == Leg { ..before, done: before.done + 1 }
+  }
+
+  stages_join_up(walked, couples, now, next)
+  hall.posts_follow_on(couples, dancer.couple, now.round, now.round + 1)
+  spec (first, second) = (Stage.at(walked, now), Stage.at(walked, next))
+  spec post = hall.post(couples, dancer.couple, now.round + first.changes())
+  spec change = walked.change_of_neighbors()
+  if now.tick == change.beat * ticks_per_beat {
+    prove hall.post(couples, dancer.couple, next.round + second.changes()) == post.next(couples)
+    regrouping_moves_nobody(couples, post, dancer.role, first.to, change.formation)
+  } else {
+    prove hall.post(couples, dancer.couple, next.round + second.changes()) == post
+  }
+}
+
+pub proof fn no_spot_is_shared(
+  a: Dancer,
+  b: Dancer,
+  walked: Walkthrough,
+  couples: Couples,
+  now: Playhead,
+) {
+  require is_shown(a, walked, couples, now) and is_shown(b, walked, couples, now) and a != b
+
+  spec first = a.leg(walked, couples, now)
+  spec second = b.leg(walked, couples, now)
+  claim first.from != second.from and first.to != second.to
+  claim 0 <= first.to.row < couples
+
+  spec changes = now.round + Stage.at(walked, now).changes()
+  hall.couples_keep_apart(couples, a.couple, b.couple, changes)
+}
