@@ -4,6 +4,7 @@
 - The spec doesn't name a formation. Every dance here is duple improper, with a single progression. Becket dances and waves are left out.
 - The spec doesn't say what dancers do with a figure that they can't reach. Here they stand still through it, and the verdict comes from where that leaves them.
 - The spec doesn't say what follows a round that doesn't progress. Here the walk-through stops after that round, since there are no new hands fours to take.
+- The spec doesn't say how a couple waits out. Rule 6 has them cross over, but a dance may bring both larks to the next neighbors in one line, and then crossing would put them in the wrong places. In that one case they stay on their sides.
 
 ## Rules that must always hold
 1. I'm told that my dance progresses exactly when everyone ends one place along, on the side where they began, next to new neighbors.

@@ -136,3 +136,77 @@ pub proof fn no_spot_is_shared(
   spec changes = now.round + Stage.at(walked, now).changes()
   hall.couples_keep_apart(couples, a.couple, b.couple, changes)
 }
+
+// Whether the floor shows this dancer ending the round one place along, on the side where they
+// began.
+spec fn is_one_place_along(
+  dancer: Dancer,
+  walked: Walkthrough,
+  couples: Couples,
+  round: Size,
+) -> Bool {
+  first = dancer.leg(walked, couples, Playhead { round })
+  last = dancer.leg(walked, couples, Playhead { round, tick: last_tick(walked) })
+  first.is_over()
+    and last.is_over()
+    and last.to.line == first.to.line
+    and last.to.row == first.to.row + (if first.post.is_one { 1 } else { -1 })
+}
+
+// If the verdict is "progresses", it's true of everyone who dances the whole of any round.
+pub proof fn everyone_progresses(
+  dancer: Dancer,
+  walked: Walkthrough,
+  couples: Couples,
+  round: Size,
+) {
+  require is_shown(dancer, walked, couples, Playhead { round }) and walked.end.has_progressed()
+  require not dancer.leg(walked, couples, Playhead { round }).post.is_out(couples)
+  require not dancer.leg(walked, couples, Playhead { round, tick: last_tick(walked) }).post
+    .is_out(couples)
+
+  claim is_one_place_along(dancer, walked, couples, round)
+
+  last_stage_is_the_end(walked, round)
+  hall.posts_follow_on(couples, dancer.couple, round, round + 1)
+}
+
+// If it isn't, the floor shows why. Couples 1 and 4 are never out in the first round.
+pub proof fn someone_shows_the_fault(walked: Walkthrough, couples: Couples) {
+  require last_tick(walked) returns _ and not walked.end.has_progressed()
+
+  claim not (is_one_place_along(Dancer { couple: 1, role: :lark }, walked, couples, 0)
+    and is_one_place_along(Dancer { couple: 1, role: :robin }, walked, couples, 0)
+    and is_one_place_along(Dancer { couple: 4, role: :lark }, walked, couples, 0)
+    and is_one_place_along(Dancer { couple: 4, role: :robin }, walked, couples, 0))
+
+  last_stage_is_the_end(walked, 0)
+}
+
+// A wait is at one end of the hall, lasts as long as a round, and turns the couple round.
+pub proof fn waits_one_round(
+  dancer: Dancer,
+  walked: Walkthrough,
+  couples: Couples,
+  now: Playhead,
+  next: Playhead,
+) {
+  require is_shown(dancer, walked, couples, now) and now.next_tick(walked, couples) == next
+  require dancer.leg(walked, couples, now).post.is_out(couples)
+
+  spec waiting = dancer.leg(walked, couples, now)
+  spec after = dancer.leg(walked, couples, next)
+  claim waiting.length == last_tick(walked) and 0 <= waiting.done <= waiting.length
+  claim waiting.from.row == waiting.to.row == (if waiting.post.is_one { couples - 1 } else { 0 })
+  claim if waiting.is_over() {
+    not after.post.is_out(couples) and after.post.is_one != waiting.post.is_one
+  }
+
+  // They cross over, unless the dance brings both larks to the next neighbors in one line.
+  spec met = walked.change_of_neighbors().formation
+  claim (waiting.from.line == waiting.to.line)
+    == (met.corner(:lark_one).line == met.corner(:lark_two).line)
+
+  stages_join_up(walked, couples, now, next)
+  hall.posts_follow_on(couples, dancer.couple, now.round, now.round + 1)
+}

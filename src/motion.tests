@@ -39,6 +39,16 @@ test "every path starts where the dancer stood, and ends where the verdict puts 
   }
 }
 
+test "a swing of any length ends where the verdict puts the dancers" {
+  swung = Figure { move: :swing(each(Who.all)), beats: each(1..=64) }
+  for formation in all_formations() {
+    step = Step { ..step_of(swung.move, formation), figure: swung }
+    for part in Part.all {
+      expect is_near(pose(step, part, 1.0).at, place(step.after().formation.corner(part)))
+    }
+  }
+}
+
 test "nobody jumps, collides or strays into another hands four" {
   formation = all_formations()[each(0..24)]
   for move in figures.all_moves() {

@@ -1,6 +1,7 @@
 import ./figures { Figure }
 import ./playhead
 import ./repertoire { figure, with_next }
+import ./routes
 import ./walkthrough
 
 // Plays every round, and returns where everyone is at the end.
@@ -55,6 +56,105 @@ test "couple 2 waits out the second round at the top, crosses over, and comes in
   expect early.post.is_out(4) and early.pose.at == Point { x: -1.0, y: 0.0 }
   expect late.post.is_out(4) and late.pose.at == Point { x: 1.0, y: 0.0 }
   expect find(lark, walked, 4, Playhead { round: 2 }).post == Post { row: 0, is_one: true }
+}
+
+// The hall as a plain grid, with the left and the right dancer of each row. It knows nothing of
+// posts, circuits or legs.
+data Grid { rows: List<[Dancer; 2]>, ones: List<Int>, first_paired: Int }
+
+fn Grid.new(couples: Couples) -> Grid {
+  rows = List.filled_by(couples, row => {
+    (lark, robin) =
+      (Dancer { couple: row + 1, role: :lark }, Dancer { couple: row + 1, role: :robin })
+    if row % 2 == 0 { [robin, lark] } else { [lark, robin] }
+  })
+
+  Grid { rows, ones: [1, 3, 5], first_paired: 0 }
+}
+
+fn Grid.is_out(self, row: Int) -> Bool {
+  row < @first_paired or (row == @rows.size - 1 and (row - @first_paired) % 2 == 0)
+}
+
+// Every hands four takes up this formation.
+fn Grid.arrange(edit self, formation: Formation) {
+  for upper in @first_paired..@rows.size - 1 by 2 {
+    four = [@rows[upper][0], @rows[upper][1], @rows[upper + 1][0], @rows[upper + 1][1]]
+    for dancer in four {
+      corner = formation.corner(Part.of(dancer.role, @ones.has(dancer.couple)))
+      @rows[upper + Int(corner.row)][Int(corner.line)] = dancer
+    }
+  }
+}
+
+// Whoever was out comes in going the other way.
+fn Grid.take_new_hands_four(edit self) {
+  for row in 0..@rows.size {
+    if not @is_out(row) { continue }
+    couple = @rows[row][0].couple
+    if row == 0 { @ones.push(couple) } else { @ones.retain(one => one != couple) }
+  }
+
+  @first_paired = 1 - @first_paired
+}
+
+fn Grid.expect_on_floor(self, walked: Walkthrough, couples: Couples, now: Playhead) {
+  for row, pair in @rows {
+    for line, dancer in pair {
+      seen = find(dancer, walked, couples, now)
+      expect seen.post.is_out(couples) == @is_out(row)
+        and seen.post.is_one == @ones.has(dancer.couple)
+      if @is_out(row) {
+        expect (seen.pose.at.y - F64(2 * row)).abs() < 0.5
+      } else {
+        expect seen.pose.at == Point { x: F64(2 * line - 1), y: F64(2 * row) }
+      }
+    }
+  }
+}
+
+type ShortDance = List<Figure> where it.size <= 6
+
+test "after each figure of every round, the floor agrees with a plain grid" (
+  opening: ShortDance,
+  couples: Couples,
+) {
+  walked = walkthrough.walk(each(copy opening, routes.completed(opening)))
+  var grid = Grid.new(couples)
+  for round in 0..playhead.rounds(walked, couples) {
+    grid.expect_on_floor(walked, couples, Playhead { round })
+    for step in walked.steps {
+      if step.ready().has_moved_on and not step.before.has_moved_on { grid.take_new_hands_four() }
+      grid.arrange(step.after().formation)
+      grid.expect_on_floor(walked, couples, Playhead {
+        round,
+        tick: step.end() * playhead.ticks_per_beat,
+      })
+    }
+
+    if not walked.end.has_moved_on { grid.take_new_hands_four() }
+    grid.arrange(Formation.improper())
+  }
+}
+
+// A figure that's crammed into fewer than 8 beats is danced that much faster.
+test "through two rounds of any dance, nobody jumps or collides" (
+  opening: ShortDance,
+  couples: Couples,
+) {
+  walked = walkthrough.walk(routes.completed(opening))
+  var now = Playhead {}
+  var places = dancers(couples).map(dancer => find(dancer, walked, couples, now).pose.at)
+  while now.next_tick(walked, couples) is some(next) and next.round < 2 {
+    now = next
+    for index, dancer in dancers(couples) {
+      at = find(dancer, walked, couples, now).pose.at
+      expect at.to(places[index]).length()
+        < max(0.5, 32.0 / F64(dancer.leg(walked, couples, now).length))
+      expect places[..index].all(other => at.to(other).length() > 0.4)
+      places[index] = at
+    }
+  }
 }
 
 test "a dance that doesn't progress ends after one round, where the dancers really are" {

@@ -79,3 +79,14 @@ proof fn stages_join_up(walked: Walkthrough, couples: Couples, now: Playhead, ne
       index
     })
 }
+
+proof fn last_stage_is_the_end(walked: Walkthrough, round: Size) {
+  require last_tick(walked) returns _
+
+  spec last = Stage.at(walked, Playhead { round, tick: last_tick(walked) })
+  claim last.done == last.length
+    and last.to == walked.end.formation
+    and last.has_moved_on == walked.end.has_moved_on
+
+  walkthrough.steps_are_in_order(walked)
+}
