@@ -27,4 +27,5 @@
 - Playing goes at 120 beats a minute, and stops when everyone is home, after two rounds for each couple. Editing or selecting a figure goes back to the first round.
 - Quitting with unsaved changes asks first. Ctrl-C or a signal leaves the file alone, and prints the unsaved card on the terminal.
 - A file with a line that isn't part of a card is refused, by that line's number, and left as it is.
+- After a failed save the dance counts as unsaved, even if the edits are undone, since the file may have been replaced.
 - A save replaces the file, even if something else has changed it since it was opened.

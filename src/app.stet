@@ -38,7 +38,7 @@ pub fn App.dance(self) -> read Dance { @editor.draft.dance }
 pub fn App.cursor(self) -> Size { @editor.draft.cursor }
 pub fn App.walked(self) -> Walkthrough { walkthrough.walk(@dance().figures) }
 
-pub fn App.has_unsaved_changes(self) -> Bool { @dance() != @file.saved }
+pub fn App.has_unsaved_changes(self) -> Bool { not @file.holds(@dance()) }
 
 // Returns whether the dance was saved. If it wasn't, the notice says why.
 pub fn App.save(edit self) -> Bool {

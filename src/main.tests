@@ -76,3 +76,13 @@ test "it says so if there's no terminal" {
   Terminal.attached = false
   expect main() == 1 and Log.lines.any(line => line.contains("can't use the terminal"))
 }
+
+test "a save that fails once the file is replaced doesn't let the earlier dance go unasked" {
+  expect run_typing(["Ns", "S", "q"]) == 0
+
+  // The first sync is of the new card, and the second is of the folder that it's been put in.
+  Fs.syncs_before_failure = 1
+  expect run_typing(["N", "S", "u", "q", "\x03"]) == 130
+  expect Stdout.out.contains("Not saved") and calls_in("dance.txt") == []
+  expect Stdout.out.contains("A1   (8) Neighbors swing")
+}
