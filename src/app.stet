@@ -38,11 +38,21 @@ pub fn App.dance(self) -> read Dance { @editor.draft.dance }
 pub fn App.cursor(self) -> Size { @editor.draft.cursor }
 pub fn App.walked(self) -> Walkthrough { walkthrough.walk(@dance().figures) }
 
-pub fn App.has_unsaved_changes(self) -> Bool { not @file.holds(@dance()) }
+pub fn App.has_unsaved_changes(self) -> Bool {
+  claim result or @dance() == @file.saved
+
+  not @file.holds(@dance())
+}
 
 // Returns whether the dance was saved. If it wasn't, the notice says why.
 pub fn App.save(edit self) -> Bool {
   claim CardFile.save called
+  claim before CardFile.save(file, current) {
+    file.path == old @file.path and current == old @dance()
+  }
+
+  claim result == (CardFile.save returned _)
+  claim @dance() == old @dance()
 
   @file.save(@editor.draft.dance) catch e {
     @notice = "Not saved: {e}"
@@ -165,6 +175,8 @@ pub fn App.play_or_stop(edit self) {
 }
 
 pub fn App.tick(edit self) {
+  claim @dance() == old @dance()
+
   if @transport is :previewing and @now.tick == @selected_ticks().1 {
     @transport = :stopped
   } else {

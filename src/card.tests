@@ -50,6 +50,18 @@ test "any dance reads back from its card" (typed_title: Text, listed: List<Figur
   expect read(write(written)) == written
 }
 
+test "so does any title that a dance could be given" (written: Dance) {
+  expect read(write(written)) == written
+}
+
+test "a card has the verdict and every warning, in full" (written: Dance) {
+  walked = walkthrough.walk(written.figures)
+  remarks = write(written).lines()[2..].filter_map(line => line.strip_prefix("> ")).join(" ")
+  expect remarks
+    == walked.verdict()
+      + warnings.find(walked).map(warning => " Warning. {warning.text()}").join("")
+}
+
 test "every call reads back, and so does a title that looks like something else" {
   written = Dance {
     title: each("> Remark", "A1 (8) Pause", "Duple improper contra", "Été à Noël"),

@@ -3,18 +3,23 @@ import unicode
 import ./figures { Figure }
 
 // A title is one line of a calling card.
-pub type Title = Text where not it.is_empty() and it == unicode.trim(it) and not it.contains("\n")
+pub type Title = Text
+  where not it.is_empty() and it == unicode.trim(it) and it.chars.all(is_allowed_in_title)
 
 pub data Dance { title: Title = "Untitled", figures: List<Figure> = [] }
 
 // Some editors put this at the start of a file, which is where a card has its title.
 const byte_order_mark = '\u{feff}'
 
+fn is_allowed_in_title(char: Char) -> Bool {
+  not char.is_unsafe_to_print() and char != byte_order_mark
+}
+
 // Makes a title of what someone wrote, or returns none if that's blank.
 pub fn title_from(written: Str) -> Title? {
   var line = ""
   for char in written.chars {
-    line.push_char(if char.is_unsafe_to_print() or char == byte_order_mark { ' ' } else { char })
+    line.push_char(if is_allowed_in_title(char) { char } else { ' ' })
   }
 
   Title.of(unicode.trim(line))

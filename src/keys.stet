@@ -88,6 +88,8 @@ fn handle_editing(edit app: App) {
 }
 
 fn handle_playing(edit app: App) {
+  claim app.dance() == old app.dance()
+
   if is_typed(' ') { app.play_or_stop() }
   if ui.is_pressed(:enter) { app.preview() }
   if ui.is_pressed(:right) { app.step_forward() }

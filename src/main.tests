@@ -72,6 +72,12 @@ test "the terminal is put back after SIGTERM" {
   expect Terminal.mode is :normal and Signals.exit_signal == :term
 }
 
+test "a signal prints unsaved work, even if only the title is new" {
+  Signals.after(2s, each(:term, :hup))
+  _ = run_typing(["TReel\r"])
+  expect Stdout.out.contains("This dance wasn't saved:\n\nReel\n") and Fs.files.is_empty()
+}
+
 test "it says so if there's no terminal" {
   Terminal.attached = false
   expect main() == 1 and Log.lines.any(line => line.contains("can't use the terminal"))

@@ -19,6 +19,13 @@ const max_sequence_columns = 66
 
 // This runs again after every key or timer, so change the state only inside a handler.
 pub fn show(edit app: App) {
+  // It never quits with unsaved work, unless it has asked and been told to discard it.
+  claim before ui.quit() {
+    last App.has_unsaved_changes returned false
+      or last App.save returned true
+      or (old app.screen is :quitting and ui.is_pressed(key: :char('n')) returned true)
+  }
+
   match app.screen {
     :composing => {
       main_screen(app)

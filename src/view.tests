@@ -16,7 +16,7 @@ const left = "\x1b[D"
 type Rig { app: App, session: ui.Session }
 
 fn Rig.new(take opened: Dance, size: (Int, Int) = (80, 24)) -> Rig {
-  Rig { app: App.new(CardFile { path: "dance.txt", saved: opened }), session: ui.Session.new(size) }
+  Rig { app: App.new(CardFile.open("dance.txt", opened)), session: ui.Session.new(size) }
 }
 
 fn Rig.screen(edit self) -> Text {
