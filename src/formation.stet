@@ -239,3 +239,20 @@ pub proof fn nobody_swings_across_the_set(start: Formation) {
   claim start.can_dance(:swing(:neighbors))
     == (start.corner(:lark_one).line == start.corner(:robin_two).line)
 }
+
+// Whom the other figures need in reach, as the help gives it.
+pub proof fn reach_is_as_explained(start: Formation, move: Move) {
+  spec far_corner = start.corner(:lark_one).diagonal()
+  claim start.can_dance(move) == match move {
+    :swing(:neighbors) => start.corner(:lark_one).line == start.corner(:robin_two).line
+    :swing(:partners) => start.corner(:lark_one).line == start.corner(:robin_one).line
+    :balance(:neighbors) | :allemande(:neighbors, _, _) | :do_si_do(:neighbors, _) =>
+      start.corner(:robin_two) != far_corner
+    :balance(:partners) | :allemande(:partners, _, _) | :do_si_do(:partners, _) | :twirl =>
+      start.corner(:robin_one) != far_corner
+    :chain(_) | :right_and_left =>
+      start.corner(:robin_one).is_on_the_right() and start.corner(:robin_two).is_on_the_right()
+    :hey(_, _) => start.corner(:lark_two) == far_corner
+    else => true
+  }
+}

@@ -31,6 +31,8 @@ pub const all: List<List<Figure>> = from(Standing.start()).map(known => known.1)
 
 expect all.size == 48
 
+pub type ShortDance = List<Figure> where it.size <= 6
+
 // Adds whatever figures it takes for the dance to progress.
 pub fn completed(dance: [Figure]) -> List<Figure> {
   (_, route) = from(walkthrough.walk(dance).end).first_where(known => known.0.has_progressed())

@@ -1,7 +1,7 @@
 import ./figures { Figure }
 import ./playhead
 import ./repertoire { figure, with_next }
-import ./routes
+import ./routes { ShortDance }
 import ./walkthrough
 
 // Plays every round, and returns where everyone is at the end.
@@ -112,8 +112,6 @@ fn Grid.expect_on_floor(self, walked: Walkthrough, couples: Couples, now: Playhe
     }
   }
 }
-
-type ShortDance = List<Figure> where it.size <= 6
 
 test "after each figure of every round, the floor agrees with a plain grid" (
   opening: ShortDance,

@@ -6,6 +6,8 @@ import ./dance { Dance }
 import ./figures { Figure, Kind }
 import ./repertoire { figure }
 import ./revisions
+import ./routes { ShortDance }
+import ./scene
 import ./walkthrough
 
 with Fs, Disk, FileInfo, FileControl = FakeDisk.new()
@@ -152,6 +154,49 @@ test "Tab brings each warning into view in turn, and selects its figure" {
     expect left_side(rig.press("\t")).contains(found[turn % 4].text())
     expect rig.app.cursor() == [1, 2, 3, 3, 1][turn]
   }
+}
+
+test "at 80 by 24, Tab shows each warning of any dance in full, under the verdict" (
+  opened: ShortDance,
+) {
+  var rig = Rig(Dance { figures: each(copy opened, routes.completed(opened)) })
+  walked = rig.app.walked()
+  found = warnings.find(walked)
+  for warning in found {
+    screen = left_side(rig.press("\t"))
+    expect screen.contains(warning.text())
+    expect walked.steps.is_empty() or screen.contains(walked.verdict())
+  }
+}
+
+test "each figure that has a warning is marked in the list" {
+  screen = words_of(screen_after("lhl"))
+  expect screen.contains("!Robins chain") and not screen.contains("!Long lines")
+}
+
+// Reads the dancers off the floor, row by row, even where an arm or a trail touches their label.
+fn labels_on(screen: Str) -> List<Text> {
+  var labels = List<Text>()
+  for at in 1..screen.size {
+    if screen[at - 1] is 'L' | 'R' and screen[at].is_digit() { labels.push(screen[at - 1..at + 1]) }
+  }
+
+  labels
+}
+
+test "the screen draws each dancer where the floor has them, in any round" (
+  opened: ShortDance,
+  round: u8,
+) {
+  var rig = Rig(Dance { figures: routes.completed(opened) }, (120, 50))
+  _ = rig.press("C".repeat(round % 3) + "G" + ".".repeat(round / 3 % 8))
+  (walked, couples) = (rig.app.walked(), rig.app.couples)
+  dancing = scene.dancers(couples)
+    .map(dancer => (dancer, scene.find(dancer, walked, couples, rig.app.now)))
+    .filter(seen => not seen.1.post.is_out(couples))
+    .sorted_by(seen => (seen.1.pose.at.y, seen.1.pose.at.x))
+    .map(seen => "{seen.0.name()[..1]}{seen.0.couple}")
+  expect labels_on(rig.screen()).filter(label => dancing.has(label)) == dancing
 }
 
 test "a warning about all four dancers is shown in full, under the verdict" {
