@@ -123,7 +123,7 @@ pub spec fn Editor.next(self) -> Draft? { (try @undone.last()).value }
 pub fn Editor.apply(edit self, change: Edit) -> Bool {
   claim result == (old @draft.edited(change) is not none)
   claim @draft == (old @draft.edited(change) else old @draft)
-  claim if result { @previous() == old @draft }
+  claim if result { @previous() == old @draft and @next() is none }
 
   edited = @draft.edited(change) else return false
   @earlier.push(Frozen.of(replace(edit @draft, edited)))

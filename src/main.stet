@@ -46,12 +46,17 @@ fn run_on_screen(edit app: App) -> ui.Ending {
 
 // Nobody was asked whether to save, so the file is left alone and the work goes to the terminal.
 fn print_unsaved(app: App) {
+  claim if app.has_unsaved_changes() { Console.print called }
+
   if app.has_unsaved_changes() {
     Console.print("This dance wasn't saved:\n\n{card.write(app.dance())}")
   }
 }
 
 fn main() -> u8 {
+  // However else the screen closes, unsaved work is printed.
+  claim run_on_screen never called or run_on_screen returned :quit or print_unsaved called
+
   options = cli.read<Options>("contra") catch e { return cli.report(e) }
   file = open(options.file) catch e {
     return match e {

@@ -5,6 +5,15 @@ pub type Revision = longer | shorter | other_dancers | mirrored | further | less
 
 // Returns the adjusted figure, or none if it can't change in that way.
 pub fn revised(figure: Figure, revision: Revision) -> Figure? {
+  // A figure can be given any length from 1 to 64 beats, however awkward.
+  claim if revision is :longer and figure.beats < 64 {
+    result is some(changed) and changed.beats == figure.beats + 1
+  }
+
+  claim if revision is :shorter and figure.beats > 1 {
+    result is some(changed) and changed.beats == figure.beats - 1
+  }
+
   match revision {
     :longer => Figure { ..figure, beats: try Beats.of(figure.beats + 1) }
     :shorter => Figure { ..figure, beats: try Beats.of(figure.beats - 1) }
@@ -64,4 +73,18 @@ test "a revision changes the figure, and its opposite puts it back" (figure: Fig
   if revised(figure, forth) is some(changed) {
     expect changed != figure and revised(changed, back) == figure
   }
+}
+
+test "every move can be had by inserting a figure and adjusting it" {
+  var reached = figures.Kind.all.map(kind => kind.move), next = 0
+  while next < reached.size {
+    from = Figure { move: reached[next], beats: 8 }
+    for revision in Revision.all {
+      if revised(from, revision) is some(changed) { reached.push_unique(changed.move) }
+    }
+
+    next += 1
+  }
+
+  expect figures.all_moves().all(move => reached.has(move))
 }

@@ -55,6 +55,7 @@ test "couple 2 waits out the second round at the top, crosses over, and comes in
   late = find(lark, walked, 4, Playhead { round: 1, tick: 500 })
   expect early.post.is_out(4) and early.pose.at == Point { x: -1.0, y: 0.0 }
   expect late.post.is_out(4) and late.pose.at == Point { x: 1.0, y: 0.0 }
+  expect late.pose.facing == Point { x: 0.0, y: 1.0 }
   expect find(lark, walked, 4, Playhead { round: 2 }).post == Post { row: 0, is_one: true }
 }
 

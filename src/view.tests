@@ -307,7 +307,8 @@ fn revision_for(key: Char) -> revisions.Revision {
 
 const editing_keys: List<Char> = "jkJK\x7f+=-wm[]nNsbcahdxlyrpoetz".char_list()
 
-// Presses the keys, and checks the dance after each against a plain list. Then it saves.
+// Presses the keys, and checks the dance after each against a plain list. Then it names the dance
+// and saves it.
 fn expect_edits(take opened: List<Figure>, keys: [Char]) {
   var rig = Rig(Dance { figures: opened }), model = Listing { figures: opened, cursor: 0 }
   for key in keys {
@@ -316,8 +317,9 @@ fn expect_edits(take opened: List<Figure>, keys: [Char]) {
     expect Listing { figures: rig.app.dance().figures, cursor: rig.app.cursor() } == model
   }
 
-  _ = rig.press("S")
-  expect card.read(Fs.files["dance.txt"].utf8_lossy()).figures == model.figures
+  _ = rig.press("TReel\rS")
+  expect card.read(Fs.files["dance.txt"].utf8_lossy())
+    == Dance { title: "Reel", figures: model.figures }
 }
 
 // This has a warning of every kind, and doesn't progress.

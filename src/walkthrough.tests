@@ -1,4 +1,5 @@
 import ./repertoire { figure, with_next }
+import ./routes
 
 fn verdict(dance: [Figure]) -> Text { walk(dance).verdict() }
 
@@ -27,6 +28,22 @@ test "after moving on, the verdict names the new neighbors" {
   passed = [figure(2, :pass_through(:along))]
   expect verdict(passed + [with_next(4, :allemande(:larks, :left, 1))])
     == "Doesn't progress: Lark 1 and Lark 4 end two places along; Lark 1 and Lark 4 end on the wrong side."
+}
+
+// Whether the verdict says this of the dancer, by name or as one of everyone.
+fn is_said_of(said: Str, name: Str, fault: Str) -> Bool {
+  said.split(';').any(
+    clause => clause.contains(fault) and (clause.contains(name) or clause.contains("everyone"))
+  )
+}
+
+test "wherever the dancers end, the verdict gives each of their faults and no others" {
+  walked = walk(routes.all[each(1..48)])
+  part = each(Part.all)
+  (said, name) = (walked.verdict(), walked.end.name(part))
+  expect is_said_of(said, name, "no further along") == (walked.end.places_along(part) == 0)
+  expect is_said_of(said, name, "two places along") == (walked.end.places_along(part) == 2)
+  expect is_said_of(said, name, "on the wrong side") == not walked.end.is_on_own_side(part)
 }
 
 test "the next neighbors are out of reach until the couples have passed" {

@@ -215,7 +215,7 @@ fn hands_warning(walked: Walkthrough, index: Size) -> Warning? {
 }
 
 fn busy_text(standing: Standing, part: Part, hold: Hold, is_regrouped: Bool) -> Text {
-  claim result.starts_with(standing.name(part))
+  claim result.starts_with("{standing.name(part)}'s {hold.hand.name} hand is busy")
 
   holder = match hold.grip {
     :star => "in the star"
