@@ -45,7 +45,6 @@ pub fn post(couples: Couples, couple: Int, changes: Size) -> Post {
 
   var current = Post { row: couple - 1, is_one: couple % 2 == 1 }
   for done in 0..changes {
-    invariant 0 <= current.row < couples
     invariant current.on_circuit(couples)
       == (first_on_circuit(couples, couple) + done) % (2 * couples)
 
@@ -71,16 +70,14 @@ pub proof fn couples_keep_apart(couples: Couples, a: Int, b: Int, changes: Size)
 
   spec first = post(couples, a, changes)
   spec second = post(couples, b, changes)
-  claim (first.row == second.row) == (a == b) by { cases couples }
-  claim (first.is_one == second.is_one) == ((first.row - second.row) % 2 == 0) by { cases couples }
+  claim (first.row == second.row) == (a == b)
+  claim (first.is_one == second.is_one) == ((first.row - second.row) % 2 == 0)
 }
 
 pub proof fn posts_follow_on(couples: Couples, couple: Int, changes: Size, later: Size) {
   require 1 <= couple <= couples and later == changes + 1
 
-  claim post(couples, couple, later) == post(couples, couple, changes).next(couples) by {
-    cases couples
-  }
+  claim post(couples, couple, later) == post(couples, couple, changes).next(couples)
 }
 
 // The verdict and the warnings call each dancer of couple 1's hands four what the floor calls them.

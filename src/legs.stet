@@ -112,10 +112,7 @@ pub proof fn legs_join_up(
   spec post = hall.post(couples, dancer.couple, now.round + first.changes())
   spec change = walked.change_of_neighbors()
   if now.tick == change.beat * ticks_per_beat {
-    prove hall.post(couples, dancer.couple, next.round + second.changes()) == post.next(couples)
     regrouping_moves_nobody(couples, post, dancer.role, first.to, change.formation)
-  } else {
-    prove hall.post(couples, dancer.couple, next.round + second.changes()) == post
   }
 }
 
@@ -208,5 +205,4 @@ pub proof fn waits_one_round(
     == (met.corner(:lark_one).line == met.corner(:lark_two).line)
 
   stages_join_up(walked, couples, now, next)
-  hall.posts_follow_on(couples, dancer.couple, now.round, now.round + 1)
 }

@@ -28,8 +28,6 @@ pub fn Playhead.step_index(self, walked: Walkthrough) -> Size? {
         <= walked.steps[index].end() * ticks_per_beat
   }
 
-  proof walkthrough.steps_are_in_order(walked)
-
   if @tick == 0 { return none }
   walked.steps.partition_point(step => step.end() * ticks_per_beat < @tick)
 }

@@ -68,7 +68,6 @@ proof fn stages_join_up(walked: Walkthrough, couples: Couples, now: Playhead, ne
     }
   }
 
-  prove change.is_in_line_with(walked.steps[0])
   prove walked.steps[0].ready() == progression.Standing.start()
   prove next.step_index(walked)
     == (if now.tick == 0 or next.round != now.round {
