@@ -355,3 +355,19 @@ test "a screen of any size can be drawn" (columns: u8, rows: u8) {
   var rig = Rig(Dance { figures: repertoire.baby_rose() }, (Int(columns), Int(rows)))
   for typed in ["", "jjjh", "C.", "v", "\x1b", "?", "\x1b", "q"] { _ = rig.press(typed) }
 }
+
+test "a save doesn't wipe out a figure that was added by hand while the card was open" {
+  var rig = Rig(Dance {})
+  _ = rig.press("bsS")
+  Fs.files["dance.txt"].extend("(8) Robins chain\n")
+  _ = rig.press("lS")
+  expect Fs.files["dance.txt"].contains("Robins chain") and rig.app.has_unsaved_changes()
+}
+
+test "a second copy of the program doesn't wipe out the dance that the first one saved" {
+  var first = Rig(Dance {}), second = Rig(Dance {})
+  _ = first.press("bscS")
+  _ = second.press(each("lS", "lqy"))
+  expect card.read(Fs.files["dance.txt"].utf8_lossy()) == first.app.dance()
+  expect not second.session.has_quit()
+}
