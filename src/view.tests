@@ -371,3 +371,42 @@ test "a second copy of the program doesn't wipe out the dance that the first one
   expect card.read(Fs.files["dance.txt"].utf8_lossy()) == first.app.dance()
   expect not second.session.has_quit()
 }
+
+type Copy = first | second
+
+// What can happen to a card that two copies of the program have open. To insist is to save, and
+// then say that whatever is in the file may be replaced.
+type Happening = compose(Copy) | save(Copy) | insist(Copy) | edit_by_hand | delete
+type Happenings = List<Happening> where 6 <= it.size <= 16
+
+test "a save goes through unless it would wipe out what its caller hasn't seen or given up" (
+  is_new: Bool,
+  happenings: Happenings,
+) {
+  if not is_new {
+    Fs.files["dance.txt"] = copy "Mine\r\nduple improper contra\r\n".bytes
+  }
+
+  var rigs = [Rig(Dance {}, (50, 10)), Rig(Dance {}, (50, 10))]
+  var last_seen: List<List<u8>?> = [Fs.files.get("dance.txt"), Fs.files.get("dance.txt")]
+  for happening in happenings {
+    match happening {
+      :compose(who) => _ = rigs[Int(who)].press(if who is :first { "h" } else { "l" })
+      :edit_by_hand => Fs.files.get_or_insert("dance.txt", []).extend("> Teach it slowly.\n")
+      :delete => _ = Fs.files.swap_remove("dance.txt")
+      :save(who) | :insist(who) => {
+        edit rig = rigs[Int(who)]
+        before: List<u8>? = copy Fs.files.get("dance.txt")
+        screen = rig.press(if happening is :save(_) { "S" } else { "SR" })
+        if happening is :insist(_) or before is none or before == last_seen[Int(who)] {
+          expect Fs.files["dance.txt"] == card.write(rig.app.dance()).bytes
+          expect not rig.app.has_unsaved_changes()
+          last_seen[Int(who)] = Fs.files["dance.txt"]
+        } else {
+          expect Fs.files.get("dance.txt") == before and screen.contains("has changed")
+          _ = rig.press("\x1b")
+        }
+      }
+    }
+  }
+}
