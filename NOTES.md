@@ -28,4 +28,4 @@
 - Quitting with unsaved changes asks first. Ctrl-C or a signal leaves the file alone, and prints the unsaved card on the terminal.
 - A file with a line that isn't part of a card is refused, by that line's number, and left as it is.
 - After a failed save the dance counts as unsaved, even if the edits are undone, since the file may have been replaced.
-- A save replaces the file, even if something else has changed it since it was opened.
+- If something else has changed the file since it was opened or saved, a save asks before replacing it, and the dance counts as unsaved until it's saved. A file that was deleted is just written again.

@@ -3,7 +3,8 @@
 //
 // The cursor and the playhead move together. Selecting a figure shows the floor at its end, and
 // playing selects the figure that's being danced.
-import ./card_file { CardFile }
+import io
+import ./card_file { CardFile, Changed }
 import ./dance { Dance }
 import ./editor { Edit, Editor }
 import ./hall { Couples }
@@ -16,7 +17,7 @@ import ./warnings { Warning }
 // A preview plays until the selected figure ends.
 pub type Transport = stopped | previewing | playing
 
-pub type Screen = composing | help | card | retitling(Text) | quitting
+pub type Screen = composing | help | card | retitling(Text) | quitting | replacing(Changed)
 
 pub data App {
   editor: Editor,
@@ -44,7 +45,8 @@ pub fn App.has_unsaved_changes(self) -> Bool {
   not @file.holds(@dance())
 }
 
-// Returns whether the dance was saved. If it wasn't, the notice says why.
+// Returns whether the dance was saved. If it wasn't, the notice says why, or the caller is asked
+// whether to replace a file that has changed.
 pub fn App.save(edit self) -> Bool {
   claim CardFile.save called
   claim before CardFile.save(file, current) {
@@ -55,12 +57,23 @@ pub fn App.save(edit self) -> Bool {
   claim @dance() == old @dance()
 
   @file.save(@editor.draft.dance) catch e {
-    @notice = "Not saved: {e}"
+    match e {
+      io.Error(reason) => @notice = "Not saved: {reason}"
+      Changed(change) => @screen = :replacing(change)
+    }
+
     return false
   }
 
   @notice = "Saved the calling card in {@file.path.display()}."
   true
+}
+
+// Saves over the change that the caller was asked about.
+pub fn App.replace_changed_file(edit self) {
+  :replacing(change) = replace(edit @screen, :composing) else panic("the caller was asked")
+  @file.give_up(change)
+  _ = @save()
 }
 
 // Returns the ticks at which the selected figure starts and ends.

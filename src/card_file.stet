@@ -1,18 +1,26 @@
 // The file that holds the calling card.
+import file_changes { Snapshot }
 import io
 import ./card
 import ./dance { Dance }
+
+// A new card gets the usual permissions, less the umask. An existing one keeps its own.
+const new_file_mode = 0o666
 
 // Only opening and saving can say what the file holds.
 pub type CardFile {
   pub readonly path: Path,
   // The dance as it was last opened or saved.
   pub readonly saved: Dance,
-  // A save can fail after it has replaced the file, and then the file may hold either dance.
+  // A save can fail after it has replaced the file, or find that something else has. Then the file
+  // may not hold that dance.
   is_in_doubt: Bool = false,
+  // What a save may find in the file and replace: the text that was last opened or saved, that of
+  // any save that has failed since, and any change that the caller has given up.
+  replaceable: List<List<u8>> = [],
 }
 
-// Whether opening the file again would bring back this dance.
+// Whether opening the file again would bring back this dance, as far as this program has seen.
 pub fn CardFile.holds(self, current: Dance) -> Bool { not @is_in_doubt and @saved == current }
 
 // If there's no such file yet, the dance starts as `fresh`, and nothing is written until it's
@@ -22,35 +30,72 @@ pub fn CardFile.open(take path: Path, take fresh: Dance) -> CardFile {
   claim before io.read_text(source, _) { source == path }
   claim if succeeds { result.path == path and not result.is_in_doubt }
   claim if succeeds {
-    every io.read_text(_, _) returned contents { result.saved == card.read(contents) }
+    every io.read_text(_, _) returned contents {
+      result.saved == card.read(contents) and result.replaceable == [contents.bytes]
+    }
   }
 
   text = io.read_text(path) catch io.Error { reason: :missing, .. } {
     return CardFile { path, saved: fresh }
   }
 
-  CardFile { path, saved: card.read(text) }
+  CardFile { path, saved: card.read(text), replaceable: [text.into_bytes()] }
 }
 
-pub fn CardFile.save(edit self, current: Dance) {
-  // Any dance is saved, whatever its warnings: only the disk can refuse it.
-  claim io.save called
+// Something else has put this in the file since it was opened or saved.
+pub type Changed { contents: List<u8> }
 
-  // What goes to the disk is this dance's card, in the file that was opened, and nothing else.
-  claim before io.save(target, contents, is_durable) {
-    target == old @path and contents == card.write(current).bytes and is_durable
+pub fn CardFile.save(edit self, current: Dance) {
+  // Any dance is saved, whatever its warnings: only the disk or a change to the file can stop it.
+  claim file_changes.snapshot called
+  claim after file_changes.snapshot(_, _) returned found {
+    if old @may_replace(found) { Snapshot.replace_if_unchanged called }
   }
 
-  claim never uses files except [io.save]
+  // What goes to the disk is this dance's card, in the file that was opened, and nothing else.
+  claim before Snapshot.replace_if_unchanged(_, target, contents, _) {
+    target == old @path and contents == card.write(current).bytes
+  }
+
+  claim never uses files except [files.read, Snapshot.replace_if_unchanged]
   claim @path == old @path
 
+  // It takes the place of nothing that the caller hasn't seen or given up.
+  claim before Snapshot.replace_if_unchanged(replaced, _, _, _) { old @may_replace(replaced) }
+  claim every known in @replaceable {
+    known == card.write(current).bytes or (fails and old @replaceable.has(known))
+  }
+
   // A dance counts as saved only once the disk has it.
-  claim if succeeds { io.save returned _ and @saved == current }
+  claim if succeeds {
+    Snapshot.replace_if_unchanged returned _ and @saved == current
+  }
+
   claim if fails { @saved == old @saved }
   claim if succeeds { @holds(current) }
   claim if fails and not @is_in_doubt { old @holds(current) }
 
   @is_in_doubt = not @holds(current)
-  io.save(@path, card.write(current))
-  (@saved, @is_in_doubt) = (current, false)
+  found = file_changes.snapshot(@path)
+  if found.bytes is some(contents) and not @replaceable.has(contents) {
+    @is_in_doubt = true
+    fail Changed { contents }
+  }
+
+  written = card.write(current).into_bytes()
+  @replaceable.push_unique(written)
+  found.replace_if_unchanged(@path, written, mode: new_file_mode)
+  (@saved, @is_in_doubt, @replaceable) = (current, false, [written])
+}
+
+spec fn CardFile.may_replace(self, found: Snapshot) -> Bool {
+  contents = found.bytes else return true
+  @replaceable.has(contents)
+}
+
+// Lets the next save replace that change, though not a later one.
+pub fn CardFile.give_up(edit self, change: Changed) {
+  claim @replaceable == old @replaceable + [change.contents]
+
+  @replaceable.push(change.contents)
 }

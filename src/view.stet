@@ -3,6 +3,7 @@ import extra/term_ui as ui
 import extra/tui { Style }
 import ./app { App, Screen }
 import ./card
+import ./card_file { CardFile }
 import ./checks_view
 import ./floor_view
 import ./help_view
@@ -26,6 +27,11 @@ pub fn show(edit app: App) {
       or (old app.screen is :quitting and ui.is_pressed(key: :char('n')) returned true)
   }
 
+  // Nor does it save over someone else's change, unless it has asked and been told to.
+  claim before CardFile.give_up(_, _) {
+    old app.screen is :replacing(_) and ui.is_pressed(key: :char('R')) returned true
+  }
+
   match app.screen {
     :composing => {
       main_screen(app)
@@ -42,6 +48,10 @@ pub fn show(edit app: App) {
     :quitting => {
       main_screen(app)
       quit_dialog(edit app)
+    }
+    :replacing(_) => {
+      main_screen(app)
+      replace_dialog(edit app)
     }
   }
 }
@@ -90,11 +100,26 @@ fn title_dialog(edit app: App) {
 fn quit_dialog(edit app: App) {
   ui.dialog("quit", "Save the dance before you go?", () => {
     if ui.is_pressed(:char('y'), help: "save and quit") {
-      if app.save() { ui.quit() } else { app.screen = :composing }
+      app.screen = :composing
+      if app.save() { ui.quit() }
     }
 
     if ui.is_pressed(:char('n'), help: "discard") { ui.quit() }
     if ui.is_pressed(:escape, help: "stay") { app.screen = :composing }
+    ui.key_help()
+  })
+}
+
+// No key of the main screen answers this, since it can come up in the middle of typing.
+fn replace_dialog(edit app: App) {
+  ui.dialog("replace", "The file has changed", () => {
+    ui.text(
+      "Something else has written to {app.file.path.display()}. Saving would replace that, so copy "
+        + "the file first if you want both."
+    )
+
+    if ui.is_pressed(:char('R'), help: "replace it") { app.replace_changed_file() }
+    if ui.is_pressed(:escape, help: "don't save") { app.screen = :composing }
     ui.key_help()
   })
 }

@@ -1,7 +1,6 @@
 // A Session runs the view with no terminal.
 import system { FakeDisk }
 import unicode
-import ./card_file { CardFile }
 import ./dance { Dance }
 import ./figures { Figure, Kind }
 import ./repertoire { figure }
@@ -409,4 +408,20 @@ test "a save goes through unless it would wipe out what its caller hasn't seen o
       }
     }
   }
+}
+
+test "agreeing to replace one change doesn't give up a later one" {
+  var rig = Rig(Dance {})
+  Fs.files["dance.txt"] = copy "first".bytes
+  expect rig.press("sS").contains("shift+r replace it")
+  Fs.files["dance.txt"] = copy "second".bytes
+  expect rig.press("R").contains("has changed") and Fs.files["dance.txt"] == "second"
+  expect rig.press("R").contains("Saved the calling card")
+}
+
+test "once a save has found the file changed, q asks even if the dance is as it was saved" {
+  var rig = Rig(Dance {})
+  _ = rig.press("sS")
+  Fs.files["dance.txt"] = copy "other".bytes
+  expect rig.press("S\x1b").contains("unsaved") and rig.press("q").contains("before you go?")
 }
