@@ -59,6 +59,12 @@ test "once the ones have crossed, neighbors are out of reach and nobody can star
   expect proper.can_dance(:allemande(:larks, :left, 2))
 }
 
+test "a couple who swing on a diagonal end with the robin on the right, as the help says" {
+  crossed: List<Move> = [:allemande(:ones, :right, 1), :allemande(:larks, :left, 1)]
+  expect picture_after(crossed) == "L2 R1 / L1 R2"
+  expect picture_after(crossed + [:swing(:ones)]) == "L2 L1 / R1 R2"
+}
+
 test "going round one way and back the other changes nothing" (
   start: Formation,
   quarters: figures.Quarters,
