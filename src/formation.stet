@@ -232,6 +232,35 @@ pub proof fn swing_ends_with_robins_on_the_right(start: Formation, who: Who, par
   claim start.after(:swing(who)).corner(part).line == start.corner(part).line
 }
 
+// Where every swing ends, as the help gives it.
+pub proof fn swing_ends_as_explained(start: Formation, who: Who, part: Part) {
+  require start.can_dance(:swing(who))
+
+  spec end = start.after(:swing(who))
+  claim if part.paired_with(who) is some(other) and other.role != part.role {
+    [start.corner(part), start.corner(other)].has(end.corner(part))
+      and end.is_right_of(part, other) == (part.role is :robin)
+  } else {
+    end.corner(part) == start.corner(part)
+  }
+
+  // A lark and a robin come out of a swing the same, whichever way round they went into it.
+  claim if who is not :larks | :robins {
+    start.after(:allemande(who, :right, 1)).after(:swing(who)) == end
+  }
+}
+
+// Two on one side face across. Otherwise the ones face down, with the left line on their right, and
+// the twos face up.
+spec fn Formation.is_right_of(self, part: Part, other: Part) -> Bool {
+  match (@corner(part).line, @corner(other).line) {
+    (:left, :left) => @corner(part).row is :lower
+    (:right, :right) => @corner(part).row is :upper
+    (:left, :right) => part.is_one
+    (:right, :left) => not part.is_one
+  }
+}
+
 // Everyone can swing exactly when the person they're to swing is on their own side of the set.
 pub proof fn nobody_swings_across_the_set(start: Formation) {
   claim start.can_dance(:swing(:partners))
