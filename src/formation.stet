@@ -207,12 +207,12 @@ fn Formation.traded(self, who: Who, part: Part) -> Corner {
 }
 
 // A swing ends with the robin on the right. On a side the pair faces across. In the middle the ones
-// face down and the twos face up. Any other pair goes back to where it came from.
+// face down and the twos face up. Two larks or two robins go back to where they came from.
 fn Formation.after_swing(self, who: Who, part: Part) -> Corner {
   here = @corner(part)
   other = part.paired_with(who) else return here
   there = @corner(other)
-  if other.role == part.role or there == here.diagonal() { return here }
+  if other.role == part.role { return here }
 
   is_here_right = if there == here.along() {
     here.is_on_the_right()
