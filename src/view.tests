@@ -221,6 +221,30 @@ test "nothing is cut short at 80 by 24" {
   }
 }
 
+// Returns the words of the list of figures, as one line, without the bars or the marks of warnings.
+fn sequence_on(screen: Str) -> Text {
+  var words = List<Text>()
+  for line in screen.lines()[1..] {
+    if line.starts_with("╰") { break }
+    listed = line.split_text("│").get(1) else panic("the list has a border")
+    for word in listed.words() {
+      if word.bytes.is_ascii() { words.push(word.trim_prefix("!")) }
+    }
+  }
+
+  words.join(" ")
+}
+
+test "the list shows how far an allemande with the next neighbors goes" {
+  expect sequence_on(screen_after("pan")).contains("1 1/2")
+  expect sequence_on(screen_after("pan]")).contains("twice")
+}
+
+test "a long title doesn't hide the count of beats, or that the dance is unsaved" {
+  expect screen_after("sTThe Baby Rose, by David Kaynor (variation)\r")
+    .contains("8/64 beats · unsaved")
+}
+
 test "a title is typed without its letters being taken as figures, and heads the card" {
   var rig = Rig(Dance {})
   expect rig.press("sTSquash\r").contains("Squash · 8/64 beats")
