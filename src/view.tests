@@ -245,6 +245,28 @@ test "a long title doesn't hide the count of beats, or that the dance is unsaved
     .contains("8/64 beats · unsaved")
 }
 
+test "every call can be read in full in the list, at any width from 80 columns" {
+  (columns, is_with_next) = (each(80, 97, 100, 160), each(false, true))
+  for move in figures.all_moves() {
+    shown = Figure { move, beats: 9, is_with_next }
+    padding = List.filled(10, figure(16, :pause))
+    var rig = Rig(Dance { figures: padding + [shown] + padding }, (columns, 24))
+    rig.app.select(padding.size + 1)
+    expect sequence_on(rig.screen()).replace(" 9", "").contains("++ {shown.call()} ")
+  }
+}
+
+test "the headings give the beats, the round and what's unsaved in full, whatever the title" {
+  title: dance.Title = each("Reel", "The Baby Rose, by David Kaynor (variation)", "踊".repeat(40))
+  (beats, round) = (each(8, 64, 128), each(1, 12))
+  var rig = Rig(Dance { title, figures: List.filled(beats / 8, figure(8, :swing(:neighbors))) })
+  [heading, ..] = rig.press("CCG" + ".".repeat(round - 1)).lines() else panic("it's drawn")
+  expect heading.contains("Round {round}/12, beat {beats}") and heading.contains("{beats}/64 beats")
+  expect heading.contains(unicode.first_graphemes(title, 4))
+  expect not (heading.cut_text("/64 beats").1 else "").contains("…")
+  expect rig.press("+").contains("{beats + 1}/64 beats · unsaved")
+}
+
 test "a title is typed without its letters being taken as figures, and heads the card" {
   var rig = Rig(Dance {})
   expect rig.press("sTSquash\r").contains("Squash · 8/64 beats")
