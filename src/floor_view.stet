@@ -39,17 +39,20 @@ fn Camera.position(self, at: Point) -> Point {
   @top_middle.plus(Point { x: at.x * @scale.x, y: at.y * @scale.y })
 }
 
-pub fn show(app: App, walked: Walkthrough) {
-  ui.panel(title(app, walked), width: :fill, height: :fill, () => {
+pub fn show(app: App, walked: Walkthrough, heading_columns: Int) {
+  ui.panel(title(app, walked, heading_columns), width: :fill, height: :fill, () => {
     ui.canvas((edit frame) => draw_floor(edit frame, app, walked))
     ui.label(following(app, walked), style: Style { color: color_of(app.followed) }, align: :center)
   })
 }
 
-fn title(app: App, walked: Walkthrough) -> Text {
+// The beat's place in the tune is left out if there's no room for it.
+fn title(app: App, walked: Walkthrough, columns: Int) -> Text {
   round = "Round {app.now.round + 1}/{playhead.rounds(walked, app.couples)}"
   if app.now.tick == 0 { return "{round}, lined up" }
-  "{round}, beat {app.now.beat()}, {timing.place_in_tune(app.now.beat() - 1)}"
+  brief = "{round}, beat {app.now.beat()}"
+  full = "{brief}, {timing.place_in_tune(app.now.beat() - 1)}"
+  if full.size <= columns { full } else { brief }
 }
 
 fn following(app: App, walked: Walkthrough) -> Text {

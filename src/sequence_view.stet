@@ -1,7 +1,7 @@
 // The list of figures, each beside a bar that shows where it falls in its phrase.
 import unicode
 import extra/term_ui as ui
-import extra/tui { Frame, Style }
+import extra/tui { Frame, Run, Style }
 import ./app { App }
 import ./figures { phrase_beats, tune_beats }
 import ./sheet { Row }
@@ -11,67 +11,108 @@ import ./warnings { Warning }
 // With this many columns, a bar has a cell for each beat. With fewer, it has one for two.
 const roomy_columns = 60
 const call_column = 4
+const beats_columns = 3
+const indent = "  "
 
-pub fn show(app: App, walked: Walkthrough, found: [Warning]) {
+// A long title is cut to `heading_columns`, so that the rest of the heading never is.
+pub fn show(app: App, walked: Walkthrough, found: [Warning], heading_columns: Int) {
   unsaved = if app.has_unsaved_changes() { " · unsaved" } else { "" }
-  ui.panel(
-    "{app.dance().title} · {walked.beats}/{tune_beats} beats{unsaved}",
-    height: :fill,
-    () => {
-      ui.canvas((edit frame) => draw(edit frame, app, walked, found))
-    },
-  )
+  status = " · {walked.beats}/{tune_beats} beats{unsaved}"
+  title = unicode.truncate(app.dance().title, max(0, heading_columns - status.char_count()))
+  ui.panel(title + status, height: :fill, () => {
+    ui.canvas((edit frame) => draw(edit frame, app, walked, found))
+  })
 }
 
-fn draw(edit frame: Frame, app: App, walked: Walkthrough, found: [Warning]) {
-  rows = sheet.rows(walked)
+// A row of the sheet takes as many lines as its call needs. The start of the dance has no row.
+data Line { row: Row?, call: Text, is_first: Bool, is_selected: Bool }
 
-  // Lines count from the one above the first row, which stands for the start of the dance.
-  selected =
-    (rows.find_where(row => row.entry is :begins(index) and index + 1 == app.cursor()) else -1) + 1
-  first = (selected - frame.rows / 2).clamp(0, max(0, rows.size + 1 - frame.rows))
-  for line in first..min(rows.size + 1, first + frame.rows) {
-    if line == 0 {
-      frame.put(call_column, 0, "Take hands four", Style {
-        dim: selected != 0,
-        reverse: selected == 0,
+fn draw(edit frame: Frame, app: App, walked: Walkthrough, found: [Warning]) {
+  bar_column = frame.columns - phrase_beats / beats_per_cell(frame)
+  call_columns = max(0, bar_column - call_column - beats_columns - 1)
+  for y, line in visible_lines(walked, app.cursor(), call_columns, frame.rows) {
+    row = line.row else {
+      frame.put(call_column, y, line.call, Style {
+        dim: not line.is_selected,
+        reverse: line.is_selected,
       })
 
       continue
     }
 
-    row = rows[line - 1]
     is_warned = row.entry is :begins(index) and found.any(warning => warning.figure == index)
     style = Style {
       color: if is_warned { :yellow } else { :usual },
       dim: row.entry is not :begins(_),
-      reverse: line == selected,
+      reverse: line.is_selected,
     }
 
-    bar_column = frame.columns - phrase_beats / beats_per_cell(frame)
-    frame.put(0, line - first, row.heading(), Style { bold: true })
+    beats = if line.is_first and row.entry is :begins(index) {
+      "{walked.steps[index].figure.beats}"
+    } else {
+      ""
+    }
+
+    text = unicode.fit(line.call, call_columns) + beats.pad_start(beats_columns)
+    frame.put(call_column, y, text, style)
+    if not line.is_first { continue }
+
+    frame.put(0, y, row.heading(), Style { bold: true })
     if is_warned {
-      frame.put(call_column - 1, line - first, "!", Style { color: :yellow, bold: true })
+      frame.put(call_column - 1, y, "!", Style { color: :yellow, bold: true })
     }
 
-    frame.put(call_column, line - first, row_text(row, walked, bar_column - call_column - 1), style)
-    draw_bar(edit frame, bar_column, line - first, row, app.now.beat())
+    draw_bar(edit frame, bar_column, y, row, app.now.beat())
   }
+}
+
+// Returns at most `height` lines, scrolled to have the selected figure near the middle.
+fn visible_lines(walked: Walkthrough, cursor: Size, call_columns: Int, height: Int) -> List<Line> {
+  rows = sheet.rows(walked)
+  selected = rows.find_where(row => row.entry is :begins(index) and index + 1 == cursor) else -1
+
+  var lines = List<Line>()
+  for at in max(-1, selected - height)..min(rows.size, selected + height + 1) {
+    row: Row? = if at < 0 { none } else { rows[at] }
+    for index, call in wrapped(row_text(row, walked), call_columns) {
+      lines.push(Line { row, call, is_first: index == 0, is_selected: at == selected })
+    }
+  }
+
+  middle = lines.find_where(line => line.is_selected) else panic("the selected row is laid out")
+  first = (middle - height / 2).clamp(0, max(0, lines.size - height))
+  copy lines[first..].first_items(height)
 }
 
 fn beats_per_cell(frame: Frame) -> Int {
   if frame.columns >= roomy_columns { 1 } else { 2 }
 }
 
-fn row_text(row: Row, walked: Walkthrough, columns: Int) -> Text {
-  (call, beats) = match row.entry {
-    :begins(index) => (walked.steps[index].figure.call(), "{walked.steps[index].figure.beats}")
-    :continues(_) => ("  continues", "")
-    :unfilled => ("{row.beats.with_noun("beat", "beats")} to fill", "")
+fn row_text(row: Row?, walked: Walkthrough) -> Text {
+  laid = row else return "Take hands four"
+  match laid.entry {
+    :begins(index) => walked.steps[index].figure.call()
+    :continues(_) => "{indent}continues"
+    :unfilled => "{laid.beats.with_noun("beat", "beats")} to fill"
+  }
+}
+
+// "1 1/2" stays in one piece, since a line that ended in "right 1" would read as another call.
+fn wrapped(call: Str, columns: Int) -> List<Text> {
+  if call.size <= columns { return [call] }
+  var lines = List<Text>()
+  for runs in tui.wrap(
+    [Run { text: call.replace("1 ", "1\u{a0}") }],
+    max(1, columns - indent.size),
+  ) {
+    text = runs.map(run => run.text).join("").trim().replace("\u{a0}", " ")
+    lines.push(if lines.is_empty() { text } else { indent + text })
   }
 
-  unicode.fit(call, max(0, columns - 3)) + beats.pad_start(3)
+  lines
 }
+
+expect wrapped("Circle left 1 1/4", 16) == ["Circle left", "  1 1/4"]
 
 // The beats up to `danced` are drawn in another color, so the bars also show the playhead.
 fn draw_bar(edit frame: Frame, column: Int, line: Int, row: Row, danced: Int) {

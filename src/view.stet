@@ -18,6 +18,9 @@ const tick_time = 500ms / playhead.ticks_per_beat
 // Any more columns than this go to the floor.
 const max_sequence_columns = 66
 
+// A panel's heading has a corner and a space at each end.
+const heading_margin = 4
+
 // This runs again after every key or timer, so change the state only inside a handler.
 pub fn show(edit app: App) {
   // It never quits with unsaved work, unless it has asked and been told to discard it.
@@ -62,11 +65,11 @@ fn main_screen(app: App) {
   ui.with_size((columns, rows) => ui.row(() => {
     width = min(columns * 5 / 8, max_sequence_columns)
     ui.column(width: :fixed(width), () => {
-      sequence_view.show(app, walked, found)
+      sequence_view.show(app, walked, found, width - heading_margin)
       checks_view.show(app, walked, found, width, rows)
     })
 
-    floor_view.show(app, walked)
+    floor_view.show(app, walked, columns - width - heading_margin)
   }))
 
   help_view.footer(app)
