@@ -118,6 +118,14 @@ test "a dancer can be followed down the hall, out at the end and back" {
   expect rig.press(",").contains("Round 7/8")
 }
 
+test "after composing, a caller can skip to the second round and play it" {
+  var rig = Rig(Dance {})
+  expect rig.press("bscdwbwshx").contains("No warnings")
+  _ = rig.wait(9)
+  _ = rig.press(". ")
+  expect rig.wait(1).contains("Round 2/8, beat 1,")
+}
+
 test "the hall can have more couples" {
   var rig = baby_rose()
   expect rig.press("Cffffffff").contains("Lark 5 waits at the bottom")
