@@ -126,6 +126,16 @@ test "after composing, a caller can skip to the second round and play it" {
   expect rig.wait(1).contains("Round 2/8, beat 1,")
 }
 
+test "watching, looking things up and saving keep the round, until the last one is over" {
+  var rig = Rig(Dance { figures: [figure(2, :pause), figure(2, :pass_through(:along))] }, (50, 10))
+  (round, beat) = (each(0, 1, 6, 7), each(0..=4))
+  _ = rig.press(right.repeat(beat) + ".".repeat(round))
+  typed = each(" ", "  ", "\r", "\r ", "f", "v\x1b", "?\x1b", "T\x1b", "S")
+  _ = rig.press(typed)
+  is_starting_over = round == 7 and beat == 4 and typed.starts_with(" ")
+  expect rig.app.now.round == if is_starting_over { 0 } else { round }
+}
+
 test "the hall can have more couples" {
   var rig = baby_rose()
   expect rig.press("Cffffffff").contains("Lark 5 waits at the bottom")
