@@ -24,7 +24,7 @@
 - The next neighbors are in reach once both couples have passed each other. From then on, "neighbors" and "next neighbors" both mean them, for the rest of the round.
 - The verdict is taken after the last figure, even if that isn't beat 64, and the next round starts right then. If it progresses with figures left undanced, it says so.
 - A figure takes 1 to 64 beats, and goes round at most twice. A new swing after a balance is with the same person, for 12 beats.
-- Playing goes at 120 beats a minute, and stops when everyone is home, after two rounds for each couple. Editing or selecting a figure goes back to the first round.
+- Playing goes at 120 beats a minute, and stops when everyone is home, after two rounds for each couple. Editing or selecting a figure goes back to the first round. Playing from the end of a round starts that round again, or the first one if everyone is home.
 - Quitting with unsaved changes asks first. Ctrl-C or a signal leaves the file alone, and prints the unsaved card on the terminal.
 - A file with a line that isn't part of a card is refused, by that line's number, and left as it is.
 - After a failed save the dance counts as unsaved, even if the edits are undone, since the file may have been replaced.

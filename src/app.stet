@@ -172,7 +172,8 @@ pub fn App.preview(edit self) {
   @transport = :previewing
 }
 
-// From the end of a round, where composing leaves the playhead, this starts again at the top.
+// From the end of a round, where composing leaves the playhead, this starts again at the top of
+// that round. Once the last round is over, it starts from the first.
 pub fn App.play_or_stop(edit self) {
   if @transport is :playing {
     @transport = :stopped
@@ -181,7 +182,8 @@ pub fn App.play_or_stop(edit self) {
 
   if @cursor() == @dance().figures.size
       and (@transport is :previewing or @now.tick == @selected_ticks().1) {
-    @go_to(Playhead {})
+    is_over = @now.next_tick(@walked(), @couples) is none
+    @go_to(Playhead { round: if is_over { 0 } else { @now.round } })
   }
 
   @transport = :playing
