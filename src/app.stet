@@ -33,14 +33,18 @@ pub data App {
   notice: Text = "",
 }
 
-pub fn App.new(take file: CardFile) -> App { App { editor: Editor.new(file.saved), file } }
+pub fn App.new(take file: CardFile) -> App {
+  claim result.dance() == file.saved and result.file.path == file.path
+
+  App { editor: Editor.new(file.saved), file }
+}
 
 pub fn App.dance(self) -> read Dance { @editor.draft.dance }
 pub fn App.cursor(self) -> Size { @editor.draft.cursor }
 pub fn App.walked(self) -> Walkthrough { walkthrough.walk(@dance().figures) }
 
 pub fn App.has_unsaved_changes(self) -> Bool {
-  claim result or @dance() == @file.saved
+  claim result or (@dance() == @file.saved and @file.holds(@dance()))
 
   not @file.holds(@dance())
 }

@@ -47,6 +47,7 @@ fn run_on_screen(edit app: App) -> ui.Ending {
 // Nobody was asked whether to save, so the file is left alone and the work goes to the terminal.
 fn print_unsaved(app: App) {
   claim if app.has_unsaved_changes() { Console.print called }
+  claim before Console.print(printed) { printed.ends_with(card.write(app.dance())) }
 
   if app.has_unsaved_changes() {
     Console.print("This dance wasn't saved:\n\n{card.write(app.dance())}")

@@ -54,6 +54,15 @@ pub fn Standing.ready_for(self, figure: Figure) -> Standing {
 }
 
 pub fn Standing.can_dance(self, figure: Figure) -> Bool {
+  // Whoever it's with has to be in reach, and then the figure's own rule decides.
+  spec has_passed = every part in Part.all { @places_along(part) > 0 }
+  claim result
+    == if figure.is_with_next {
+      has_passed and @moved_on().formation.can_dance(figure.move)
+    } else {
+      @formation.can_dance(figure.move)
+    }
+
   ready = @ready_for(figure)
   (ready.has_moved_on or not figure.is_with_next) and ready.formation.can_dance(figure.move)
 }
@@ -61,6 +70,11 @@ pub fn Standing.can_dance(self, figure: Figure) -> Bool {
 pub fn Standing.after(self, figure: Figure) -> Standing {
   // A figure that's out of reach can't help a dance to progress.
   claim if not @can_dance(figure) { result.has_progressed() == @has_progressed() }
+
+  // Any other leads where its move does, with either set of neighbors.
+  claim if @can_dance(figure) {
+    result.formation == @ready_for(figure).formation.after(figure.move)
+  }
 
   ready = @ready_for(figure)
   if not @can_dance(figure) { return ready }
