@@ -5,6 +5,9 @@
 - The spec doesn't say what dancers do with a figure that they can't reach. Here they stand still through it, and the verdict comes from where that leaves them.
 - The spec doesn't say what follows a round that doesn't progress. Here the walk-through stops after that round, since there are no new hands fours to take.
 - The spec doesn't say how a couple waits out. Rule 6 has them cross over, but a dance may bring both larks to the next neighbors in one line, and then crossing would put them in the wrong places. In that one case they stay on their sides.
+- The spec doesn't say whom a second "next" means, once the dancers have passed the next neighbors too. Here it's still the same couple, so three passes along, the last two with the next, are judged to progress, though a hall would go three places. It could instead mean a third couple, or get a warning.
+- The spec doesn't say what happens to unsaved work if the terminal is closed. Here it's printed on that terminal, and so it's lost, in spite of rule 7. A recovery file would keep it, but the program would need leave to write beside the card.
+- The spec doesn't say whether a card may carry a caller's own notes. Here a `>` line that was added by hand is accepted, and dropped without a word at the next save. Notes could be kept under a mark of their own.
 
 ## Rules that must always hold
 1. I'm told that my dance progresses exactly when everyone ends one place along, on the side where they began, next to new neighbors.

@@ -8,7 +8,8 @@ pub const line_up: Text =
     + "right of a lark (L). New figures go below the selected row."
 
 pub const with_next: Text =
-  "First take hands four with the next couple, which is in reach once you've passed this one."
+  "First take hands four with the next couple, which is in reach once you've passed this one. "
+    + "That happens once in a round: from then on, \"next\" still means that same couple."
 
 pub fn explain(move: Move) -> Text {
   if move is :pause {
