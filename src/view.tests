@@ -66,6 +66,22 @@ test "the verdict follows the dancers" {
   expect screen_after("hs").contains("? Progresses, but with 1 figure out of reach")
 }
 
+test "a pass with a third couple gets a warning and no tick, until its next is taken off" {
+  var rig = Rig(Dance {})
+  screen = left_side(rig.press("ppnpn"))
+  expect screen.contains("✗ Doesn't progress: everyone ends two places along.")
+  expect screen.contains(
+    "Beat 5 (A1:5): Lark 1, Robin 1, Lark 4 and Robin 4 have already passed the next neighbors. "
+      + "Leave off \"next\" to stay with that couple. Nobody moves."
+  )
+
+  _ = rig.press("S")
+  expect card.read(Fs.files["dance.txt"].utf8_lossy()) == rig.app.dance()
+
+  mended = left_side(rig.press("n"))
+  expect mended.contains("✓ Progresses:") and not mended.contains("Beat 5")
+}
+
 test "warnings are shown" { expect screen_after("h").contains("Robin 1 is out of reach") }
 
 test "keys adjust the selected figure" {

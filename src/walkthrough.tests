@@ -59,3 +59,9 @@ test "the next neighbors are the same people for the rest of the round" {
   ])
   expect walked.end.has_progressed()
 }
+
+test "the next neighbors are the same couple while only the robins have passed them" {
+  turn = with_next(8, :allemande(:robins, :right, 3))
+  walked = walk([figure(8, :do_si_do(:neighbors, 3)), turn, turn])
+  expect walked.end.has_progressed() and walked.undanced() == 0
+}

@@ -38,6 +38,18 @@ test "after moving on, a warning names the new neighbors" {
     .contains("Robin 1 is out of reach on Lark 4's left")
 }
 
+test "a swing with the next neighbors passes them, so only a figure without next can follow" {
+  swung = [
+    figure(8, :do_si_do(:neighbors, 3)),
+    with_next(8, :do_si_do(:neighbors, 2)),
+    with_next(4, :balance(:neighbors)),
+    with_next(12, :swing(:neighbors)),
+  ]
+  expect texts(swung, :reach) == [] and texts(swung + [figure(8, :long_lines)], :reach) == []
+  expect texts(swung + [with_next(8, :long_lines)], :reach) is [warning]
+    and warning.starts_with("Beat 33 (B1:1): Lark 1, Robin 1, Lark 4 and Robin 4 have already")
+}
+
 test "a warning about a busy hand names the beat, the dancers and whom they hold" {
   expect texts([figure(8, :allemande(:neighbors, :right, 3)), figure(8, :chain(:robin))], :hands)
     == [
