@@ -2,6 +2,7 @@
 import extra/term_ui as ui
 import extra/tui { Run, Style }
 import ./app { App }
+import ./formation { Part }
 import ./walkthrough { Walkthrough }
 import ./warnings { Warning }
 
@@ -46,6 +47,13 @@ fn verdict(walked: Walkthrough) -> Run {
   spec is_sound = walked.end.has_progressed() and every step in walked.steps { step.is_danced() }
   claim if walked.steps.size > 0 {
     result.text.starts_with("✓") == is_sound and (result.style.color is :green) == is_sound
+  }
+
+  // So it's never for a dance that calls a third couple.
+  claim every step in walked.steps {
+    if step.figure.is_with_next and every part in Part.all { step.before.places_along(part) == 2 } {
+      not result.text.starts_with("✓") and result.style.color is not :green
+    }
   }
 
   claim if walked.steps.size > 0 {

@@ -81,6 +81,27 @@ pub fn Standing.after(self, figure: Figure) -> Standing {
   Standing { ..ready, formation: ready.formation.after(figure.move) }
 }
 
+// What "next" means once the dancers have met the next neighbors, as the help gives it.
+pub proof fn next_is_as_explained(start: Standing, figure: Figure) {
+  require figure.is_with_next and start.has_moved_on
+
+  spec plain = Figure { ..figure, is_with_next: false }
+  claim if every part in Part.all { start.places_along(part) == 2 } {
+    not start.can_dance(figure) and start.after(figure) == start
+  } else {
+    start.can_dance(figure) == start.can_dance(plain) and start.after(figure) == start.after(plain)
+  }
+}
+
+// A call to go on to the next never sends all four back the way that they came.
+pub proof fn next_is_never_behind(start: Standing, figure: Figure) {
+  require figure.is_with_next
+
+  claim any part in Part.all {
+    start.after(figure).places_along(part) >= start.places_along(part)
+  }
+}
+
 // Names a dancer of couple 1's hands four as the floor does. Couple 1 meets couple 2 and then 4.
 pub fn Standing.name(self, part: Part) -> Text {
   part.role.name_in(if part.is_one { 1 } else if @has_moved_on { 4 } else { 2 })
