@@ -5,12 +5,11 @@
 - The spec doesn't say what dancers do with a figure that they can't reach. Here they stand still through it, and the verdict comes from where that leaves them.
 - The spec doesn't say what follows a round that doesn't progress. Here the walk-through stops after that round, since there are no new hands fours to take.
 - The spec doesn't say how a couple waits out. Rule 6 has them cross over, but a dance may bring both larks to the next neighbors in one line, and then crossing would put them in the wrong places. In that one case they stay on their sides.
-- The spec doesn't say whom a second "next" means, once the dancers have passed the next neighbors too. Here it's still the same couple, so three passes along, the last two with the next, are judged to progress, though a hall would go three places. It could instead mean a third couple, or get a warning.
 - The spec doesn't say what happens to unsaved work if the terminal is closed. Here it's printed on that terminal, and so it's lost, in spite of rule 7. A recovery file would keep it, but the program would need leave to write beside the card.
 - The spec doesn't say whether a card may carry a caller's own notes. Here a `>` line that was added by hand is accepted, and dropped without a word at the next save. Notes could be kept under a mark of their own.
 
 ## Rules that must always hold
-1. I'm told that my dance progresses exactly when everyone ends one place along, on the side where they began, next to new neighbors.
+1. I'm told that my dance progresses exactly when everyone ends one place along, on the side where they began, next to new neighbors. I never get a green tick for a dance that calls a third couple.
 2. What I watch is what was judged: nobody jumps, and no two dancers end up on one spot.
 3. If a figure needs a busy hand or someone out of reach, I'm told the beat and the dancers.
 4. If a figure is rushed, drags or runs across a phrase, or the dance doesn't fit the tune, I'm told.
@@ -24,7 +23,7 @@
 - A figure with a busy hand is still danced. A pause, or sitting a figure out, frees the hand.
 - Hands are also checked from the last figure into the first, once a dance fills the tune and progresses.
 - Warnings name the dancers of couple 1's hands four in the first round: couples 1 and 2, and then 1 and 4 once they've moved on. Every other hands four has the same trouble.
-- The next neighbors are in reach once both couples have passed each other. From then on, "neighbors" and "next neighbors" both mean them, for the rest of the round.
+- The next neighbors are in reach once both couples have passed each other. From then on, "neighbors" means them for the rest of the round. So does "next", except while all four are two places along.
 - The verdict is taken after the last figure, even if that isn't beat 64, and the next round starts right then. If it progresses with figures left undanced, it says so.
 - A figure takes 1 to 64 beats, and goes round at most twice. A new swing after a balance is with the same person, for 12 beats.
 - Playing goes at 120 beats a minute, and stops when everyone is home, after two rounds for each couple. Editing or selecting a figure goes back to the first round. Playing from the end of a round starts that round again, or the first one if everyone is home.

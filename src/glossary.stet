@@ -9,7 +9,9 @@ pub const line_up: Text =
 
 pub const with_next: Text =
   "First take hands four with the next couple, which is in reach once you've passed this one. "
-    + "That happens once in a round: from then on, \"next\" still means that same couple."
+    + "\"Next\" means that same couple until all four have passed them too. Then it means a third "
+    + "couple, whom this program doesn't follow, so the figure is out of reach. Leave off "
+    + "\"next\" to stay with the couple that you've just passed."
 
 pub fn explain(move: Move) -> Text {
   if move is :pause {

@@ -32,6 +32,10 @@ pub fn Standing.has_progressed(self) -> Bool {
 // The next neighbors are in reach once both couples have passed each other.
 pub fn Standing.can_reach_next(self) -> Bool { Part.all.all(part => @places_along(part) > 0) }
 
+// Once all four have passed the next neighbors too, "next" means a third couple, who aren't
+// followed.
+pub fn Standing.has_passed_next(self) -> Bool { Part.all.all(part => @places_along(part) == 2) }
+
 // Takes hands four with the next neighbors, if they're in reach and that hasn't been done yet.
 pub fn Standing.moved_on(self) -> Standing {
   // The dancers are grouped anew, but nobody takes a step.
@@ -56,15 +60,17 @@ pub fn Standing.ready_for(self, figure: Figure) -> Standing {
 pub fn Standing.can_dance(self, figure: Figure) -> Bool {
   // Whoever it's with has to be in reach, and then the figure's own rule decides.
   spec has_passed = every part in Part.all { @places_along(part) > 0 }
+  spec has_passed_both = every part in Part.all { @places_along(part) == 2 }
   claim result
     == if figure.is_with_next {
-      has_passed and @moved_on().formation.can_dance(figure.move)
+      has_passed and not has_passed_both and @moved_on().formation.can_dance(figure.move)
     } else {
       @formation.can_dance(figure.move)
     }
 
   ready = @ready_for(figure)
-  (ready.has_moved_on or not figure.is_with_next) and ready.formation.can_dance(figure.move)
+  if figure.is_with_next and (not ready.has_moved_on or ready.has_passed_next()) { return false }
+  ready.formation.can_dance(figure.move)
 }
 
 pub fn Standing.after(self, figure: Figure) -> Standing {

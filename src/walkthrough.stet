@@ -20,7 +20,11 @@ pub type Walkthrough {
   claim every i in 0..@steps.size { follows(@steps[..i], @steps[i].start, @steps[i].before) }
   claim follows(@steps, @beats, @end)
 
-pub fn Walkthrough.undanced(self) -> Size { @steps.count(step => not step.is_danced()) }
+pub fn Walkthrough.undanced(self) -> Size {
+  claim (result == 0) == every step in @steps { step.is_danced() }
+
+  @steps.count(step => not step.is_danced())
+}
 
 // When the dancers take hands four with the next neighbors, and how they stand in the new ones.
 pub data Change { beat: Size, formation: Formation }

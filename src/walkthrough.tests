@@ -51,13 +51,13 @@ test "the next neighbors are out of reach until the couples have passed" {
   expect not walked.steps[0].is_danced() and walked.end == Standing.start()
 }
 
-test "the next neighbors are the same people for the rest of the round" {
+test "the next neighbors are out of reach once all four have passed them too" {
   walked = walk([
     figure(2, :pass_through(:along)),
     with_next(2, :pass_through(:along)),
     with_next(2, :pass_through(:along)),
   ])
-  expect walked.end.has_progressed()
+  expect not walked.steps[2].is_danced() and walked.end == walked.steps[1].after()
 }
 
 test "the next neighbors are the same couple while only the robins have passed them" {
