@@ -78,6 +78,46 @@ test "a signal prints unsaved work, even if only the title is new" {
   expect Stdout.out.contains("This dance wasn't saved:\n\nReel\n") and Fs.files.is_empty()
 }
 
+test "closing the terminal puts unsaved work in a file of its own, and leaves the card alone" {
+  Env.arguments = ["rose.txt"]
+  Signals.after(2s, :hup)
+  _ = run_typing(["bsSc"])
+  expect Fs.files.keys().sorted() == ["rose.txt", "unsaved-dance-1.txt"]
+  expect calls_in("rose.txt") == ["Neighbors balance", "Neighbors swing"]
+  expect calls_in("unsaved-dance-1.txt")
+    == ["Neighbors balance", "Neighbors swing", "Circle left 3/4"]
+
+  Signals.after(2s, :hup)
+  _ = run_typing([])
+  expect Fs.files.size == 2
+}
+
+fn start_among_earlier_rescues() {
+  Env.arguments = ["missing/rose.txt"]
+  Fs.files["unsaved-dance-1.txt"] = copy "one".bytes
+  Fs.files["unsaved-dance-3.txt"] = copy "three".bytes
+}
+
+test "a signal puts unsaved work under the lowest free number, and prints that name and the card" {
+  start_among_earlier_rescues()
+  Signals.after(2s, :term)
+  _ = run_typing(["bs"])
+  expect Fs.files.size == 3
+  expect calls_in("unsaved-dance-2.txt") == ["Neighbors balance", "Neighbors swing"]
+  expect Fs.files["unsaved-dance-1.txt"] == "one" and Fs.files["unsaved-dance-3.txt"] == "three"
+  expect Stdout.out.ends_with(concat([
+    "unsaved-dance-2.txt:\n\n",
+    Fs.files["unsaved-dance-2.txt"],
+    "\n",
+  ]))
+}
+
+test "neither Ctrl-C nor discarding at q adds a file" {
+  start_among_earlier_rescues()
+  _ = run_typing(["bs", each("\x03", "qn")])
+  expect Fs.files.size == 2
+}
+
 test "it says so if there's no terminal" {
   Terminal.attached = false
   expect main() == 1 and Log.lines.any(line => line.contains("can't use the terminal"))
