@@ -1,7 +1,7 @@
 // These tests run the real main on a fake terminal. Time is simulated, so waiting takes no time.
 import sockets { FakeSignals }
 import system { FakeDisk, FakeEnv, FakeLog, FakeStdin, FakeStdout }
-import unix { FakeTerminal }
+import unix { FakeTerminal, SignalKind }
 
 with Env = FakeEnv.new(),
   Fs, Disk, FileInfo, FileControl = FakeDisk.new(),
@@ -116,6 +116,57 @@ test "neither Ctrl-C nor discarding at q adds a file" {
   start_among_earlier_rescues()
   _ = run_typing(["bs", each("\x03", "qn")])
   expect Fs.files.size == 2
+}
+
+// A terminal that's closed while SIGHUP is ignored just ends the input.
+type Stop = ctrl_c | discard | end_of_input | signal(SignalKind)
+
+// Types the keys, and then ends the program in that way.
+fn run_until(stop: Stop, typed: Str) {
+  match stop {
+    :ctrl_c => Stdin.after(2s, "\x03")
+    :discard => Stdin.after(2s, "\x1bqn")
+    :end_of_input => Stdin.stays_open = false
+    :signal(kind) => Signals.after(2s, kind)
+  }
+
+  _ = run_typing([typed])
+}
+
+test "on any screen, unsaved work gets a file unless the caller chose to leave" {
+  stop: Stop = each(
+    :ctrl_c,
+    :discard,
+    :end_of_input,
+    :signal(each(:hup, :term, :int, :quit, :usr1, :alrm, :xcpu)),
+  )
+  is_unsaved = each(false, true)
+  run_until(stop, "NsS" + (if is_unsaved { "h" } else { "hu" }) + each("", " ", "?", "v", "T"))
+
+  is_rescued = is_unsaved and stop is :end_of_input | :signal(_)
+  expect calls_in("dance.txt") == ["Neighbors swing"] and Terminal.mode is :normal
+  expect Fs.files.size == if is_rescued { 2 } else { 1 }
+  expect not is_rescued or calls_in("unsaved-dance-1.txt") == ["Neighbors swing", "Robins chain"]
+  if stop is :signal(kind) { expect Signals.exit_signal == kind }
+}
+
+test "whichever names are taken, a rescue adds the lowest free one and changes nothing else" (
+  is_taken: [Bool; 5],
+) {
+  for index, taken in is_taken {
+    if taken {
+      Fs.write_file("unsaved-dance-{index + 1}.txt", "Mine\nduple improper contra\n")
+    }
+  }
+
+  // The card that's open may be an earlier rescue, and a question may be waiting for its answer.
+  if is_taken[0] { Env.arguments = ["unsaved-dance-1.txt"] }
+  var expected = copy Fs.files
+  run_until(:signal(:hup), "NTReel\rq")
+
+  free = (is_taken.find(false) else is_taken.size) + 1
+  expected["unsaved-dance-{free}.txt"] = card.write(Dance { title: "Reel" }).into_bytes()
+  expect Fs.files == expected
 }
 
 test "it says so if there's no terminal" {
