@@ -5,7 +5,6 @@
 - The spec doesn't say what dancers do with a figure that they can't reach. Here they stand still through it, and the verdict comes from where that leaves them.
 - The spec doesn't say what follows a round that doesn't progress. Here the walk-through stops after that round, since there are no new hands fours to take.
 - The spec doesn't say how a couple waits out. Rule 6 has them cross over, but a dance may bring both larks to the next neighbors in one line, and then crossing would put them in the wrong places. In that one case they stay on their sides.
-- The spec doesn't say what happens to unsaved work if the terminal is closed. Here it's printed on that terminal, and so it's lost, in spite of rule 7. A recovery file would keep it, but the program would need leave to write beside the card.
 - The spec doesn't say whether a card may carry a caller's own notes. Here a `>` line that was added by hand is accepted, and dropped without a word at the next save. Notes could be kept under a mark of their own.
 
 ## Rules that must always hold
@@ -15,7 +14,7 @@
 4. If a figure is rushed, drags or runs across a phrase, or the dance doesn't fit the tune, I'm told.
 5. No warning ever stops me from editing or saving.
 6. A couple that reaches the end waits out one round, crosses over and comes back in the other way.
-7. A card that I saved opens as the same dance, and my work isn't thrown away unless I say so.
+7. A card that I saved opens as the same dance, and my work isn't thrown away unless I say so: not by a closed terminal, and not by the file that rescues it.
 
 ## Other rules
 - Turning on the spot is free, so the way that a dancer faces never causes a warning or spoils a progression.
@@ -27,7 +26,8 @@
 - The verdict is taken after the last figure, even if that isn't beat 64, and the next round starts right then. If it progresses with figures left undanced, it says so.
 - A figure takes 1 to 64 beats, and goes round at most twice. A new swing after a balance is with the same person, for 12 beats.
 - Playing goes at 120 beats a minute, and stops when everyone is home, after two rounds for each couple. Editing or selecting a figure goes back to the first round. Playing from the end of a round starts that round again, or the first one if everyone is home.
-- Quitting with unsaved changes asks first. Ctrl-C or a signal leaves the file alone, and prints the unsaved card on the terminal.
+- Quitting with unsaved changes asks first. Only the key counts as Ctrl-C, so a SIGINT from elsewhere rescues the dance as any other signal does.
+- A rescue's name is taken if anything has it, even a folder or a broken link. A name that was only given on the command line, and has no file yet, is free. A title that's still being typed isn't rescued.
 - A file with a line that isn't part of a card is refused, by that line's number, and left as it is.
 - After a failed save the dance counts as unsaved, even if the edits are undone, since the file may have been replaced.
 - If something else has changed the file since it was opened or saved, a save asks before replacing it, and the dance counts as unsaved until it's saved. A file that was deleted is just written again.

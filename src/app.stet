@@ -31,6 +31,7 @@ pub data App {
   chosen_warning: Size? = none,
   // A message that's shown until the next key.
   notice: Text = "",
+  has_pressed_ctrl_c: Bool = false,
 }
 
 pub fn App.new(take file: CardFile) -> App {

@@ -1,4 +1,4 @@
-// The file that holds the calling card.
+// The file that holds the calling card, and the files that unsaved work is rescued to.
 import file_changes { Snapshot }
 import io
 import ./card
@@ -98,4 +98,25 @@ pub fn CardFile.give_up(edit self, change: Changed) {
   claim @replaceable == old @replaceable + [change.contents]
 
   @replaceable.push(change.contents)
+}
+
+// Writes the dance's card to a new file in the working folder, and returns that file's name.
+pub fn rescue(unsaved: Dance) -> Path {
+  // No file is ever replaced, even one that another copy of the program has just made.
+  claim never uses files except [io.save_new]
+  claim before io.save_new(_, contents) { contents == card.write(unsaved).bytes }
+  claim io.save_new called
+  claim if succeeds { io.save_new(path: result) returned _ }
+
+  written = card.write(unsaved)
+  var number = 1
+  loop {
+    path: Path = "unsaved-dance-{number}.txt"
+    io.save_new(path, written) catch io.Error { reason: :exists, .. } {
+      number += 1
+      continue
+    }
+
+    return path
+  }
 }

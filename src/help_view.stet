@@ -84,6 +84,14 @@ pub fn page() {
   }
 
   definition("n", 3, "With the next. {glossary.with_next}")
+
+  ui.label("")
+  ui.label("If the terminal is closed", style: Style { bold: true })
+  ui.text(
+    "An unsaved dance is written to unsaved-dance-1.txt, in the folder where you started the "
+      + "program. If that name is taken, it gets the lowest number that isn't. The same goes for a "
+      + "signal that ends the program. Ctrl-C only prints the card."
+  )
 }
 
 fn definition(term: Str, columns: Size, meaning: Str) {

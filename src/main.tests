@@ -75,7 +75,8 @@ test "the terminal is put back after SIGTERM" {
 test "a signal prints unsaved work, even if only the title is new" {
   Signals.after(2s, each(:term, :hup))
   _ = run_typing(["TReel\r"])
-  expect Stdout.out.contains("This dance wasn't saved:\n\nReel\n") and Fs.files.is_empty()
+  expect Stdout.out.contains("unsaved-dance-1.txt:\n\nReel\n")
+  expect Fs.files.keys() == ["unsaved-dance-1.txt"]
 }
 
 test "closing the terminal puts unsaved work in a file of its own, and leaves the card alone" {
@@ -116,6 +117,14 @@ test "neither Ctrl-C nor discarding at q adds a file" {
   start_among_earlier_rescues()
   _ = run_typing(["bs", each("\x03", "qn")])
   expect Fs.files.size == 2
+}
+
+test "if unsaved work can't be written, the reason is printed and then the card" {
+  Fs.free_bytes = 0
+  Signals.after(2s, :term)
+  _ = run_typing(["NTReel\r"])
+  expect Fs.files.is_empty()
+  expect Stdout.out.ends_with("(the disk is full):\n\n{card.write(Dance { title: "Reel" })}\n")
 }
 
 // A terminal that's closed while SIGHUP is ignored just ends the input.

@@ -35,6 +35,12 @@ pub fn show(edit app: App) {
     old app.screen is :replacing(_) and ui.is_pressed(key: :char('R')) returned true
   }
 
+  // Ctrl-C still closes the screen. It's noted because a closed terminal ends it in the same way.
+  ui.intercept_keys(event => {
+    if event is :key(:char('c'), :ctrl) { app.has_pressed_ctrl_c = true }
+    false
+  })
+
   match app.screen {
     :composing => {
       main_screen(app)

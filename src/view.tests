@@ -248,6 +248,13 @@ test "the selected figure is explained, and so is every figure on the page of he
   expect rig.press("q").contains("Take hands four") and not rig.session.has_quit()
 }
 
+test "the help says how far next goes, and where to look for unsaved work" {
+  var rig = Rig(Dance {}, (80, 100))
+  help = words_of(rig.press("?").replace("│", " "))
+  expect help.contains("a third couple, whom this program doesn't follow")
+  expect help.contains("unsaved-dance-1.txt, in the folder where you started the program")
+}
+
 test "nothing is cut short at 80 by 24" {
   var rig = baby_rose()
   for _ in 0..9 {

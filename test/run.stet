@@ -14,8 +14,8 @@ fn wait_for(terminal: net.Conn, edit screen: tui.Pane, text: Str) {
   }
 }
 
-// Runs the program once. Each exchange is some keys, and what they have to bring to the screen.
-fn converse(exchanges: [(Str, Str)]) {
+// Starts the program. Each exchange is some keys, and what they have to bring to the screen.
+fn start_and_type(exchanges: [(Str, Str)]) -> (exec.Child, net.ConnId) {
   program = settings.program("PROGRAM") else panic("PROGRAM isn't set")
   options = exec.Start {
     input: :terminal,
@@ -34,11 +34,31 @@ fn converse(exchanges: [(Str, Str)]) {
     wait_for(terminal, edit screen, expected)
   }
 
+  (child, terminal)
+}
+
+fn converse(exchanges: [(Str, Str)]) {
+  (child, terminal) = start_and_type(exchanges)
   terminal.add("q".bytes)
 
   // Read to the end, since it can't end while the terminal's buffer is full.
   while tasks.limit_waits(30s, () => terminal.next()) is not none {}
   if not exec.wait_for_end(child) is :exited(0) { panic("it didn't end cleanly") }
+}
+
+// Closes the terminal on an unsaved figure, as closing its window would.
+fn check_rescue() {
+  saved = io.read_text("dance.txt")
+  (child, terminal) = start_and_type([("e", "unsaved")])
+  Net.close(terminal)
+  if not exec.wait_for_end(child) is :killed(1) { panic("it didn't end by the hangup") }
+
+  rescued = io.read_text("unsaved-dance-1.txt")
+  if rescued.count("(7) Robins chain") != 10_000 or not rescued.contains("(4) Petronella turn") {
+    panic("the dance wasn't rescued")
+  }
+
+  if io.read_text("dance.txt") != saved { panic("the card was changed") }
 }
 
 fn main() {
@@ -52,4 +72,5 @@ fn main() {
   // A dance has no limit on its length, and this is a thousand times a real one.
   io.save("dance.txt", "Long\nDuple improper contra\n" + "(7) Robins chain\n".repeat(10_000))
   converse([("G", "beat 70000"), ("tS", "Saved the calling card")])
+  check_rescue()
 }
