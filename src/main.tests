@@ -59,6 +59,21 @@ test "a file that isn't a card is refused and left alone" {
   expect Log.lines.any(line => line.contains("line 2 of the card"))
 }
 
+const rose_card = "Rose\nDuple improper contra\n(16) Neighbors swing\n\n"
+
+test "a remark of the caller's own is refused, with the way to keep it, and left alone" {
+  by_hand = rose_card + "> Teach the swing first.\n"
+  Fs.write_file("dance.txt", by_hand)
+  expect run_typing(["S", "q"]) == 1 and Fs.files["dance.txt"] == by_hand.bytes
+  expect Log.lines.any(line => line.contains("line 5 of the card") and line.contains("Note:"))
+}
+
+test "a remark of the program's that's out of date is written afresh" {
+  Fs.write_file("dance.txt", rose_card + "> Warning. Beat 9 (A1:9): out of date.\n")
+  expect run_typing(["S", "q"]) == 0
+  expect Fs.files["dance.txt"] == card.write(card.read(rose_card)).bytes
+}
+
 test "a card that can't be read isn't taken for a missing one" {
   Fs.files["dance.txt"] = [0xff]
   expect run_typing(["S", "q"]) == 1 and Fs.files["dance.txt"] == [0xff]
