@@ -1,3 +1,4 @@
+import unicode
 import ./repertoire { figure }
 
 const simplicity_card = """
@@ -85,4 +86,48 @@ test "a line that can't be read is refused by its number" {
   expect read(
     top + each("(0) Pause", "(65) Pause", "(8 Pause", "(x) Pause", "Call this one slowly")
   ) fails Unreadable { line_number: 4, problem: :bad_beats }
+}
+
+// What may be found on a line of a card, after the first two.
+table Line  | text: Str {
+  blank     | ""
+  heading   | "A2"
+  call      | "(8) Robins chain"
+  note      | "Note: "
+  untidy    | " \t nOTE:"
+  verdict   | "> Progresses, but"
+  no_good   | "> Doesn't progress:"
+  warning   | "  >Warning."
+  by_hand   | "> Teach it"
+  lookalike | "B1 > warning:"
+}
+
+fn Line.is_marked(self) -> Bool { @text.has('>') }
+
+test "a save keeps every note on a card that opens, and no remark of the caller's gets that far" (
+  lines: List<(Line, Text)>,
+) {
+  var text = "Note: a title\nDuple improper contra\n", notes = "", calls = List<Figure>()
+  for index, (line, words) in lines {
+    is_note = line is :note | :untidy
+    written = line.text + if is_note or line.is_marked() { words.replace("\n", " ") } else { "" }
+    if line is :by_hand | :lookalike and not (index > 0 and lines[index - 1].0.is_marked()) {
+      expect read(text + written) fails Unreadable { .. }
+      _ = read(text + written) catch e {
+        expect e.line_number == index + 3 and "{e.problem.message}".contains("Note:")
+      }
+
+      break
+    }
+
+    text.add("{written}\n")
+    if is_note { notes.add("{unicode.trim(written)}\n") }
+    if line is :call { calls.push(figure(8, :chain(:robin))) }
+  }
+
+  plain = write(Dance { title: "Note: a title", figures: calls })
+  (top, some(remarks)) = plain.cut_text("\n>") else panic("a card has a verdict")
+  saved = write(read(text))
+  expect saved == if notes.is_empty() { plain } else { "{top}\n{notes}\n>{remarks}" }
+  expect read(saved) == read(text)
 }
