@@ -5,7 +5,6 @@
 - The spec doesn't say what dancers do with a figure that they can't reach. Here they stand still through it, and the verdict comes from where that leaves them.
 - The spec doesn't say what follows a round that doesn't progress. Here the walk-through stops after that round, since there are no new hands fours to take.
 - The spec doesn't say how a couple waits out. Rule 6 has them cross over, but a dance may bring both larks to the next neighbors in one line, and then crossing would put them in the wrong places. In that one case they stay on their sides.
-- The spec doesn't say whether a card may carry a caller's own notes. Here a `>` line that was added by hand is accepted, and dropped without a word at the next save. Notes could be kept under a mark of their own.
 
 ## Rules that must always hold
 1. I'm told that my dance progresses exactly when everyone ends one place along, on the side where they began, next to new neighbors. I never get a green tick for a dance that calls a third couple.
@@ -14,7 +13,7 @@
 4. If a figure is rushed, drags or runs across a phrase, or the dance doesn't fit the tune, I'm told.
 5. No warning ever stops me from editing or saving.
 6. A couple that reaches the end waits out one round, crosses over and comes back in the other way.
-7. A card that I saved opens as the same dance, and my work isn't thrown away unless I say so: not by a closed terminal, and not by the file that rescues it.
+7. A card that I saved opens as the same dance, with the same notes. My work isn't thrown away unless I say so: not by a closed terminal, and not by the file that rescues it.
 
 ## Other rules
 - Turning on the spot is free, so the way that a dancer faces never causes a warning or spoils a progression.
@@ -29,5 +28,7 @@
 - Quitting with unsaved changes asks first. Only the key counts as Ctrl-C, so a SIGINT from elsewhere rescues the dance as any other signal does.
 - A rescue's name is taken if anything has it, even a folder or a broken link. A name that was only given on the command line, and has no file yet, is free. A title that's still being typed isn't rescued.
 - A file with a line that isn't part of a card is refused, by that line's number, and left as it is.
+- Any line without a `>`, even a blank one or a note, ends a run of `>` lines. A note can't follow a phrase heading on the same line.
+- A note is saved with every character that it has. In a printed card, a control character or a direction mark in it shows as �, though a tab stays. `v` wraps a note that's wider than the screen.
 - After a failed save the dance counts as unsaved, even if the edits are undone, since the file may have been replaced.
 - If something else has changed the file since it was opened or saved, a save asks before replacing it, and the dance counts as unsaved until it's saved. A file that was deleted is just written again.

@@ -125,7 +125,7 @@ pub fn App.apply(edit self, change: Edit) {
 // A blank title leaves the old one.
 pub fn App.finish_retitling(edit self) {
   claim if old @screen is :retitling(typed) and dance.title_from(typed) is some(title) {
-    @dance() == Dance { title, figures: old @dance().figures }
+    @dance() == Dance { ..old @dance(), title }
   }
 
   if @screen is :retitling(typed) and dance.title_from(typed) is some(title) {

@@ -1,7 +1,8 @@
 // The calling card: a dance as plain text that a caller can read, print and edit, and that this
 // program can read back.
+import unicode
 import extra/tui { Run }
-import ./dance { Dance }
+import ./dance { Dance, Note }
 import ./figures { Beats, Figure }
 import ./sheet
 import ./walkthrough
@@ -11,6 +12,9 @@ const formation_line = "Duple improper contra"
 const continued = "..."
 const remark_mark = ">"
 const remark_columns = 70
+
+// Every remark that this program writes begins with one of these.
+const remark_openings: List<Text> = ["Progresses", "Doesn't progress", "Warning."]
 
 pub fn write(written: Dance) -> Text {
   walked = walkthrough.walk(written.figures)
@@ -26,9 +30,25 @@ pub fn write(written: Dance) -> Text {
     card.add("{row.heading()}  {entry}\n")
   }
 
+  if not written.notes.is_empty() { card.add("\n") }
+  for note in written.notes { card.add("{note}\n") }
+
   card.add(remark(walked.verdict()))
   for warning in warnings.find(walked) { card.add(remark("Warning. {warning.text()}")) }
   card
+}
+
+// A note may hold anything, and a terminal would act on an escape in one, as by clearing the
+// screen.
+pub fn printable(card: Str) -> Text {
+  var safe = ""
+  for char in card.chars {
+    safe.push_char(
+      if char.is_unsafe_to_print() and char is not '\n' | '\t' { '\u{fffd}' } else { char }
+    )
+  }
+
+  safe
 }
 
 fn figure_text(figure: Figure) -> Text { "{"({figure.beats})".pad_start(4)} {figure.call()}" }
@@ -47,12 +67,13 @@ pub table Problem | message: LogLine {
   no_formation    | "expected \"Duple improper contra\", as on a calling card"
   bad_beats       | "expected from 1 to 64 beats in parentheses, as in \"(8) Robins chain\""
   unknown_call    | "that isn't a figure that this program knows"
+  unknown_remark  | "\">\" is for the program's own remarks, so begin your note with \"Note:\" instead"
 }
 
 pub data Unreadable { line_number: Size, problem: Problem }
 
-// The phrase headings and the remarks are skipped, since they follow from the figures. Any other
-// line that isn't a figure is refused, because the next save would drop it.
+// The phrase headings and the program's remarks are skipped, since they follow from the figures.
+// Any other line that isn't a figure or a note is refused, because the next save would drop it.
 pub fn read(card: Str) -> Dance {
   lines = card.lines()
   title = dance.title_from(lines.first() else "")
@@ -61,16 +82,28 @@ pub fn read(card: Str) -> Dance {
     fail Unreadable { line_number: 2, problem: :no_formation }
   }
 
-  var listed = List<Figure>()
+  var listed = List<Figure>(), notes = List<Note>()
   for index in 2..lines.size {
     entry = without_heading(lines[index].trim())
-    if entry.is_empty() or entry == continued or entry.starts_with(remark_mark) { continue }
-    listed.push(read_figure(entry) catch problem {
-      fail Unreadable { line_number: index + 1, problem }
-    })
+    if Note.of(unicode.trim(lines[index])) is some(note) {
+      notes.push(note)
+    } else if remark_on(lines[index]) is some(words) {
+      is_joined_on = remark_on(lines[index - 1]) is not none
+      if not is_joined_on and not remark_openings.any(opening => words.starts_with(opening)) {
+        fail Unreadable { line_number: index + 1, problem: :unknown_remark }
+      }
+    } else if not entry.is_empty() and entry != continued {
+      listed.push(read_figure(entry) catch problem {
+        fail Unreadable { line_number: index + 1, problem }
+      })
+    }
   }
 
-  Dance { title, figures: listed }
+  Dance { title, figures: listed, notes }
+}
+
+fn remark_on(line: Str) -> Str? {
+  (try without_heading(line.trim()).strip_prefix(remark_mark)).trim()
 }
 
 fn without_heading(line: Str) -> Str {

@@ -55,6 +55,11 @@ test "so does any title that a dance could be given" (written: Dance) {
   expect read(write(written)) == written
 }
 
+test "a card with plain notes is printed just as it's saved" (drawn: Dance) {
+  card = write(Dance { ..drawn, notes: ["Note: by\tZoë,  for 踊"] })
+  expect printable(card) == card
+}
+
 test "a card has the verdict and every warning, in full" (written: Dance) {
   walked = walkthrough.walk(written.figures)
   remarks = write(written).lines()[2..].filter_map(line => line.strip_prefix("> ")).join(" ")

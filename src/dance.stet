@@ -6,7 +6,15 @@ import ./figures { Figure }
 pub type Title = Text
   where not it.is_empty() and it == unicode.trim(it) and it.chars.all(is_allowed_in_title)
 
-pub data Dance { title: Title = "Untitled", figures: List<Figure> = [] }
+// A note is a line that the caller has added to the card, with the mark that it begins with.
+pub type Note = Text
+  where it.first_bytes(note_mark.size).equals_no_case_ascii(note_mark)
+    and it == unicode.trim(it)
+    and not it.has('\n')
+
+const note_mark = "Note:"
+
+pub data Dance { title: Title = "Untitled", figures: List<Figure> = [], notes: List<Note> = [] }
 
 // Some editors put this at the start of a file, which is where a card has its title.
 const byte_order_mark = '\u{feff}'

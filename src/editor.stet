@@ -59,13 +59,16 @@ pub fn Draft.edited(self, change: Edit) -> Draft? {
   }
 
   claim if change is :retitle(title) {
-    result is some(draft) and draft.dance == Dance { title, figures: @dance.figures }
+    result is some(draft) and draft.dance == Dance { ..@dance, title }
   }
 
   claim if change is :clear { result is some(draft) and draft.dance == Dance {} }
   claim if change is not :retitle(_) | :clear and result is some(draft) {
     draft.dance.title == @dance.title
   }
+
+  // Only clearing the dance touches its notes.
+  claim if change is not :clear and result is some(draft) { draft.dance.notes == @dance.notes }
 
   var dance = @dance, cursor = @cursor
   match change {

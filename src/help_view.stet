@@ -22,7 +22,7 @@ const editing_keys: List<KeyHelp> = [
   key("Del", "remove", "Remove it. So does Backspace."),
   key("u", "undo", "Undo. U redoes."),
   key("T", "", "Give the dance a title."),
-  key("N", "", "Clear the dance. Saving it then replaces the card in the file."),
+  key("N", "", "Clear the dance and its notes. Saving it then replaces the card in the file."),
 ]
 
 const playing_keys: List<KeyHelp> = [

@@ -71,14 +71,14 @@ fn keep_unsaved(app: App) {
   claim before card_file.rescue(unsaved) { unsaved == app.dance() }
   claim never uses files except [card_file.rescue]
   claim if app.has_unsaved_changes() { Console.print called }
-  claim before Console.print(printed) { printed.ends_with(card.write(app.dance())) }
+  claim before Console.print(printed) { printed.ends_with(card.printable(card.write(app.dance()))) }
 
   // The file comes first, since printing can end the program if the terminal is gone.
   claim before card_file.rescue(_) { Console.print never called }
 
   if not app.has_unsaved_changes() { return }
   heading = if app.has_pressed_ctrl_c { "This dance wasn't saved" } else { rescue(app.dance()) }
-  Console.print("{heading}:\n\n{card.write(app.dance())}")
+  Console.print("{heading}:\n\n{card.printable(card.write(app.dance()))}")
 }
 
 // Returns what to tell the caller about it.

@@ -142,6 +142,14 @@ test "if unsaved work can't be written, the reason is printed and then the card"
   expect Stdout.out.ends_with("(the disk is full):\n\n{card.write(Dance { title: "Reel" })}\n")
 }
 
+test "notes are rescued and printed, but an escape in one isn't sent to the terminal" {
+  Fs.write_file("dance.txt", rose_card + "Note: by\tZoë\nNote: \x1b[2J\n")
+  Signals.after(2s, :term)
+  _ = run_typing(["c"])
+  expect Fs.files["unsaved-dance-1.txt"].contains("\n\nNote: by\tZoë\nNote: \x1b[2J\n\n> ")
+  expect Stdout.out.contains("\n\nNote: by\tZoë\nNote: \u{fffd}[2J\n\n> ")
+}
+
 // A terminal that's closed while SIGHUP is ignored just ends the input.
 type Stop = ctrl_c | discard | end_of_input | signal(SignalKind)
 
