@@ -1,10 +1,7 @@
 # Notes
 
 ## Open questions
-- The spec doesn't name a formation. Every dance here is duple improper, with a single progression. Becket dances and waves are left out.
-- The spec doesn't say what dancers do with a figure that they can't reach. Here they stand still through it, and the verdict comes from where that leaves them.
-- The spec doesn't say what follows a round that doesn't progress. Here the walk-through stops after that round, since there are no new hands fours to take.
-- The spec doesn't say how a couple waits out. Rule 6 has them cross over, but a dance may bring both larks to the next neighbors in one line, and then crossing would put them in the wrong places. In that one case they stay on their sides.
+None. The owner has settled rule 6 and the first three of the other rules.
 
 ## Rules that must always hold
 1. I'm told that my dance progresses exactly when everyone ends one place along, on the side where they began, next to new neighbors. I never get a green tick for a dance that calls a third couple.
@@ -12,10 +9,13 @@
 3. If a figure needs a busy hand or someone out of reach, I'm told the beat and the dancers.
 4. If a figure is rushed, drags or runs across a phrase, or the dance doesn't fit the tune, I'm told.
 5. No warning ever stops me from editing or saving.
-6. A couple that reaches the end waits out one round, crosses over and comes back in the other way.
+6. A couple that reaches the end waits out one round and comes back in the other way. A waiting couple stands on the sides where they'll be needed, which nearly always means crossing over.
 7. A card that I saved opens as the same dance, with the same notes. My work isn't thrown away unless I say so: not by a closed terminal, and not by the file that rescues it.
 
 ## Other rules
+- Every dance is duple improper, with a single progression. Becket dances and waves are left out.
+- Dancers stand still through a figure that they can't reach, and the verdict comes from where that leaves them.
+- The walk-through stops after a round that doesn't progress, since there are no new hands fours to take.
 - Turning on the spot is free, so the way that a dancer faces never causes a warning or spoils a progression.
 - Only an allemande, a star, a swing or a California twirl leaves a hand busy. Only an allemande, a star, a chain or a twirl needs one at once. The same hand may stay with the same person.
 - A figure with a busy hand is still danced. A pause, or sitting a figure out, frees the hand.
