@@ -1,19 +1,19 @@
 # Notes
 
 ## Open questions
-None. The owner has settled rule 6 and the first three of the other rules.
+- How should couple 5 wait in a Becket dance that has no slide? If the neighbors never change, they wait as they would for a slide. If the neighbors change by passing, they wait as in duple improper, so they may line up before they've crossed over.
 
 ## Rules that must always hold
-1. I'm told that my dance progresses exactly when everyone ends one place along, on the side where they began, next to new neighbors. I never get a green tick for a dance that calls a third couple.
-2. What I watch is what was judged: nobody jumps, and no two dancers end up on one spot.
+1. In any formation, I'm told that my dance progresses exactly when everyone ends one place along from their own starting spot, on the same side, with new neighbors. I never get a green tick for a dance that calls a third couple.
+2. What I watch is what was judged: nobody jumps, and no two dancers end up on one spot. That holds for a slide, which never parts a couple either, at the ends too, in any round.
 3. If a figure needs a busy hand or someone out of reach, I'm told the beat and the dancers.
 4. If a figure is rushed, drags or runs across a phrase, or the dance doesn't fit the tune, I'm told.
 5. No warning ever stops me from editing or saving.
-6. A couple that reaches the end waits out one round and comes back in the other way. A waiting couple stands on the sides where they'll be needed, which nearly always means crossing over.
-7. A card that I saved opens as the same dance, with the same notes. My work isn't thrown away unless I say so: not by a closed terminal, and not by the file that rescues it.
+6. A couple that reaches the end waits out one round and comes back in the other way. A waiting couple stands on the sides where they'll be needed, which nearly always means crossing over, unless a slide took them there.
+7. A card that I saved, or that was rescued, opens as the same dance, in the same formation, with the same notes. My work isn't thrown away unless I say so: not by a closed terminal, and not by the file that rescues it.
 
 ## Other rules
-- Every dance is duple improper, with a single progression. Becket dances and waves are left out.
+- A dance is duple improper, Becket or counterclockwise Becket, and the ones always progress down the hall. A round changes neighbors only once. Waves are left out.
 - Dancers stand still through a figure that they can't reach, and the verdict comes from where that leaves them.
 - The walk-through stops after a round that doesn't progress, since there are no new hands fours to take.
 - Turning on the spot is free, so the way that a dancer faces never causes a warning or spoils a progression.
@@ -21,12 +21,16 @@ None. The owner has settled rule 6 and the first three of the other rules.
 - A figure with a busy hand is still danced. A pause, or sitting a figure out, frees the hand.
 - Hands are also checked from the last figure into the first, once a dance fills the tune and progresses.
 - Warnings name the dancers of couple 1's hands four in the first round: couples 1 and 2, and then 1 and 4 once they've moved on. Every other hands four has the same trouble.
-- The next neighbors are in reach once both couples have passed each other. From then on, "neighbors" means them for the rest of the round. So does "next", except while all four are two places along.
+- The next neighbors are in reach once both ones are further down the hall than both twos. After a figure with them, or a slide, "neighbors" means them for the rest of the round. So does "next", except while both ones are further down the hall than those twos too.
+- A slide is out of reach if the neighbors have already changed in this round, if the partners aren't side by side in one line with the robin on the right, or if it would take the ones up the hall. Its warning names all four dancers, and the first of those reasons that applies.
+- A couple that slides round the end counts as out from the first beat of that slide, and as back in from the first beat of the next round's.
+- In Becket someone can end "one place back", which the verdict lists before its other faults.
 - The verdict is taken after the last figure, even if that isn't beat 64, and the next round starts right then. If it progresses with figures left undanced, it says so.
 - A figure takes 1 to 64 beats, and goes round at most twice. A new swing after a balance is with the same person, for 12 beats.
 - Playing goes at 120 beats a minute, and stops when everyone is home, after two rounds for each couple. Editing or selecting a figure goes back to the first round. Playing from the end of a round starts that round again, or the first one if everyone is home.
 - Quitting with unsaved changes asks first. Only the key counts as Ctrl-C, so a SIGINT from elsewhere rescues the dance as any other signal does.
 - A rescue's name is taken if anything has it, even a folder or a broken link. A name that was only given on the command line, and has no file yet, is free. A title that's still being typed isn't rescued.
+- A card's second line names its formation, in any case. Any other is refused, with a message that names all three.
 - A file with a line that isn't part of a card is refused, by that line's number, and left as it is.
 - Any line without a `>`, even a blank one or a note, ends a run of `>` lines. A note can't follow a phrase heading on the same line.
 - A note is saved with every character that it has. In a printed card, a control character or a direction mark in it shows as �, though a tab stays. `v` wraps a note that's wider than the screen.
