@@ -41,14 +41,24 @@ pub fn write(written: Dance) -> Text {
 // A note may hold anything, and a terminal would act on an escape in one, as by clearing the
 // screen.
 pub fn printable(card: Str) -> Text {
+  claim is_safe_to_print(result)
+  claim if is_safe_to_print(card) { result == card }
+
   var safe = ""
   for char in card.chars {
+    invariant is_safe_to_print(safe)
+    invariant if is_safe_to_print(card) { safe + _rest == card }
+
     safe.push_char(
       if char.is_unsafe_to_print() and char is not '\n' | '\t' { '\u{fffd}' } else { char }
     )
   }
 
   safe
+}
+
+pub spec fn is_safe_to_print(card: Str) -> Bool {
+  card.chars.all(char => char == '\n' or char == '\t' or not char.is_unsafe_to_print())
 }
 
 fn figure_text(figure: Figure) -> Text { "{"({figure.beats})".pad_start(4)} {figure.call()}" }

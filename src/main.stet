@@ -73,6 +73,11 @@ fn keep_unsaved(app: App) {
   claim if app.has_unsaved_changes() { Console.print called }
   claim before Console.print(printed) { printed.ends_with(card.printable(card.write(app.dance()))) }
 
+  // A card with no character that's unsafe to print is printed whole.
+  claim before Console.print(printed) {
+    if card.is_safe_to_print(card.write(app.dance())) { printed.ends_with(card.write(app.dance())) }
+  }
+
   // The file comes first, since printing can end the program if the terminal is gone.
   claim before card_file.rescue(_) { Console.print never called }
 
