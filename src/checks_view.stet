@@ -2,7 +2,6 @@
 import extra/term_ui as ui
 import extra/tui { Run, Style }
 import ./app { App }
-import ./formation { Part }
 import ./walkthrough { Walkthrough }
 import ./warnings { Warning }
 
@@ -51,7 +50,9 @@ fn verdict(walked: Walkthrough) -> Run {
 
   // So it's never for a dance that calls a third couple.
   claim every step in walked.steps {
-    if step.figure.is_with_next and every part in Part.all { step.before.places_along(part) == 2 } {
+    if step.figure.is_with_next
+        and step.before.has_moved_on
+        and step.before.formation.has_ones_below() {
       not result.text.starts_with("✓") and result.style.color is not :green
     }
   }

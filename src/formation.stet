@@ -1,7 +1,7 @@
 // Where the dancers of one hands four stand, and where each figure takes them.
 //
-// Seen from above, with the band at the top, a dance starts like this. The ones face down the hall
-// and the twos face up, each robin on the lark's right.
+// Seen from above, with the band at the top, a duple improper dance starts like this. The ones face
+// down the hall and the twos face up, each robin on the lark's right.
 //
 //            left        right
 //     upper  robin one   lark one
@@ -56,9 +56,11 @@ pub fn Part.paired_with(self, who: Who) -> Part? {
   }
 }
 
-pub fn Corner.across(self) -> Corner {
-  Corner { line: if @line is :left { :right } else { :left }, row: @row }
+pub fn Line.other(self) -> Line {
+  if self is :left { :right } else { :left }
 }
+
+pub fn Corner.across(self) -> Corner { Corner { line: @line.other(), row: @row } }
 
 pub fn Corner.along(self) -> Corner {
   Corner { line: @line, row: if @row is :upper { :lower } else { :upper } }
@@ -92,6 +94,30 @@ pub fn Formation.improper() -> Formation {
   }
 }
 
+// The formations that a dance can start in.
+pub table LineUp   | title: Str {
+  improper         | "Duple improper"
+  becket           | "Becket"
+  counterclockwise | "Counterclockwise Becket"
+}
+
+pub fn LineUp.formation(self) -> Formation {
+  // Either Becket has each couple in one line, with the robin on the right.
+  claim result.has_couples_on_the_sides() == (self is not :improper)
+  claim if self is not :improper {
+    (result.corner(:lark_one).line is :right) == (self is :becket)
+  }
+
+  match self {
+    :improper => Formation.improper()
+    :becket => becket
+    :counterclockwise => counterclockwise_becket
+  }
+}
+
+const becket = Formation.improper().after(:circle(:left, 1))
+const counterclockwise_becket = Formation.improper().after(:circle(:right, 1))
+
 pub fn Formation.corner(self, part: Part) -> Corner {
   match part {
     :lark_one => @lark_one
@@ -108,6 +134,23 @@ pub fn Formation.beside(self, part: Part) -> Part {
   place = @corner(part).along()
   if @corner(part.partner()) == place { return part.partner() }
   if @corner(part.neighbor()) == place { part.neighbor() } else { part.counterpart() }
+}
+
+// Whether partners are side by side in one line, with the robin on the right.
+pub fn Formation.has_couples_on_the_sides(self) -> Bool {
+  @robin_one == @lark_one.along() and @robin_one.is_on_the_right() and @robin_two.is_on_the_right()
+}
+
+// Whether this is a one in the lower row, or a two in the upper.
+pub fn Formation.has_passed(self, part: Part) -> Bool {
+  (@corner(part).row is :lower) == part.is_one
+}
+
+// Whether both ones are further down the hall than both twos.
+pub spec fn Formation.has_ones_below(self) -> Bool {
+  every one in [Part.lark_one, :robin_one] {
+    every two in [Part.lark_two, :robin_two] { Int(@corner(one).row) > Int(@corner(two).row) }
+  }
 }
 
 // Why a dancer can't get to the person that a figure needs.

@@ -41,6 +41,14 @@ test picture_after {
   [:swing(:neighbors), :hey(:robin, :full)] => "L2 R2 / R1 L1"
 }
 
+fn picture_of(line_up: LineUp) -> Text { line_up.formation().picture() }
+
+test picture_of {
+  :improper         => "R1 L1 / L2 R2"
+  :becket           => "L2 R1 / R2 L1"
+  :counterclockwise => "L1 R2 / R1 L2"
+}
+
 test "at the start, a partner is too far to swing and the robins are misplaced for a chain" {
   start = Formation.improper()
   expect start.gap(:swing(:partners), :lark_one)

@@ -2,7 +2,7 @@
 //
 // Every hands four dances the same figures, so one `Formation` describes them all.
 import ./figures { Role }
-import ./formation { Formation, Line, Part }
+import ./formation { Formation, Line, LineUp, Part }
 import ./progression { Standing }
 
 // Four couples show both ends waiting at once, and five show them taking turns. Six is as many as a
@@ -104,6 +104,15 @@ pub proof fn names_match_the_hall(couples: Couples, couple: Int, role: Role, sta
 
 pub data Spot { row: Int, line: Line }
 
+// The lines bend round the ends of the set, so the spot past the end of one is the end of the
+// other.
+pub fn Spot.round_the_end(self, couples: Couples) -> Spot {
+  require -1 <= @row <= couples
+
+  if 0 <= @row < couples { return self }
+  Spot { row: if @row < 0 { 0 } else { couples - 1 }, line: @line.other() }
+}
+
 // Where a dancer of this couple stands in the hall, when the hands fours are in this formation.
 pub fn Post.spot(self, role: Role, formation: Formation) -> Spot {
   corner = formation.corner(Part.of(role, @is_one))
@@ -115,6 +124,26 @@ spec fn spot_at_end(post: Post, role: Role, end: Standing, couples: Couples) -> 
   (if end.has_moved_on { post.next(couples) } else { post }).spot(role, end.formation)
 }
 
+// One place along from where this dancer lines up, written out for each formation.
+spec fn spot_one_place_along(line_up: LineUp, part: Part, upper_row: Int) -> Spot {
+  (rows_down, line): (Int, Line) = match (line_up, part) {
+    (:improper, :lark_one) => (1, :right)
+    (:improper, :robin_one) => (1, :left)
+    (:improper, :lark_two) => (0, :left)
+    (:improper, :robin_two) => (0, :right)
+    (:becket, :lark_one) => (2, :right)
+    (:becket, :robin_one) => (1, :right)
+    (:becket, :lark_two) => (-1, :left)
+    (:becket, :robin_two) => (0, :left)
+    (:counterclockwise, :lark_one) => (1, :left)
+    (:counterclockwise, :robin_one) => (2, :left)
+    (:counterclockwise, :lark_two) => (0, :right)
+    (:counterclockwise, :robin_two) => (-1, :right)
+  }
+
+  Spot { row: upper_row + rows_down, line }
+}
+
 // The verdict is "progresses" exactly when the four dancers of any hands four end the round on the
 // very spots where the next round needs them.
 pub proof fn verdict_matches_the_hall(couples: Couples, upper_row: Int, end: Standing) {
@@ -122,12 +151,14 @@ pub proof fn verdict_matches_the_hall(couples: Couples, upper_row: Int, end: Sta
 
   spec ones = Post { row: upper_row, is_one: true }
   spec twos = Post { row: upper_row + 1, is_one: false }
-  claim end.has_progressed()
-    == (spot_at_end(ones, :lark, end, couples) == Spot { row: upper_row + 1, line: :right }
-      and spot_at_end(ones, :robin, end, couples) == Spot { row: upper_row + 1, line: :left }
-      and spot_at_end(twos, :lark, end, couples) == Spot { row: upper_row, line: :left }
-      and spot_at_end(twos, :robin, end, couples) == Spot { row: upper_row, line: :right })
-  claim if end.has_progressed() { end.moved_on().formation == Formation.improper() }
+  claim end.has_progressed() == every part in Part.all {
+    spot_at_end(if part.is_one { ones } else { twos }, part.role, end, couples)
+      == spot_one_place_along(end.line_up, part, upper_row)
+  }
+
+  claim if end.has_progressed() {
+    end.moved_on() == Standing { ..Standing.start(end.line_up), has_moved_on: true }
+  }
 
   // The two couples have parted, so any neighbors that they have next are new.
   claim ones.next(couples).upper_row() != twos.next(couples).upper_row()

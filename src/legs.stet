@@ -13,9 +13,12 @@ pub data Dancer { couple: Int, role: Role }
 
 pub fn Dancer.name(self) -> Text { @role.name_in(@couple) }
 
+// A couple that's out either waits to cross over, or waits across the end of the set.
+pub type Activity = dancing | waiting_to_cross | waiting_across_the_end
+
 // A leg is one figure, or the whole of a wait at the end. It lasts `length` ticks, of which `done`
 // have gone by. Lining up takes none.
-pub data Leg { post: Post, from: Spot, to: Spot, done: Int, length: Int }
+pub data Leg { activity: Activity, post: Post, from: Spot, to: Spot, done: Int, length: Int }
 
 pub fn Leg.is_over(self) -> Bool { @done == @length }
 
@@ -27,7 +30,7 @@ pub fn Dancer.leg(self, walked: Walkthrough, couples: Couples, now: Playhead) ->
   stage = Stage.at(walked, now)
   post = hall.post(couples, @couple, now.round + stage.changes())
   if not post.is_out(couples) { return stage.leg(post, @role) }
-  wait(post, @role, walked.change_of_neighbors(), now.tick, last_tick(walked))
+  wait(post, @role, couples, walked.change_of_neighbors(), now.tick, last_tick(walked))
 }
 
 // The leg that every hands four is on.
@@ -40,8 +43,8 @@ fn Stage.at(walked: Walkthrough, now: Playhead) -> Stage {
 
   index = now.step_index(walked) else return Stage {
     has_moved_on: false,
-    from: Formation.improper(),
-    to: Formation.improper(),
+    from: walked.line_up.formation(),
+    to: walked.line_up.formation(),
     done: 0,
     length: 0,
   }
@@ -62,21 +65,28 @@ fn Stage.changes(self) -> Size {
 }
 
 fn Stage.leg(self, post: Post, role: Role) -> Leg {
-  Leg { post, from: post.spot(role, @from), to: post.spot(role, @to), done: @done, length: @length }
+  Leg {
+    activity: :dancing,
+    post,
+    from: post.spot(role, @from),
+    to: post.spot(role, @to),
+    done: @done,
+    length: @length,
+  }
 }
 
 // A couple waits from one change of neighbors to the next, which may be partway through a round.
 // They end on the sides on which they'll be needed.
-fn wait(post: Post, role: Role, change: Change, tick: Size, length: Size) -> Leg {
+fn wait(post: Post, role: Role, couples: Couples, change: Change, tick: Size, length: Size) -> Leg {
   since_change = tick - change.beat * ticks_per_beat
-  from = post.spot(role, change.formation)
-  Leg {
-    post,
-    from,
-    to: Spot { ..from, line: change.formation.corner(Part.of(role, not post.is_one)).line },
-    done: if since_change > 0 { since_change } else { since_change + length },
-    length,
+  done = if since_change > 0 { since_change } else { since_change + length }
+  from = post.spot(role, change.formation).round_the_end(couples)
+  if change.formation.has_couples_on_the_sides() {
+    return Leg { activity: :waiting_across_the_end, post, from, to: from, done, length }
   }
+
+  to = Spot { ..from, line: change.formation.corner(Part.of(role, not post.is_one)).line }
+  Leg { activity: :waiting_to_cross, post, from, to, done, length }
 }
 
 // Whether this dancer is in the hall, and the walk-through has this moment.

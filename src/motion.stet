@@ -5,7 +5,7 @@
 // check the two against each other.
 import math { pi }
 import ./figures { Hand, Role, Who }
-import ./formation { Corner, Formation, Part }
+import ./formation { Corner, Formation, LineUp, Part }
 import ./point { Point, origin }
 import ./walkthrough { Step }
 
@@ -19,12 +19,15 @@ pub fn place(corner: Corner) -> Point {
   }
 }
 
-// Stands ready for neighbors: the ones face down the hall and the twos face up.
-pub fn lined_up(formation: Formation, part: Part) -> Pose {
-  Pose {
-    at: place(formation.corner(part)),
-    facing: Point { x: 0.0, y: if part.is_one { 1.0 } else { -1.0 } },
-  }
+// Stands facing the neighbors, who in Becket are across the set.
+pub fn lined_up(line_up: LineUp, part: Part) -> Pose {
+  at = place(line_up.formation().corner(part))
+  if line_up is :improper { Pose { at, facing: way_ahead(part) } } else { standing(at) }
+}
+
+// The ones go down the hall, and the twos go up.
+fn way_ahead(part: Part) -> Point {
+  Point { x: 0.0, y: if part.is_one { 1.0 } else { -1.0 } }
 }
 
 // Returns a dancer's pose when a share `done` of the step, from 0 to 1, has been danced.
@@ -121,7 +124,7 @@ fn swing(step: Step, who: Who, part: Part, done: F64) -> Pose {
   facing = if done < 0.95 {
     at.to(middle)
   } else if here.y == there.y {
-    lined_up(formation, part).facing
+    way_ahead(part)
   } else {
     standing(at).facing
   }

@@ -5,7 +5,7 @@ fn step_of(move: Move, formation: Formation) -> Step {
   Step {
     figure: Figure { move, beats: 8 },
     start: 0,
-    before: Standing { formation, has_moved_on: false },
+    before: Standing { line_up: :improper, formation, has_moved_on: false },
   }
 }
 

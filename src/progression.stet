@@ -1,25 +1,25 @@
 // How far the dancers have come along the hall, and whether that's a progression.
 import ./figures { Figure }
-import ./formation { Formation, Part }
+import ./formation { Formation, LineUp, Part }
 
 // Once the dancers have moved on to the next neighbors, `formation` is that of the new hands four.
-pub data Standing { formation: Formation, has_moved_on: Bool }
+pub data Standing { line_up: LineUp, formation: Formation, has_moved_on: Bool }
 
-pub fn Standing.start() -> Standing {
-  Standing { formation: Formation.improper(), has_moved_on: false }
+pub fn Standing.start(line_up: LineUp) -> Standing {
+  Standing { line_up, formation: line_up.formation(), has_moved_on: false }
 }
 
-// How many places this dancer has come since the round began: down the hall for a one, and up it
-// for a two.
+// How many places this dancer has come from their own starting spot: down the hall for a one, and
+// up it for a two. In Becket they can be one place back.
 pub fn Standing.places_along(self, part: Part) -> Int {
-  claim 0 <= result <= 2
+  claim -1 <= result <= 2
 
-  has_passed = (@formation.corner(part).row is :lower) == part.is_one
-  (if has_passed { 1 } else { 0 }) + (if @has_moved_on { 1 } else { 0 })
+  rows_down = Int(@formation.corner(part).row) - Int(@line_up.formation().corner(part).row)
+  (if part.is_one { rows_down } else { -rows_down }) + (if @has_moved_on { 1 } else { 0 })
 }
 
 pub fn Standing.is_on_own_side(self, part: Part) -> Bool {
-  @formation.corner(part).line == Formation.improper().corner(part).line
+  @formation.corner(part).line == @line_up.formation().corner(part).line
 }
 
 // The verdict. It looks only at where the dancers are, and not at the figures that took them there.
@@ -30,11 +30,15 @@ pub fn Standing.has_progressed(self) -> Bool {
 }
 
 // The next neighbors are in reach once both couples have passed each other.
-pub fn Standing.can_reach_next(self) -> Bool { Part.all.all(part => @places_along(part) > 0) }
+pub fn Standing.can_reach_next(self) -> Bool {
+  @has_moved_on or Part.all.all(part => @formation.has_passed(part))
+}
 
 // Once all four have passed the next neighbors too, "next" means a third couple, who aren't
 // followed.
-pub fn Standing.has_passed_next(self) -> Bool { Part.all.all(part => @places_along(part) == 2) }
+pub fn Standing.has_passed_next(self) -> Bool {
+  @has_moved_on and Part.all.all(part => @formation.has_passed(part))
+}
 
 // Takes hands four with the next neighbors, if they're in reach and that hasn't been done yet.
 pub fn Standing.moved_on(self) -> Standing {
@@ -49,7 +53,7 @@ pub fn Standing.moved_on(self) -> Standing {
   if @has_moved_on or not @can_reach_next() { return self }
 
   // The lower row of one hands four is the upper row of the next.
-  Standing { formation: @formation.after(:pass_through(:along)), has_moved_on: true }
+  Standing { ..self, formation: @formation.after(:pass_through(:along)), has_moved_on: true }
 }
 
 // The hands four in which the figure is danced.
@@ -59,8 +63,8 @@ pub fn Standing.ready_for(self, figure: Figure) -> Standing {
 
 pub fn Standing.can_dance(self, figure: Figure) -> Bool {
   // Whoever it's with has to be in reach, and then the figure's own rule decides.
-  spec has_passed = every part in Part.all { @places_along(part) > 0 }
-  spec has_passed_both = every part in Part.all { @places_along(part) == 2 }
+  spec has_passed = @has_moved_on or @formation.has_ones_below()
+  spec has_passed_both = @has_moved_on and @formation.has_ones_below()
   claim result
     == if figure.is_with_next {
       has_passed and not has_passed_both and @moved_on().formation.can_dance(figure.move)
@@ -92,11 +96,20 @@ pub proof fn next_is_as_explained(start: Standing, figure: Figure) {
   require figure.is_with_next and start.has_moved_on
 
   spec plain = Figure { ..figure, is_with_next: false }
-  claim if every part in Part.all { start.places_along(part) == 2 } {
+  claim if start.formation.has_ones_below() {
     not start.can_dance(figure) and start.after(figure) == start
   } else {
     start.can_dance(figure) == start.can_dance(plain) and start.after(figure) == start.after(plain)
   }
+}
+
+// In duple improper, the next neighbors are one place along for everyone, and a third couple two.
+pub proof fn next_is_by_places_in_duple_improper(standing: Standing) {
+  require standing.line_up is :improper
+
+  claim every part in Part.all { standing.places_along(part) >= 0 }
+  claim standing.can_reach_next() == every part in Part.all { standing.places_along(part) > 0 }
+  claim standing.has_passed_next() == every part in Part.all { standing.places_along(part) == 2 }
 }
 
 // A call to go on to the next never sends all four back the way that they came.
@@ -134,9 +147,10 @@ pub fn Standing.verdict(self) -> Text {
     return "Progresses: each couple ends one place along, on the proper sides, with new neighbors."
   }
 
-  if self == Standing.start() { return "Doesn't progress: everyone ends where they began." }
+  if self == Standing.start(@line_up) { return "Doesn't progress: everyone ends where they began." }
 
   faults = [
+    @fault(Part.all.filter(part => @places_along(part) == -1), "one place back"),
     @fault(Part.all.filter(part => @places_along(part) == 0), "no further along"),
     @fault(Part.all.filter(part => @places_along(part) == 2), "two places along"),
     @fault(Part.all.filter(part => not @is_on_own_side(part)), "on the wrong side"),

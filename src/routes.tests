@@ -1,5 +1,6 @@
 // Ways to get the dancers anywhere, for tests that have to start from every place.
 import ./figures { Figure }
+import ./formation { LineUp }
 import ./progression { Standing }
 import ./repertoire { figure, with_next }
 import ./walkthrough
@@ -27,15 +28,20 @@ pub fn from(start: Standing) -> List<(Standing, List<Figure>)> {
 }
 
 // There are 24 ways to stand with the first neighbors, and 24 with the next.
-pub const all: List<List<Figure>> = from(Standing.start()).map(known => known.1)
+pub const all: List<List<Figure>> = all_from(:improper)
 
-expect all.size == 48
+pub fn all_from(line_up: LineUp) -> List<List<Figure>> {
+  from(Standing.start(line_up)).map(known => known.1)
+}
+
+expect LineUp.all.all(line_up => all_from(line_up).size == 48)
 
 pub type ShortDance = List<Figure> where it.size <= 6
 
 // Adds whatever figures it takes for the dance to progress.
-pub fn completed(dance: [Figure]) -> List<Figure> {
-  (_, route) = from(walkthrough.walk(dance).end).first_where(known => known.0.has_progressed())
+pub fn completed(dance: [Figure], line_up: LineUp = :improper) -> List<Figure> {
+  (_, route) = from(walkthrough.walk(dance, line_up).end)
+      .first_where(known => known.0.has_progressed())
     else panic("any dance can be made to progress")
   dance + route
 }

@@ -1,6 +1,6 @@
 // Where everyone in the hall is at one moment. Row r of the hall is at y = 2r.
 import ./figures { Role }
-import ./formation { Formation, Part }
+import ./formation { Part }
 import ./hall { Couples, Post, Spot }
 import ./legs { Dancer, Leg }
 import ./motion { Pose }
@@ -21,10 +21,10 @@ pub fn find(dancer: Dancer, walked: Walkthrough, couples: Couples, now: Playhead
   claim if shown.is_over() { identical(result.pose.at, place(shown.to)) }
 
   leg = dancer.leg(walked, couples, now)
-  pose = if leg.post.is_out(couples) {
-    waiting(leg)
-  } else {
-    dancing(dancer.role, leg.post, walked, now)
+  pose = match leg.activity {
+    :dancing => dancing(dancer.role, leg.post, walked, now)
+    :waiting_to_cross => waiting_to_cross(leg)
+    :waiting_across_the_end => ready_to_come_in(leg)
   }
 
   Sighting {
@@ -41,7 +41,7 @@ fn dancing(role: Role, post: Post, walked: Walkthrough, now: Playhead) -> Pose {
   part = Part.of(role, post.is_one)
   pose = match now.step_index(walked) {
     some(index) => motion.pose(walked.steps[index], part, now.done(walked.steps[index]))
-    none => motion.lined_up(Formation.improper(), part)
+    none => motion.lined_up(walked.line_up, part)
   }
 
   middle = Point { x: 0.0, y: F64(2 * post.upper_row() + 1) }
@@ -49,10 +49,14 @@ fn dancing(role: Role, post: Post, walked: Walkthrough, now: Playhead) -> Pose {
 }
 
 // Halfway through their wait, a couple crosses over and turns to face the others.
-fn waiting(leg: Leg) -> Pose {
+fn waiting_to_cross(leg: Leg) -> Pose {
   share = if leg.done == 0 { 0.0 } else { F64(leg.done) / F64(leg.length) }
   (here, there) = (place(leg.from), place(leg.to))
   if share <= 0.5 or there == here { return motion.standing(here) }
   if share < 0.625 { return motion.pass(here, there, (share - 0.5) * 8.0) }
-  Pose { at: there, facing: Point { x: 0.0, y: if leg.post.is_one { -1.0 } else { 1.0 } } }
+  ready_to_come_in(leg)
+}
+
+fn ready_to_come_in(leg: Leg) -> Pose {
+  Pose { at: place(leg.to), facing: Point { x: 0.0, y: if leg.post.is_one { -1.0 } else { 1.0 } } }
 }

@@ -1,12 +1,13 @@
 import ./figures { Figure }
+import ./formation { Formation, LineUp }
 import ./playhead
 import ./repertoire { figure, with_next }
 import ./routes { ShortDance }
 import ./walkthrough
 
 // Plays every round, and returns where everyone is at the end.
-fn play_checked(dance: [Figure], couples: Couples) -> List<Point> {
-  walked = walkthrough.walk(dance)
+fn play_checked(dance: [Figure], couples: Couples, line_up: LineUp = :improper) -> List<Point> {
+  walked = walkthrough.walk(dance, line_up)
   var now = Playhead {}
   var places = dancers(couples).map(dancer => find(dancer, walked, couples, now).pose.at)
   while now.next_tick(walked, couples) is some(next) {
@@ -57,6 +58,38 @@ test "couple 2 waits out the second round at the top, crosses over, and comes in
   expect late.post.is_out(4) and late.pose.at == Point { x: 1.0, y: 0.0 }
   expect late.pose.facing == Point { x: 0.0, y: 1.0 }
   expect find(lark, walked, 4, Playhead { round: 2 }).post == Post { row: 0, is_one: true }
+}
+
+// Lists the rows from the band down, as the left line's dancer and then the right's.
+fn rows_at(walked: Walkthrough, couples: Couples, round: Size, beat: Size) -> Text {
+  now = Playhead { round, tick: beat * playhead.ticks_per_beat }
+  var rows = List.filled(couples, ["--", "--"].map(blank => Text(blank)))
+  for dancer in dancers(couples) {
+    at = find(dancer, walked, couples, now).pose.at
+    for row in 0..couples {
+      for line in 0..2 {
+        if at == (Point { x: F64(2 * line - 1), y: F64(2 * row) }) {
+          rows[row][line] = "{dancer.name()[..1]}{dancer.couple}"
+        }
+      }
+    }
+  }
+
+  rows.map(row => row.join(" ")).join(", ")
+}
+
+test "a Becket dance lines up with the couples on the sides, and an odd one across the end" {
+  expect rows_at(walkthrough.walk([], :becket), 4, 0, 0) == "L2 R1, R2 L1, L4 R3, R4 L3"
+  expect rows_at(walkthrough.walk([], :counterclockwise), 5, 0, 0)
+    == "L1 R2, R1 L2, L3 R4, R3 L4, L5 R5"
+}
+
+test "in a Becket dance that passes through, a waiting couple crosses over" {
+  dance = repertoire.butter_passing_through()
+  walked = walkthrough.walk(dance, :becket)
+  expect rows_at(walked, 4, 0, 16).starts_with("L2 R2,")
+  expect rows_at(walked, 4, 1, 0) == "R2 L2, L4 R1, R4 L1, L3 R3"
+  _ = play_checked(dance, each(4, 5, 6), :becket)
 }
 
 // The hall as a plain grid, with the left and the right dancer of each row. It knows nothing of
@@ -118,9 +151,11 @@ test "after each figure of every round, the floor agrees with a plain grid" (
   opening: ShortDance,
   couples: Couples,
 ) {
-  walked = walkthrough.walk(each(copy opening, routes.completed(opening)))
+  line_up = each(LineUp.all)
+  walked = walkthrough.walk(each(copy opening, routes.completed(opening, line_up)), line_up)
   var grid = Grid.new(couples)
   for round in 0..playhead.rounds(walked, couples) {
+    grid.arrange(line_up.formation())
     grid.expect_on_floor(walked, couples, Playhead { round })
     for step in walked.steps {
       if step.ready().has_moved_on and not step.before.has_moved_on { grid.take_new_hands_four() }
@@ -132,7 +167,6 @@ test "after each figure of every round, the floor agrees with a plain grid" (
     }
 
     if not walked.end.has_moved_on { grid.take_new_hands_four() }
-    grid.arrange(Formation.improper())
   }
 }
 
@@ -141,7 +175,8 @@ test "through two rounds of any dance, nobody jumps or collides" (
   opening: ShortDance,
   couples: Couples,
 ) {
-  walked = walkthrough.walk(routes.completed(opening))
+  line_up = each(LineUp.all)
+  walked = walkthrough.walk(routes.completed(opening, line_up), line_up)
   var now = Playhead {}
   var places = dancers(couples).map(dancer => find(dancer, walked, couples, now).pose.at)
   while now.next_tick(walked, couples) is some(next) and next.round < 2 {

@@ -69,7 +69,7 @@ fn pace(danced: Figure) -> F64 {
   step = Step {
     figure: danced,
     start: 0,
-    before: Standing { formation: start, has_moved_on: false },
+    before: Standing { line_up: :improper, formation: start, has_moved_on: false },
   }
 
   var longest = 0.0

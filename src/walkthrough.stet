@@ -1,6 +1,6 @@
 // One round of a dance, walked through figure by figure.
 import ./figures { Figure }
-import ./formation { Formation, Part }
+import ./formation { Formation, LineUp, Part }
 import ./progression { Standing }
 
 // `start` counts the beats before the figure, so the first figure's is 0.
@@ -12,13 +12,19 @@ pub fn Step.is_danced(self) -> Bool { @before.can_dance(@figure) }
 pub fn Step.after(self) -> Standing { @before.after(@figure) }
 
 pub type Walkthrough {
+  pub readonly line_up: LineUp,
   pub readonly steps: List<Step>,
   pub readonly beats: Size,
   pub readonly end: Standing,
 }
   // Each figure starts where and when the one before it ended.
-  claim every i in 0..@steps.size { follows(@steps[..i], @steps[i].start, @steps[i].before) }
-  claim follows(@steps, @beats, @end)
+  claim every i in 0..@steps.size {
+    follows(@line_up, @steps[..i], @steps[i].start, @steps[i].before)
+  }
+  claim follows(@line_up, @steps, @beats, @end)
+
+  // Places are counted from the one line-up throughout.
+  claim @end.line_up == @line_up and every step in @steps { step.before.line_up == @line_up }
 
 pub fn Walkthrough.undanced(self) -> Size {
   claim (result == 0) == every step in @steps { step.is_danced() }
@@ -34,14 +40,17 @@ pub fn Walkthrough.change_of_neighbors(self) -> Change {
   claim never panics
   claim terminates
   claim result.beat <= @beats and @end.has_moved_on == (result.beat < @beats)
-  claim if not @end.has_moved_on { result.formation == Formation.improper() }
-  claim every part in Part.all { (result.formation.corner(part).row is :upper) == part.is_one }
+  claim if not @end.has_moved_on { result.formation == @line_up.formation() }
+  claim if @end.has_moved_on or @line_up is :improper {
+    every part in Part.all { (result.formation.corner(part).row is :upper) == part.is_one }
+  }
+
   claim every step in @steps { result.is_in_line_with(step) }
 
   proof steps_are_in_order(self)
   match @steps.first_where(step => step.ready().has_moved_on) {
     some(step) => Change { beat: step.start, formation: step.ready().formation }
-    none => Change { beat: @beats, formation: Formation.improper() }
+    none => Change { beat: @beats, formation: @line_up.formation() }
   }
 }
 
@@ -61,26 +70,26 @@ pub fn Walkthrough.verdict(self) -> Text {
   "Progresses, but with {@undanced().with_noun("figure", "figures")} out of reach and not danced."
 }
 
-pub fn walk(figures: [Figure]) -> Walkthrough {
+pub fn walk(figures: [Figure], line_up: LineUp = :improper) -> Walkthrough {
   // Every figure is walked, in order.
-  claim result.steps.size == figures.size
+  claim result.line_up == line_up and result.steps.size == figures.size
   claim every i in 0..figures.size { result.steps[i].figure == figures[i] }
 
-  var steps = List<Step>(), beats: Size = 0, standing = Standing.start()
+  var steps = List<Step>(), beats: Size = 0, standing = Standing.start(line_up)
   for at, figure in figures {
-    invariant steps.size == at and follows(steps, beats, standing)
+    invariant steps.size == at and follows(line_up, steps, beats, standing)
 
     steps.push(Step { figure, start: beats, before: standing })
     beats += figure.beats
     standing = standing.after(figure)
   }
 
-  Walkthrough { steps, beats, end: standing }
+  Walkthrough { line_up, steps, beats, end: standing }
 }
 
 // Whether the earlier steps end at this beat, with the dancers standing like this.
-spec fn follows(earlier: [Step], beat: Int, standing: Standing) -> Bool {
-  last = earlier.last() else return beat == 0 and standing == Standing.start()
+spec fn follows(line_up: LineUp, earlier: [Step], beat: Int, standing: Standing) -> Bool {
+  last = earlier.last() else return beat == 0 and standing == Standing.start(line_up)
   beat == last.start + last.figure.beats and standing == last.before.after(last.figure)
 }
 

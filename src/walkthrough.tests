@@ -30,6 +30,21 @@ test "after moving on, the verdict names the new neighbors" {
     == "Doesn't progress: Lark 1 and Lark 4 end two places along; Lark 1 and Lark 4 end on the wrong side."
 }
 
+fn becket_verdict(dance: [Figure]) -> Text { walk(dance, :becket).verdict() }
+
+test becket_verdict {
+  []                              => "Doesn't progress: everyone ends where they began."
+  [figure(4, :circle(:left, 2))]  => "Doesn't progress: Lark 1 and Lark 2 end one place back; everyone ends on the wrong side."
+  [figure(2, :circle(:right, 1))] => "Doesn't progress: Lark 1 and Lark 2 end one place back; Robin 1 and Robin 2 end no further along; Robin 1 and Robin 2 end on the wrong side."
+}
+
+test "a Becket dance can progress by passing through, but only if it goes on to the next" {
+  var dance = repertoire.butter_passing_through()
+  expect becket_verdict(dance).starts_with("Progresses:")
+  dance[2] = figure(8, :swing(:neighbors))
+  expect becket_verdict(dance) == "Doesn't progress: everyone ends where they began."
+}
+
 // Whether the verdict says this of the dancer, by name or as one of everyone.
 fn is_said_of(said: Str, name: Str, fault: Str) -> Bool {
   said.split(';').any(
@@ -38,9 +53,11 @@ fn is_said_of(said: Str, name: Str, fault: Str) -> Bool {
 }
 
 test "wherever the dancers end, the verdict gives each of their faults and no others" {
-  walked = walk(routes.all[each(1..48)])
+  line_up = each(LineUp.all)
+  walked = walk(routes.all_from(line_up)[each(1..48)], line_up)
   part = each(Part.all)
   (said, name) = (walked.verdict(), walked.end.name(part))
+  expect is_said_of(said, name, "one place back") == (walked.end.places_along(part) == -1)
   expect is_said_of(said, name, "no further along") == (walked.end.places_along(part) == 0)
   expect is_said_of(said, name, "two places along") == (walked.end.places_along(part) == 2)
   expect is_said_of(said, name, "on the wrong side") == not walked.end.is_on_own_side(part)
@@ -48,7 +65,7 @@ test "wherever the dancers end, the verdict gives each of their faults and no ot
 
 test "the next neighbors are out of reach until the couples have passed" {
   walked = walk([with_next(8, :swing(:neighbors))])
-  expect not walked.steps[0].is_danced() and walked.end == Standing.start()
+  expect not walked.steps[0].is_danced() and walked.end == Standing.start(:improper)
 }
 
 test "the next neighbors are out of reach once all four have passed them too" {

@@ -88,13 +88,15 @@ spec fn busy_hold(walked: Walkthrough, index: Size, part: Part) -> Hold? {
 // Whether the text names everyone who can't do the figure.
 spec fn names_the_stranded(text: Str, step: Step) -> Bool {
   ready = step.ready()
-  if step.figure.is_with_next and every part in Part.all { ready.places_along(part) == 2 } {
+  if step.figure.is_with_next and ready.has_moved_on and ready.formation.has_ones_below() {
     return every part in Part.all { text.contains(ready.name(part)) }
   }
 
   if ready.has_moved_on or not step.figure.is_with_next { return names_gaps(text, step) }
   every part in Part.all {
-    if ready.places_along(part) == 0 { text.contains(ready.name(part)) }
+    if (ready.formation.corner(part).row is :upper) == part.is_one {
+      text.contains(ready.name(part))
+    }
   }
 }
 
@@ -143,7 +145,7 @@ fn reach_warning(step: Step, index: Size) -> Warning? {
   if step.is_danced() { return none }
   ready = step.ready()
   reason = if step.figure.is_with_next and not ready.has_moved_on {
-    behind = Part.all.filter(part => ready.places_along(part) == 0)
+    behind = Part.all.filter(part => not ready.formation.has_passed(part))
     "{ready.names(behind)} can't reach the next neighbors without first passing these ones"
   } else if step.figure.is_with_next and ready.has_passed_next() {
     "{ready.names(Part.all)} have already passed the next neighbors. Leave off \"next\" to stay "

@@ -1,4 +1,5 @@
 import ./figures { Figure, Move }
+import ./formation { LineUp }
 import ./playhead { Playhead, last_tick, ticks_per_beat }
 import ./point { Point }
 import ./repertoire { figure, with_next }
@@ -6,14 +7,15 @@ import ./routes
 import ./scene
 import ./walkthrough
 
-fn texts(dance: [Figure], topic: Topic) -> List<Text> {
-  find(walkthrough.walk(dance))
+fn texts(dance: [Figure], topic: Topic, line_up: LineUp = :improper) -> List<Text> {
+  find(walkthrough.walk(dance, line_up))
     .filter(warning => warning.topic == topic)
     .map(warning => warning.text())
 }
 
 test "well-known dances get no warnings" {
   expect find(walkthrough.walk(repertoire.all()[each(0..4)])) == []
+  expect find(walkthrough.walk(repertoire.butter_passing_through(), :becket)) == []
 }
 
 test "a warning about reach names the beat and the dancers" {
@@ -31,6 +33,15 @@ test "a warning about reach names the beat and the dancers" {
     == [
       "Beat 9 (A1:9): Robin 1 and Robin 2 can't reach the next neighbors without first passing these ones. Nobody moves.",
     ]
+}
+
+test "in Becket, those who haven't passed their neighbors can't reach the next" {
+  dance = [with_next(8, :do_si_do(:neighbors, 2))]
+  expect texts(dance, :reach, :becket) == [
+    "Beat 1 (A1:1): Robin 1 and Robin 2 can't reach the next neighbors without first passing these ones. Nobody moves.",
+  ]
+  expect texts(dance, :reach, :counterclockwise) is [warning]
+    and warning.contains("Lark 1 and Lark 2 can't reach the next")
 }
 
 test "after moving on, a warning names the new neighbors" {
@@ -108,8 +119,9 @@ test "awkward timing is explained" {
 
 test "each figure that's left undanced is warned of, by its beat and a dancer's name" (
   dance: List<Figure>,
+  line_up: LineUp,
 ) {
-  walked = walkthrough.walk(dance)
+  walked = walkthrough.walk(dance, line_up)
   found = find(walked).filter(warning => warning.topic is :reach)
   expect found.map(warning => warning.elapsed)
     == walked.steps.filter(step => not step.is_danced()).map(step => step.start)
@@ -193,8 +205,8 @@ fn true_of_hands(four: [Seen], floor: [Seen]) -> List<Text> {
 }
 
 // The floor just before the figure has to show the holds that its warning speaks of.
-fn expect_true_of_hands(dance: [Figure], index: Size) {
-  walked = walkthrough.walk(dance)
+fn expect_true_of_hands(dance: [Figure], index: Size, line_up: LineUp = :improper) {
+  walked = walkthrough.walk(dance, line_up)
   warning = hands_warning(walked, index) else return
   start = warning.elapsed * ticks_per_beat
   (before, during) = if index == 0 {
@@ -223,6 +235,10 @@ test "whoever a warning says is holding a hand is shown holding it on the floor"
     }
   }
 
-  opening = routes.completed([figure(8, second), figure(64, :pause)])
-  for last in [figure(8, first), with_next(8, first)] { expect_true_of_hands(opening + [last], 0) }
+  for line_up in LineUp.all {
+    opening = routes.completed([figure(8, second), figure(64, :pause)], line_up)
+    for last in [figure(8, first), with_next(8, first)] {
+      expect_true_of_hands(opening + [last], 0, line_up)
+    }
+  }
 }

@@ -68,7 +68,7 @@ proof fn stages_join_up(walked: Walkthrough, couples: Couples, now: Playhead, ne
     }
   }
 
-  prove walked.steps[0].ready() == progression.Standing.start()
+  prove walked.steps[0].ready() == progression.Standing.start(walked.line_up)
   prove next.step_index(walked)
     == (if now.tick == 0 or next.round != now.round {
       0
