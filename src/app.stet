@@ -42,7 +42,12 @@ pub fn App.new(take file: CardFile) -> App {
 
 pub fn App.dance(self) -> read Dance { @editor.draft.dance }
 pub fn App.cursor(self) -> Size { @editor.draft.cursor }
-pub fn App.walked(self) -> Walkthrough { walkthrough.walk(@dance().figures) }
+
+pub fn App.walked(self) -> Walkthrough {
+  claim result.line_up == @dance().line_up
+
+  walkthrough.walk(@dance().figures, @dance().line_up)
+}
 
 pub fn App.has_unsaved_changes(self) -> Bool {
   claim result or (@dance() == @file.saved and @file.holds(@dance()))

@@ -4,11 +4,11 @@ import unicode
 import extra/tui { Run }
 import ./dance { Dance, Note }
 import ./figures { Beats, Figure }
+import ./formation { LineUp }
 import ./sheet
 import ./walkthrough
 import ./warnings
 
-const formation_line = "Duple improper contra"
 const continued = "..."
 const remark_mark = ">"
 const remark_columns = 70
@@ -17,8 +17,8 @@ const remark_columns = 70
 const remark_openings: List<Text> = ["Progresses", "Doesn't progress", "Warning."]
 
 pub fn write(written: Dance) -> Text {
-  walked = walkthrough.walk(written.figures)
-  var card = "{written.title}\n{formation_line}\n"
+  walked = walkthrough.walk(written.figures, written.line_up)
+  var card = "{written.title}\n{formation_line(written.line_up)}\n"
   for row in sheet.rows(walked) {
     entry = match row.entry {
       :begins(index) => figure_text(written.figures[index])
@@ -61,6 +61,8 @@ pub spec fn is_safe_to_print(card: Str) -> Bool {
   card.chars.all(char => char == '\n' or char == '\t' or not char.is_unsafe_to_print())
 }
 
+fn formation_line(line_up: LineUp) -> Text { "{line_up.title} contra" }
+
 fn figure_text(figure: Figure) -> Text { "{"({figure.beats})".pad_start(4)} {figure.call()}" }
 
 fn remark(text: Str) -> Text {
@@ -74,7 +76,7 @@ fn remark(text: Str) -> Text {
 
 pub table Problem | message: LogLine {
   no_title        | "expected the dance's title"
-  no_formation    | "expected \"Duple improper contra\", as on a calling card"
+  no_formation    | "expected \"Duple improper contra\", \"Becket contra\" or \"Counterclockwise Becket contra\""
   bad_beats       | "expected from 1 to 64 beats in parentheses, as in \"(8) Robins chain\""
   unknown_call    | "that isn't a figure that this program knows"
   unknown_remark  | "\">\" is for the program's own remarks, so begin your note with \"Note:\" instead"
@@ -88,9 +90,8 @@ pub fn read(card: Str) -> Dance {
   lines = card.lines()
   title = dance.title_from(lines.first() else "")
     else fail Unreadable { line_number: 1, problem: :no_title }
-  if not (lines.get(1) is some(second) and second.trim().equals_no_case_ascii(formation_line)) {
-    fail Unreadable { line_number: 2, problem: :no_formation }
-  }
+  line_up = read_formation(lines.get(1) else "")
+    else fail Unreadable { line_number: 2, problem: :no_formation }
 
   var listed = List<Figure>(), notes = List<Note>()
   for index in 2..lines.size {
@@ -109,7 +110,11 @@ pub fn read(card: Str) -> Dance {
     }
   }
 
-  Dance { title, figures: listed, notes }
+  Dance { title, line_up, figures: listed, notes }
+}
+
+fn read_formation(line: Str) -> LineUp? {
+  LineUp.all.first_where(line_up => line.trim().equals_no_case_ascii(formation_line(line_up)))
 }
 
 fn remark_on(line: Str) -> Str? {

@@ -47,7 +47,8 @@ test "a dance with warnings has a card too, which lists them" {
 }
 
 test "any dance reads back from its card" (typed_title: Text, listed: List<Figure>) {
-  written = Dance { title: dance.title_from(typed_title) else "Untitled", figures: listed }
+  title = dance.title_from(typed_title) else "Untitled"
+  written = Dance { title, line_up: each(LineUp.all), figures: listed }
   expect read(write(written)) == written
 }
 
@@ -61,7 +62,7 @@ test "a card with plain notes is printed just as it's saved" (drawn: Dance) {
 }
 
 test "a card has the verdict and every warning, in full" (written: Dance) {
-  walked = walkthrough.walk(written.figures)
+  walked = walkthrough.walk(written.figures, written.line_up)
   remarks = write(written).lines()[2..].filter_map(line => line.strip_prefix("> ")).join(" ")
   expect remarks
     == walked.verdict()
@@ -81,6 +82,26 @@ test "every call reads back, and so does a title that looks like something else"
 test "a card that was typed by hand may be untidy" {
   expect read("\u{feff}Mine \r\nduple improper contra\r\nA1\r\n(8)robins   CHAIN \r\n")
     == Dance { title: "Mine", figures: [figure(8, :chain(:robin))] }
+}
+
+test "a card's second line names its formation, in any case" {
+  (line_up, line): (LineUp, Str) = each(
+    (:improper, "Duple improper contra"),
+    (:becket, "Becket contra"),
+    (:counterclockwise, "Counterclockwise Becket contra"),
+  )
+  expect write(Dance { line_up }).lines()[1] == line
+  typed = each(line.lower_ascii(), " {line.upper_ascii()}\r")
+  expect read("Becket contra\n{typed}\n") == Dance { title: "Becket contra", line_up }
+}
+
+test "any other second line is refused, with all three formations" {
+  expect read(
+    "Mine\n" + each("", "Becket", "Clockwise Becket contra", "Becket contra dance")
+  ) fails Unreadable { line_number: 2, problem: :no_formation }
+  for line_up in LineUp.all {
+    expect "{Problem.no_formation.message}".contains("\"{formation_line(line_up)}\"")
+  }
 }
 
 test "a line that can't be read is refused by its number" {

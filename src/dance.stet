@@ -1,6 +1,7 @@
 // A dance as it's written down.
 import unicode
 import ./figures { Figure }
+import ./formation { LineUp }
 
 // A title is one line of a calling card.
 pub type Title = Text
@@ -14,7 +15,12 @@ pub type Note = Text
 
 const note_mark = "Note:"
 
-pub data Dance { title: Title = "Untitled", figures: List<Figure> = [], notes: List<Note> = [] }
+pub data Dance {
+  title: Title = "Untitled",
+  line_up: LineUp = :improper,
+  figures: List<Figure> = [],
+  notes: List<Note> = [],
+}
 
 // Some editors put this at the start of a file, which is where a card has its title.
 const byte_order_mark = '\u{feff}'

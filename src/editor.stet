@@ -17,6 +17,7 @@ pub type Edit =
   | move_up
   | move_down
   | retitle(Title)
+  | change_formation
   | clear
 
 pub fn Draft.selected(self) -> Figure? { @dance.figures.get(@cursor - 1) }
@@ -62,6 +63,14 @@ pub fn Draft.edited(self, change: Edit) -> Draft? {
     result is some(draft) and draft.dance == Dance { ..@dance, title }
   }
 
+  claim if change is :change_formation {
+    result is some(draft) and draft.dance == Dance { ..@dance, line_up: @dance.line_up.next() }
+  }
+
+  claim if change is not :change_formation | :clear and result is some(draft) {
+    draft.dance.line_up == @dance.line_up
+  }
+
   claim if change is :clear { result is some(draft) and draft.dance == Dance {} }
   claim if change is not :retitle(_) | :clear and result is some(draft) {
     draft.dance.title == @dance.title
@@ -96,6 +105,7 @@ pub fn Draft.edited(self, change: Edit) -> Draft? {
       cursor += 1
     }
     :retitle(title) => dance.title = title
+    :change_formation => dance.line_up = dance.line_up.next()
     :clear => (dance, cursor) = (Dance {}, 0)
   }
 

@@ -101,6 +101,8 @@ pub table LineUp   | title: Str {
   counterclockwise | "Counterclockwise Becket"
 }
 
+pub fn LineUp.next(self) -> LineUp { LineUp.all[(Int(self) + 1) % LineUp.all.size] }
+
 pub fn LineUp.formation(self) -> Formation {
   // Either Becket has each couple in one line, with the robin on the right.
   claim result.has_couples_on_the_sides() == (self is not :improper)

@@ -1,11 +1,18 @@
 // How each figure is interpreted, in a caller's words. formation.stet and hands.stet are the rules
 // that these describe.
 import ./figures { Move }
+import ./formation { LineUp }
 import ./timing
 
-pub const line_up: Text =
-  "Duple improper: the ones face down the hall and the twos face up, with each robin (R) on the "
-    + "right of a lark (L). New figures go below the selected row."
+pub fn line_up(formation: LineUp) -> Text {
+  places = match formation {
+    :improper => "the ones face down the hall and the twos face up"
+    :becket => "the ones are in the right line, facing across"
+    :counterclockwise => "the ones are in the left line, facing across"
+  }
+
+  "{formation.title}: {places}, with each robin (R) on the right of a lark (L)."
+}
 
 pub const with_next: Text =
   "First take hands four with the next couple, which is in reach once you've passed this one. "

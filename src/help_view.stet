@@ -3,6 +3,7 @@ import extra/term_ui as ui
 import extra/tui { Run, Style }
 import ./app { App }
 import ./figures { Kind }
+import ./formation { LineUp }
 import ./glossary
 
 data KeyHelp { keys: Text, brief: Text, detail: Text }
@@ -22,7 +23,12 @@ const editing_keys: List<KeyHelp> = [
   key("Del", "remove", "Remove it. So does Backspace."),
   key("u", "undo", "Undo. U redoes."),
   key("T", "", "Give the dance a title."),
-  key("N", "", "Clear the dance and its notes. Saving it then replaces the card in the file."),
+  key("F", "", "Change the formation, keeping the title, figures and notes."),
+  key(
+    "N",
+    "",
+    "Start an empty duple improper dance, with no notes. Saving it then replaces the card in the file.",
+  ),
 ]
 
 const playing_keys: List<KeyHelp> = [
@@ -51,7 +57,7 @@ pub fn footer(app: App) {
     } else if app.editor.draft.selected() is some(figure) {
       ui.text(glossary.explain(figure.move))
     } else {
-      ui.text(glossary.line_up)
+      ui.text(line_up_hint(app.dance().line_up))
     }
   })
 
@@ -60,6 +66,10 @@ pub fn footer(app: App) {
   key_row(figure_keys[kinds_in_first_row..], Style { color: :green, bold: true })
   key_row(editing_keys, key_style)
   key_row(playing_keys, key_style)
+}
+
+fn line_up_hint(line_up: LineUp) -> Text {
+  "{glossary.line_up(line_up)} F changes that. New figures go below."
 }
 
 fn key_row(entries: [KeyHelp], style: Style) {
@@ -104,5 +114,9 @@ fn definition(term: Str, columns: Size, meaning: Str) {
 test "every explanation fits in the footer at 80 columns" {
   for move in figures.all_moves() {
     expect tui.wrap([Run { text: glossary.explain(move) }], 80).size <= 2
+  }
+
+  for line_up in LineUp.all {
+    expect tui.wrap([Run { text: line_up_hint(line_up) }], 80).size <= 2
   }
 }

@@ -15,6 +15,7 @@ const edit_keys: List<(Char, Edit)> = [
   ('n', :revise(:with_next)),
   ('K', :move_up),
   ('J', :move_down),
+  ('F', :change_formation),
   ('N', :clear),
 ]
 

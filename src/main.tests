@@ -108,6 +108,14 @@ test "closing the terminal puts unsaved work in a file of its own, and leaves th
   expect Fs.files.size == 2
 }
 
+test "a card that was saved or rescued opens in the same formation" {
+  Env.arguments = ["rose.txt"]
+  Signals.after(2s, :hup)
+  _ = run_typing(["FsSF"])
+  expect CardFile.open("rose.txt", Dance {}).saved.line_up is :becket
+  expect CardFile.open("unsaved-dance-1.txt", Dance {}).saved.line_up is :counterclockwise
+}
+
 fn start_among_earlier_rescues() {
   Env.arguments = ["missing/rose.txt"]
   Fs.files["unsaved-dance-1.txt"] = copy "one".bytes

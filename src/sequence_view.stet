@@ -30,7 +30,7 @@ data Line { row: Row?, call: Text, is_first: Bool, is_selected: Bool }
 fn draw(edit frame: Frame, app: App, walked: Walkthrough, found: [Warning]) {
   bar_column = frame.columns - phrase_beats / beats_per_cell(frame)
   call_columns = max(0, bar_column - call_column - beats_columns - 1)
-  for y, line in visible_lines(walked, app.cursor(), call_columns, frame.rows) {
+  for y, line in visible_lines(walked, app.cursor(), call_columns, frame) {
     row = line.row else {
       frame.put(call_column, y, line.call, Style {
         dim: not line.is_selected,
@@ -66,15 +66,18 @@ fn draw(edit frame: Frame, app: App, walked: Walkthrough, found: [Warning]) {
   }
 }
 
-// Returns at most `height` lines, scrolled to have the selected figure near the middle.
-fn visible_lines(walked: Walkthrough, cursor: Size, call_columns: Int, height: Int) -> List<Line> {
-  rows = sheet.rows(walked)
+// Returns the lines that fit in the frame, scrolled to have the selected figure near the middle.
+fn visible_lines(walked: Walkthrough, cursor: Size, call_columns: Int, frame: Frame) -> List<Line> {
+  (rows, height) = (sheet.rows(walked), Int(frame.rows))
   selected = rows.find_where(row => row.entry is :begins(index) and index + 1 == cursor) else -1
 
   var lines = List<Line>()
   for at in max(-1, selected - height)..min(rows.size, selected + height + 1) {
     row: Row? = if at < 0 { none } else { rows[at] }
-    for index, call in wrapped(row_text(row, walked), call_columns) {
+
+    // The top row has no bar, so it can run on to the edge.
+    columns = if row is none { frame.columns - call_column } else { call_columns }
+    for index, call in wrapped(row_text(row, walked), columns) {
       lines.push(Line { row, call, is_first: index == 0, is_selected: at == selected })
     }
   }
@@ -89,7 +92,7 @@ fn beats_per_cell(frame: Frame) -> Int {
 }
 
 fn row_text(row: Row?, walked: Walkthrough) -> Text {
-  laid = row else return "Take hands four"
+  laid = row else return "Take hands four: {walked.line_up.title}"
   match laid.entry {
     :begins(index) => walked.steps[index].figure.call()
     :continues(_) => "{indent}continues"

@@ -3,6 +3,7 @@ import system { FakeDisk }
 import unicode
 import ./dance { Dance }
 import ./figures { Figure, Kind }
+import ./formation { LineUp }
 import ./repertoire { figure }
 import ./revisions
 import ./routes { ShortDance }
@@ -101,6 +102,19 @@ test "the floor starts in duple improper, and shows where a new figure leaves th
   expect rig.app.transport is :stopped
 }
 
+test "F goes round the formations, which the top row names and the floor shows" {
+  var rig = Rig(Dance {})
+  formations = [
+    ("Becket", "L2→ R1← R2→ L1← L4→ R3← R4→ L3←"),
+    ("Counterclockwise Becket", "L1→ R2← R1→ L2← L3→ R4← R3→ L4←"),
+    ("Duple improper", "R1↓ L1↓ L2↑ R2↑ R3↓ L3↓ L4↑ R4↑"),
+  ]
+  for (name, floor) in formations {
+    screen = rig.press("F")
+    expect screen.lines()[1].contains("Take hands four: {name} ") and dancers_on(screen) == floor
+  }
+}
+
 test "playing keeps time, selects the figure that's being danced, and goes on to the next round" {
   var rig = baby_rose()
   _ = rig.press(" ")
@@ -191,8 +205,9 @@ test "Tab brings each warning into view in turn, and selects its figure" {
 
 test "at 80 by 24, Tab shows each warning of any dance in full, under the verdict" (
   opened: ShortDance,
+  line_up: LineUp,
 ) {
-  var rig = Rig(Dance { figures: each(copy opened, routes.completed(opened)) })
+  var rig = Rig(Dance { line_up, figures: each(copy opened, routes.completed(opened, line_up)) })
   walked = rig.app.walked()
   found = warnings.find(walked)
   for warning in found {
@@ -221,7 +236,8 @@ test "the screen draws each dancer where the floor has them, in any round" (
   opened: ShortDance,
   round: u8,
 ) {
-  var rig = Rig(Dance { figures: routes.completed(opened) }, (120, 50))
+  line_up = each(LineUp.all)
+  var rig = Rig(Dance { line_up, figures: routes.completed(opened, line_up) }, (120, 50))
   _ = rig.press("C".repeat(round % 3) + "G" + ".".repeat(round / 3 % 8))
   (walked, couples) = (rig.app.walked(), rig.app.couples)
   dancing = scene.dancers(couples)
@@ -317,7 +333,7 @@ test "a title is typed without its letters being taken as figures, and heads the
 }
 
 // Every key of the main screen but q, with Esc to leave the pages and dialogs.
-const all_keys: List<Text> = "sbcahdxlyrpoetz+-wm[]njkJKgGuUNT\x7f \r\t,.fCv?S\x1b".char_list()
+const all_keys: List<Text> = "sbcahdxlyrpoetz+-wm[]njkJKgGuUFNT\x7f \r\t,.fCv?S\x1b".char_list()
     .map(char => "{char}")
   + [left, right]
 
@@ -547,4 +563,13 @@ test "notes outlast the figures, the title and a clearing that's undone, but not
   expect Fs.files["dance.txt"].contains("\n\n{both_notes}\n\n> ")
   _ = rig.press("NS")
   expect Fs.files["dance.txt"] == card.write(Dance {}).bytes
+}
+
+test "F keeps the title, the figures and the notes, and N goes back to duple improper" {
+  var rig = with_notes()
+  opened = copy rig.app.dance()
+  expect rig.press("F").contains("unsaved")
+  expect rig.app.dance() == Dance { ..opened, line_up: :becket }
+  expect not rig.press("u").contains("unsaved") and rig.app.dance() == opened
+  expect rig.press("UN").contains("Take hands four: Duple improper") and rig.app.dance() == Dance {}
 }
