@@ -144,6 +144,7 @@ fn index_calls() -> Map<Text, Figure> {
   var calls = Map<Text, Figure>()
   for move in figures.all_moves() {
     for is_with_next in [false, true] {
+      if is_with_next and not move.can_be_with_next() { continue }
       figure = Figure { move, beats: 1, is_with_next }
       calls[figure.call().lower_ascii()] = figure
     }

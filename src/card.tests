@@ -72,8 +72,11 @@ test "a card has the verdict and every warning, in full" (written: Dance) {
 test "every call reads back, and so does a title that looks like something else" {
   written = Dance {
     title: each("> Remark", "A1 (8) Pause", "Duple improper contra", "Été à Noël"),
-    figures: figures.all_moves()
-      .flat_map(move => [figure(64, move), repertoire.with_next(1, move)]),
+    figures: figures.all_moves().flat_map(move => if move is :slide(_) {
+      [figure(64, move)]
+    } else {
+      [figure(64, move), repertoire.with_next(1, move)]
+    }),
   }
 
   expect read(write(written)) == written
@@ -108,7 +111,9 @@ test "a line that can't be read is refused by its number" {
   expect read("") fails Unreadable { line_number: 1, problem: :no_title }
   expect read("milk\neggs\n") fails Unreadable { line_number: 2, problem: :no_formation }
   top = "Mine\nDuple improper contra\n\n"
-  expect read(top + "(8) Mad robin") fails Unreadable { line_number: 4, problem: :unknown_call }
+  expect read(
+    top + each("(8) Mad robin", "(2) Slide left with the next", "(2) Slide right with the next")
+  ) fails Unreadable { line_number: 4, problem: :unknown_call }
   expect read(
     top + each("(0) Pause", "(65) Pause", "(8 Pause", "(x) Pause", "Call this one slowly")
   ) fails Unreadable { line_number: 4, problem: :bad_beats }

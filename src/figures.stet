@@ -33,6 +33,7 @@ pub type Move =
   | pass_through(Direction)
   | petronella
   | twirl
+  | slide(Hand)
   | pause
 
 pub fn all_moves() -> List<Move> {
@@ -49,6 +50,7 @@ pub fn all_moves() -> List<Move> {
   }
 
   for hand in Hand.all {
+    moves.push(:slide(hand))
     for quarters in 1..=8 {
       moves.extend([:circle(hand, quarters), :star(hand, quarters)])
     }
@@ -69,6 +71,10 @@ pub type Beats = Int where 1 <= it <= tune_beats
 
 // A figure that's with the next neighbors begins by taking hands four with them.
 pub data Figure { move: Move, beats: Beats, is_with_next: Bool = false }
+  where not is_with_next or move.can_be_with_next()
+
+// A slide is itself the way to the next neighbors.
+pub fn Move.can_be_with_next(self) -> Bool { self is not :slide(_) }
 
 // The key that inserts each figure, and the form that it starts in.
 pub table Kind   | key: Char | title: Str   | move: Move                        | beats: Beats {
@@ -86,6 +92,7 @@ pub table Kind   | key: Char | title: Str   | move: Move                        
   balance_ring   | 'o'       | "ring"       | :balance_ring                     | 4
   petronella     | 'e'       | "petronella" | :petronella                       | 4
   twirl          | 't'       | "twirl"      | :twirl                            | 4
+  slide          | 'i'       | "slide"      | :slide(:left)                     | 2
   pause          | 'z'       | "pause"      | :pause                            | 4
 }
 
@@ -141,6 +148,7 @@ pub fn Move.call(self) -> Text {
     :pass_through(direction) => "Pass through {direction.name}"
     :petronella => "Petronella turn"
     :twirl => "Partners California twirl"
+    :slide(way) => "Slide {way.name}"
     :pause => "Pause"
   }
 }

@@ -169,6 +169,8 @@ pub fn Formation.gap(self, move: Move, part: Part) -> Gap? {
     :hey(role, _) => if part.role == role { @middle_gap(part) } else { none }
     :balance_ring | :circle(_, _) | :star(_, _) | :petronella => none
     :long_lines | :pass_through(_) | :pause => none
+    // It takes all four out of their hands four, so `Standing.slide_obstacle` decides.
+    :slide(_) => none
   }
 }
 
@@ -244,6 +246,8 @@ fn Formation.destination(self, move: Move, part: Part) -> Corner {
     :pass_through(:along) => here.along()
     :pass_through(:across) => here.across()
     :balance(_) | :balance_ring | :hey(_, :full) | :long_lines | :pause => here
+    // It's the same corner, of the next hands four.
+    :slide(_) => here
   }
 }
 

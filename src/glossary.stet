@@ -83,6 +83,9 @@ fn meaning(move: Move) -> Text {
     :twirl =>
       "Partners side by side trade places under the lark's right hand and the robin's left, "
         + "which must be free and stay busy."
+    :slide(_) =>
+      "Needs partners on one side, robin on the right. Each couple moves one place, to face "
+        + "new neighbors. Only once a round."
     :pause => "Everyone stands still and lets go, so that every hand is free."
   }
 }

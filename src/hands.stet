@@ -24,6 +24,7 @@ pub fn needed(move: Move, part: Part) -> Hold? {
     }
     :swing(_) | :balance(_) | :balance_ring | :do_si_do(_, _) | :circle(_, _) => none
     :right_and_left | :hey(_, _) | :long_lines | :pass_through(_) | :petronella | :pause => none
+    :slide(_) => none
   }
 }
 
@@ -38,6 +39,7 @@ pub fn kept(move: Move, part: Part) -> Hold? {
     :swing(who) => Hold { hand: inside_hand(part), grip: :person(try part.paired_with(who)) }
     :chain(_) | :balance(_) | :balance_ring | :do_si_do(_, _) | :circle(_, _) => none
     :right_and_left | :hey(_, _) | :long_lines | :pass_through(_) | :petronella | :pause => none
+    :slide(_) => none
   }
 }
 

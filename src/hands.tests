@@ -13,6 +13,8 @@ test busy_parts {
   :swing(:neighbors), :twirl, false                        => [:lark_one, :robin_one, :lark_two, :robin_two]
   :twirl, :allemande(:neighbors, :right, 2), false         => [:lark_one, :lark_two]
   :twirl, :star(:left, 4), true                            => [:robin_one, :robin_two]
+  :twirl, :slide(:left), true                              => []
+  :slide(:left), :star(:left, 4), false                    => []
   :twirl, :twirl, true                                     => []
   :chain(:robin), :star(:left, 4), false                   => []
   :allemande(:larks, :left, 3), :swing(:partners), false   => []

@@ -12,9 +12,11 @@ import ./walkthrough { Change, Walkthrough }
 pub data Dancer { couple: Int, role: Role }
 
 pub fn Dancer.name(self) -> Text { @role.name_in(@couple) }
+pub fn Dancer.partner(self) -> Dancer { Dancer { ..self, role: @role.other() } }
 
-// A couple that's out either waits to cross over, or waits across the end of the set.
-pub type Activity = dancing | waiting_to_cross | waiting_across_the_end
+// Everyone takes part in a slide, even those whom it leaves out. They then wait across the end of
+// the set, while a couple that has passed its neighbors waits to cross over.
+pub type Activity = dancing | sliding | waiting_to_cross | waiting_across_the_end
 
 // A leg is one figure, or the whole of a wait at the end. It lasts `length` ticks, of which `done`
 // have gone by. Lining up takes none.
@@ -29,12 +31,20 @@ pub fn Dancer.leg(self, walked: Walkthrough, couples: Couples, now: Playhead) ->
 
   stage = Stage.at(walked, now)
   post = hall.post(couples, @couple, now.round + stage.changes())
+  if stage.is_sliding { return stage.slide(post, @role, couples) }
   if not post.is_out(couples) { return stage.leg(post, @role) }
   wait(post, @role, couples, walked.change_of_neighbors(), now.tick, last_tick(walked))
 }
 
 // The leg that every hands four is on.
-data Stage { has_moved_on: Bool, from: Formation, to: Formation, done: Int, length: Int }
+data Stage {
+  has_moved_on: Bool,
+  is_sliding: Bool,
+  from: Formation,
+  to: Formation,
+  done: Int,
+  length: Int,
+}
 
 fn Stage.at(walked: Walkthrough, now: Playhead) -> Stage {
   require now.tick <= last_tick(walked)
@@ -43,6 +53,7 @@ fn Stage.at(walked: Walkthrough, now: Playhead) -> Stage {
 
   index = now.step_index(walked) else return Stage {
     has_moved_on: false,
+    is_sliding: false,
     from: walked.line_up.formation(),
     to: walked.line_up.formation(),
     done: 0,
@@ -52,6 +63,7 @@ fn Stage.at(walked: Walkthrough, now: Playhead) -> Stage {
   step = walked.steps[index]
   Stage {
     has_moved_on: step.ready().has_moved_on,
+    is_sliding: step.is_sliding(),
     from: step.ready().formation,
     to: step.after().formation,
     done: now.tick - step.start * ticks_per_beat,
@@ -75,11 +87,33 @@ fn Stage.leg(self, post: Post, role: Role) -> Leg {
   }
 }
 
+// `post` is the one that the slide leads to, so it starts one place back.
+fn Stage.slide(self, post: Post, role: Role, couples: Couples) -> Leg {
+  to = post.spot(role, @to)
+  from = Spot { ..to, row: if post.is_one { to.row - 1 } else { to.row + 1 } }
+  Leg {
+    activity: :sliding,
+    post,
+    from: from.round_the_end(couples),
+    to: to.round_the_end(couples),
+    done: @done,
+    length: @length,
+  }
+}
+
 // A couple waits from one change of neighbors to the next, which may be partway through a round.
 // They end on the sides on which they'll be needed.
-fn wait(post: Post, role: Role, couples: Couples, change: Change, tick: Size, length: Size) -> Leg {
-  since_change = tick - change.beat * ticks_per_beat
-  done = if since_change > 0 { since_change } else { since_change + length }
+fn wait(
+  post: Post,
+  role: Role,
+  couples: Couples,
+  change: Change,
+  tick: Size,
+  round_ticks: Size,
+) -> Leg {
+  since_change = tick - (change.beat + change.slide_beats) * ticks_per_beat
+  done = if since_change > 0 { since_change } else { since_change + round_ticks }
+  length = round_ticks - change.slide_beats * ticks_per_beat
   from = post.spot(role, change.formation).round_the_end(couples)
   if change.formation.has_couples_on_the_sides() {
     return Leg { activity: :waiting_across_the_end, post, from, to: from, done, length }

@@ -71,6 +71,8 @@ pub fn pose(step: Step, part: Part, done: F64) -> Pose {
     }
     :twirl => twirl(here, place(formation.corner(part.partner())), part.role, done)
     :pause => standing(here)
+    // A slide that's danced may go round the end of the set, so scene.stet draws it.
+    :slide(_) => standing(here)
   }
 }
 

@@ -1,5 +1,5 @@
 // How far the dancers have come along the hall, and whether that's a progression.
-import ./figures { Figure }
+import ./figures { Figure, Hand }
 import ./formation { Formation, LineUp, Part }
 
 // Once the dancers have moved on to the next neighbors, `formation` is that of the new hands four.
@@ -56,8 +56,24 @@ pub fn Standing.moved_on(self) -> Standing {
   Standing { ..self, formation: @formation.after(:pass_through(:along)), has_moved_on: true }
 }
 
-// The hands four in which the figure is danced.
+pub type SlideObstacle = neighbors_have_changed | not_side_by_side | wrong_way
+
+// Returns the first reason that the couples can't slide this way, if there is one.
+pub fn Standing.slide_obstacle(self, way: Hand) -> SlideObstacle? {
+  if @has_moved_on { return :neighbors_have_changed }
+  if not @formation.has_couples_on_the_sides() { return :not_side_by_side }
+
+  // For those in the right line, who face across, left is down the hall.
+  if (@formation.corner(:lark_one).line is :right) != (way is :left) { return :wrong_way }
+  none
+}
+
+// The hands four in which the figure is danced. For a slide, it's the one that the slide leads to.
 pub fn Standing.ready_for(self, figure: Figure) -> Standing {
+  if figure.move is :slide(way) and @slide_obstacle(way) is none {
+    return Standing { ..self, has_moved_on: true }
+  }
+
   if figure.is_with_next { @moved_on() } else { self }
 }
 
@@ -66,15 +82,23 @@ pub fn Standing.can_dance(self, figure: Figure) -> Bool {
   spec has_passed = @has_moved_on or @formation.has_ones_below()
   spec has_passed_both = @has_moved_on and @formation.has_ones_below()
   claim result
-    == if figure.is_with_next {
+    == if figure.move is :slide(way) {
+      self == Standing { ..self, formation: ready_to_slide(way), has_moved_on: false }
+    } else if figure.is_with_next {
       has_passed and not has_passed_both and @moved_on().formation.can_dance(figure.move)
     } else {
       @formation.can_dance(figure.move)
     }
 
+  if figure.move is :slide(way) { return @slide_obstacle(way) is none }
   ready = @ready_for(figure)
   if figure.is_with_next and (not ready.has_moved_on or ready.has_passed_next()) { return false }
   ready.formation.can_dance(figure.move)
+}
+
+// Wherever the dance began, a slide left is from Becket, and a slide right from counterclockwise.
+spec fn ready_to_slide(way: Hand) -> Formation {
+  (if way is :left { LineUp.becket } else { LineUp.counterclockwise }).formation()
 }
 
 pub fn Standing.after(self, figure: Figure) -> Standing {
@@ -89,6 +113,21 @@ pub fn Standing.after(self, figure: Figure) -> Standing {
   ready = @ready_for(figure)
   if not @can_dance(figure) { return ready }
   Standing { ..ready, formation: ready.formation.after(figure.move) }
+}
+
+// A slide takes everyone one place along their own line, to new neighbors, or else changes nothing.
+pub proof fn slide_is_as_explained(start: Standing, figure: Figure, part: Part) {
+  require figure.move is :slide(_)
+
+  spec end = start.after(figure)
+  claim if start.can_dance(figure) {
+    end.places_along(part) == start.places_along(part) + 1
+      and end.is_on_own_side(part) == start.is_on_own_side(part)
+      and end.has_moved_on
+      and not start.has_moved_on
+  } else {
+    end == start
+  }
 }
 
 // What "next" means once the dancers have met the next neighbors, as the help gives it.

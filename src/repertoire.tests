@@ -64,18 +64,27 @@ pub fn simplicity_swing() -> List<Figure> {
   ]
 }
 
-// Gene Hubert's Butter, which is Becket, with a pass through in place of its slide.
-pub fn butter_passing_through() -> List<Figure> {
+// By Gene Hubert. It's Becket.
+pub fn butter() -> List<Figure> {
   [
+    figure(2, :slide(:left)),
     figure(6, :circle(:left, 3)),
-    figure(2, :pass_through(:along)),
-    with_next(8, :swing(:neighbors)),
+    figure(8, :swing(:neighbors)),
     figure(8, :long_lines),
     figure(8, :chain(:robin)),
     figure(16, :hey(:robin, :full)),
     figure(4, :balance(:partners)),
     figure(12, :swing(:partners)),
   ]
+}
+
+pub fn butter_passing_through() -> List<Figure> {
+  opening: List<Figure> = [
+    figure(6, :circle(:left, 3)),
+    figure(2, :pass_through(:along)),
+    with_next(8, :swing(:neighbors)),
+  ]
+  opening + butter()[3..]
 }
 
 pub fn all() -> List<List<Figure>> { [baby_rose(), airpants(), heartbeat(), simplicity_swing()] }

@@ -21,6 +21,7 @@ pub fn revised(figure: Figure, revision: Revision) -> Figure? {
     :mirrored => Figure { ..figure, move: try mirrored(figure.move) }
     :further => Figure { ..figure, move: try extended(figure.move, 1) }
     :less_far => Figure { ..figure, move: try extended(figure.move, -1) }
+    :with_next if not figure.move.can_be_with_next() => none
     :with_next => Figure { ..figure, is_with_next: not figure.is_with_next }
   }
 }
@@ -44,6 +45,7 @@ fn mirrored(move: Move) -> Move? {
     :allemande(who, hand, halves) => :allemande(who, hand.other(), halves)
     :circle(hand, quarters) => :circle(hand.other(), quarters)
     :star(hand, quarters) => :star(hand.other(), quarters)
+    :slide(way) => :slide(way.other())
     :pass_through(:along) => :pass_through(:across)
     :pass_through(:across) => :pass_through(:along)
     else => none

@@ -45,3 +45,15 @@ pub fn completed(dance: [Figure], line_up: LineUp = :improper) -> List<Figure> {
     else panic("any dance can be made to progress")
   dance + route
 }
+
+// Makes a dance of these figures that progresses by a slide. The slide comes after as many of them
+// as keep the first neighbors, with whatever it takes to get ready for it.
+pub fn with_slide(dance: [Figure], line_up: LineUp) -> List<Figure> {
+  steps = walkthrough.walk(dance, line_up).steps
+  at = steps.find_where(step => step.after().has_moved_on) else steps.size
+  slide = figure(2, :slide(if dance.size % 2 == 0 { :left } else { :right }))
+  (_, route) = from(walkthrough.walk(dance[..at], line_up).end)
+      .first_where(known => known.0.can_dance(slide))
+    else panic("the dancers can get ready to slide")
+  completed(dance[..at] + route + [slide] + dance[at..], line_up)
+}

@@ -23,6 +23,7 @@ pub fn find(dancer: Dancer, walked: Walkthrough, couples: Couples, now: Playhead
   leg = dancer.leg(walked, couples, now)
   pose = match leg.activity {
     :dancing => dancing(dancer.role, leg.post, walked, now)
+    :sliding => sliding(dancer.role, leg, dancer.partner().leg(walked, couples, now))
     :waiting_to_cross => waiting_to_cross(leg)
     :waiting_across_the_end => ready_to_come_in(leg)
   }
@@ -46,6 +47,14 @@ fn dancing(role: Role, post: Post, walked: Walkthrough, now: Playhead) -> Pose {
 
   middle = Point { x: 0.0, y: F64(2 * post.upper_row() + 1) }
   Pose { ..pose, at: middle.plus(pose.at), hand: pose.hand.map(hand => middle.plus(hand)) }
+}
+
+// The robin stays on the lark's right, so a couple turns as it goes round the end of the set.
+fn sliding(role: Role, leg: Leg, partners_leg: Leg) -> Pose {
+  share = F64(leg.done) / F64(leg.length)
+  at = place(leg.from).toward(place(leg.to), share)
+  beside = place(partners_leg.from).toward(place(partners_leg.to), share)
+  Pose { at, facing: at.to(beside).turned(if role is :lark { -0.25 } else { 0.25 }) }
 }
 
 // Halfway through their wait, a couple crosses over and turns to face the others.

@@ -1,4 +1,4 @@
-import ./figures { Figure }
+import ./figures { Figure, Hand }
 import ./formation { Formation, LineUp }
 import ./playhead
 import ./repertoire { figure, with_next }
@@ -84,6 +84,20 @@ test "a Becket dance lines up with the couples on the sides, and an odd one acro
     == "L1 R2, R1 L2, L3 R4, R3 L4, L5 R5"
 }
 
+fn butter_rows(couples: Couples, round: Size, beat: Size) -> Text {
+  rows_at(walkthrough.walk(repertoire.butter(), :becket), couples, round, beat)
+}
+
+test butter_rows {
+  4, 0, 0  => "L2 R1, R2 L1, L4 R3, R4 L3"
+  4, 0, 2  => "R2 L2, L4 R1, R4 L1, L3 R3"
+  4, 1, 0  => "R2 L2, L4 R1, R4 L1, L3 R3"
+  4, 1, 2  => "L4 R2, R4 L2, L3 R1, R3 L1"
+  4, 7, 64 => "L2 R1, R2 L1, L4 R3, R4 L3"
+  5, 0, 0  => "L2 R1, R2 L1, L4 R3, R4 L3, L5 R5"
+  5, 0, 2  => "R2 L2, L4 R1, R4 L1, L5 R3, R5 L3"
+}
+
 test "in a Becket dance that passes through, a waiting couple crosses over" {
   dance = repertoire.butter_passing_through()
   walked = walkthrough.walk(dance, :becket)
@@ -121,6 +135,23 @@ fn Grid.arrange(edit self, formation: Formation) {
   }
 }
 
+// Everyone moves one place round the whole set, which for a slide left is clockwise. Those who are
+// out stand with the robin on the right, facing the others.
+fn Grid.slide(edit self, way: Hand) {
+  last = @rows.size - 1
+  for row in [0, last] {
+    if @is_out(row) and (@rows[row][0].role is :robin) != (row == 0) { @rows[row].swap(0, 1) }
+  }
+
+  @take_new_hands_four()
+  (down, up) = if way is :left { (1, 0) } else { (0, 1) }
+  before = copy @rows
+  for row in 0..=last {
+    @rows[row][down] = if row == 0 { before[0][up] } else { before[row - 1][down] }
+    @rows[row][up] = if row == last { before[last][down] } else { before[row + 1][up] }
+  }
+}
+
 // Whoever was out comes in going the other way.
 fn Grid.take_new_hands_four(edit self) {
   for row in 0..@rows.size {
@@ -152,14 +183,21 @@ test "after each figure of every round, the floor agrees with a plain grid" (
   couples: Couples,
 ) {
   line_up = each(LineUp.all)
-  walked = walkthrough.walk(each(copy opening, routes.completed(opening, line_up)), line_up)
+  dance =
+    each(copy opening, routes.completed(opening, line_up), routes.with_slide(opening, line_up))
+  walked = walkthrough.walk(dance, line_up)
   var grid = Grid.new(couples)
   for round in 0..playhead.rounds(walked, couples) {
     grid.arrange(line_up.formation())
     grid.expect_on_floor(walked, couples, Playhead { round })
     for step in walked.steps {
-      if step.ready().has_moved_on and not step.before.has_moved_on { grid.take_new_hands_four() }
-      grid.arrange(step.after().formation)
+      if step.figure.move is :slide(way) and step.is_danced() {
+        grid.slide(way)
+      } else {
+        if step.ready().has_moved_on and not step.before.has_moved_on { grid.take_new_hands_four() }
+        grid.arrange(step.after().formation)
+      }
+
       grid.expect_on_floor(walked, couples, Playhead {
         round,
         tick: step.end() * playhead.ticks_per_beat,
@@ -176,7 +214,8 @@ test "through two rounds of any dance, nobody jumps or collides" (
   couples: Couples,
 ) {
   line_up = each(LineUp.all)
-  walked = walkthrough.walk(routes.completed(opening, line_up), line_up)
+  dance = each(routes.completed(opening, line_up), routes.with_slide(opening, line_up))
+  walked = walkthrough.walk(dance, line_up)
   var now = Playhead {}
   var places = dancers(couples).map(dancer => find(dancer, walked, couples, now).pose.at)
   while now.next_tick(walked, couples) is some(next) and next.round < 2 {

@@ -36,7 +36,7 @@ pub fn comfort(move: Move) -> Comfort {
     :chain(_) | :right_and_left | :hey(_, :half) => (6, 8)
     :hey(_, :full) => (14, 16)
     :long_lines => (8, 8)
-    :pass_through(_) | :twirl => (2, 4)
+    :pass_through(_) | :twirl | :slide(_) => (2, 4)
     :pause => (1, tune_beats)
   }
 

@@ -48,6 +48,7 @@ test lengths {
   :long_lines                  => (8, 8)
   :pass_through(:along)        => (2, 4)
   :twirl                       => (2, 4)
+  :slide(:left)                => (2, 4)
   :pause                       => (1, 64)
 }
 
@@ -85,6 +86,7 @@ fn pace(danced: Figure) -> F64 {
 
 test "at a comfortable length nobody runs a place in one beat, or dawdles over one for four" {
   for move in figures.all_moves() {
+    if move is :slide(_) { continue }  // It's always one place, and scene.tests has its pace.
     expect pace(figure(comfort(move).fewest, move)) < 2.0
     if move is :balance(_) | :balance_ring | :long_lines | :pause { continue }
     expect pace(figure(comfort(move).most, move)) > 0.5

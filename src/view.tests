@@ -94,6 +94,11 @@ test "a key that changes nothing says so, until the next key" {
   expect not screen_after("sm+").contains("can't change")
 }
 
+test "m swaps a slide's side, and n doesn't change it" {
+  expect words_of(screen_after("im")).contains("Slide right 2 ")
+  expect screen_after("in").contains("Slide left can't change that way.")
+}
+
 test "the floor starts in duple improper, and shows where a new figure leaves the dancers" {
   var rig = Rig(Dance {})
   expect dancers_on(rig.screen()) == "R1↓ L1↓ L2↑ R2↑ R3↓ L3↓ L4↑ R4↑"
@@ -258,7 +263,7 @@ test "a warning about all four dancers is shown in full, under the verdict" {
 
 test "the selected figure is explained, and so is every figure on the page of help" {
   expect screen_after("h").contains("Robins pull by the right")
-  var rig = Rig(Dance {}, (80, 70))
+  var rig = Rig(Dance {}, (80, 75))
   help = rig.press("?")
   expect Kind.all.all(kind => help.contains(kind.move.call()))
   expect rig.press("q").contains("Take hands four") and not rig.session.has_quit()
@@ -305,6 +310,7 @@ test "a long title doesn't hide the count of beats, or that the dance is unsaved
 test "every call can be read in full in the list, at any width from 80 columns" {
   (columns, is_with_next) = (each(80, 97, 100, 160), each(false, true))
   for move in figures.all_moves() {
+    if is_with_next and move is :slide(_) { continue }
     shown = Figure { move, beats: 9, is_with_next }
     padding = List.filled(10, figure(16, :pause))
     var rig = Rig(Dance { figures: padding + [shown] + padding }, (columns, 24))
@@ -333,7 +339,7 @@ test "a title is typed without its letters being taken as figures, and heads the
 }
 
 // Every key of the main screen but q, with Esc to leave the pages and dialogs.
-const all_keys: List<Text> = "sbcahdxlyrpoetz+-wm[]njkJKgGuUFNT\x7f \r\t,.fCv?S\x1b".char_list()
+const all_keys: List<Text> = "sbcahdxlyrpoetiz+-wm[]njkJKgGuUFNT\x7f \r\t,.fCv?S\x1b".char_list()
     .map(char => "{char}")
   + [left, right]
 
@@ -407,7 +413,7 @@ fn revision_for(key: Char) -> revisions.Revision {
   }
 }
 
-const editing_keys: List<Char> = "jkJK\x7f+=-wm[]nNsbcahdxlyrpoetz".char_list()
+const editing_keys: List<Char> = "jkJK\x7f+=-wm[]nNsbcahdxlyrpoetiz".char_list()
 
 // Presses the keys, and checks the dance after each against a plain list. Then it names the dance
 // and saves it.

@@ -9,6 +9,7 @@ pub data Step { figure: Figure, start: Size, before: Standing }
 pub fn Step.end(self) -> Int { @start + @figure.beats }
 pub fn Step.ready(self) -> Standing { @before.ready_for(@figure) }
 pub fn Step.is_danced(self) -> Bool { @before.can_dance(@figure) }
+pub fn Step.is_sliding(self) -> Bool { @figure.move is :slide(_) and @is_danced() }
 pub fn Step.after(self) -> Standing { @before.after(@figure) }
 
 pub type Walkthrough {
@@ -33,7 +34,8 @@ pub fn Walkthrough.undanced(self) -> Size {
 }
 
 // When the dancers take hands four with the next neighbors, and how they stand in the new ones.
-pub data Change { beat: Size, formation: Formation }
+// `slide_beats` is 0 unless it's a slide that takes them there.
+pub data Change { beat: Size, formation: Formation, slide_beats: Size = 0 }
 
 // If no figure is with the next neighbors, they're met as the next round lines up.
 pub fn Walkthrough.change_of_neighbors(self) -> Change {
@@ -41,7 +43,10 @@ pub fn Walkthrough.change_of_neighbors(self) -> Change {
   claim terminates
   claim result.beat <= @beats and @end.has_moved_on == (result.beat < @beats)
   claim if not @end.has_moved_on { result.formation == @line_up.formation() }
-  claim if @end.has_moved_on or @line_up is :improper {
+  claim result.beat + result.slide_beats <= @beats
+  claim if result.slide_beats > 0 or (not @end.has_moved_on and @line_up is not :improper) {
+    result.formation.has_couples_on_the_sides()
+  } else {
     every part in Part.all { (result.formation.corner(part).row is :upper) == part.is_one }
   }
 
@@ -49,15 +54,24 @@ pub fn Walkthrough.change_of_neighbors(self) -> Change {
 
   proof steps_are_in_order(self)
   match @steps.first_where(step => step.ready().has_moved_on) {
-    some(step) => Change { beat: step.start, formation: step.ready().formation }
+    some(step) => Change {
+      beat: step.start,
+      formation: step.ready().formation,
+      slide_beats: if step.is_sliding() { step.figure.beats } else { 0 },
+    }
     none => Change { beat: @beats, formation: @line_up.formation() }
   }
 }
 
 pub spec fn Change.is_in_line_with(self, step: Step) -> Bool {
   if not step.ready().has_moved_on { return step.start + step.figure.beats <= @beat }
-  if step.before.has_moved_on { return step.start > @beat }
-  step.start == @beat and step.ready().formation == @formation
+  if step.before.has_moved_on {
+    return step.start > @beat and step.start >= @beat + @slide_beats
+  }
+
+  step.start == @beat
+    and step.ready().formation == @formation
+    and @slide_beats == (if step.is_sliding() { step.figure.beats } else { 0 })
 }
 
 // A dance can progress by luck while figures are out of reach, so the verdict owns up to those.

@@ -1,9 +1,9 @@
 // What a caller should know before trying a dance. Warnings only inform: nothing that edits or
 // saves a dance depends on them.
-import ./figures { tune_beats }
+import ./figures { Hand, tune_beats }
 import ./formation { Gap, Part }
 import ./hands { Handover, Hold }
-import ./progression { Standing }
+import ./progression { SlideObstacle, Standing }
 import ./timing { Awkwardness }
 import ./walkthrough { Step, Walkthrough }
 
@@ -88,7 +88,8 @@ spec fn busy_hold(walked: Walkthrough, index: Size, part: Part) -> Hold? {
 // Whether the text names everyone who can't do the figure.
 spec fn names_the_stranded(text: Str, step: Step) -> Bool {
   ready = step.ready()
-  if step.figure.is_with_next and ready.has_moved_on and ready.formation.has_ones_below() {
+  if step.figure.move is :slide(_)
+      or (step.figure.is_with_next and ready.has_moved_on and ready.formation.has_ones_below()) {
     return every part in Part.all { text.contains(ready.name(part)) }
   }
 
@@ -144,7 +145,9 @@ fn reach_warning(step: Step, index: Size) -> Warning? {
 
   if step.is_danced() { return none }
   ready = step.ready()
-  reason = if step.figure.is_with_next and not ready.has_moved_on {
+  reason = if step.figure.move is :slide(way) and ready.slide_obstacle(way) is some(obstacle) {
+    "{ready.names(Part.all)} can't slide, since {slide_reason(obstacle, way)}"
+  } else if step.figure.is_with_next and not ready.has_moved_on {
     behind = Part.all.filter(part => not ready.formation.has_passed(part))
     "{ready.names(behind)} can't reach the next neighbors without first passing these ones"
   } else if step.figure.is_with_next and ready.has_passed_next() {
@@ -155,6 +158,14 @@ fn reach_warning(step: Step, index: Size) -> Warning? {
   }
 
   Warning { topic: :reach, elapsed: step.start, figure: index, detail: "{reason}. Nobody moves." }
+}
+
+fn slide_reason(obstacle: SlideObstacle, way: Hand) -> Text {
+  match obstacle {
+    :neighbors_have_changed => "the neighbors have already changed in this round"
+    :not_side_by_side => "the partners aren't side by side in one line, with the robin on the right"
+    :wrong_way => "it would take the ones up the hall. Have them slide {way.other().name} instead"
+  }
 }
 
 fn gaps_text(step: Step) -> Text {

@@ -16,6 +16,7 @@ fn texts(dance: [Figure], topic: Topic, line_up: LineUp = :improper) -> List<Tex
 test "well-known dances get no warnings" {
   expect find(walkthrough.walk(repertoire.all()[each(0..4)])) == []
   expect find(walkthrough.walk(repertoire.butter_passing_through(), :becket)) == []
+  expect find(walkthrough.walk(repertoire.butter(), :becket)) == []
 }
 
 test "a warning about reach names the beat and the dancers" {
@@ -174,6 +175,7 @@ fn true_of_places(four: [Seen]) -> List<Text> {
 test "wherever the dancers stand, what a warning says of their reach is what the floor shows" {
   route = routes.all[each(0..48)]
   for move in figures.all_moves() {
+    if move is :slide(_) { continue }  // Its reasons are about all four, and are tested below.
     walked = walkthrough.walk(route + [figure(8, move)])
     warning = reach_warning(walked.steps[route.size], route.size) else continue
     truths = true_of_places(first_four(floor_at(walked, Playhead {
@@ -183,6 +185,34 @@ test "wherever the dancers stand, what a warning says of their reach is what the
     expect warning.detail.trim_suffix(". Nobody moves.")
       .split_text("; ")
       .all(said => truths.has(said))
+  }
+}
+
+test "wherever the dancers stand, a slide's warning gives the first reason that the floor shows" {
+  (line_up, way) = (each(LineUp.all), each(Hand.all))
+  for route in routes.all_from(line_up) {
+    walked = walkthrough.walk(route + [figure(2, :slide(way))], line_up)
+    beat = walked.steps[route.size].start
+    four = first_four(floor_at(walked, Playhead { tick: beat * ticks_per_beat }))
+    [lark, robin, other_lark, other_robin] = four else panic("a hands four has four")
+
+    // Someone in the left line who faces across has the foot of the hall on their right.
+    is_side_by_side = [(lark.at, robin.at), (other_lark.at, other_robin.at)].all(
+      ((left, right)) => right == Point { x: left.x, y: left.y - 2.0 * left.x }
+    )
+    reason: Text? = if other_lark.name != "Lark 2" {
+      "the neighbors have already changed in this round"
+    } else if not is_side_by_side {
+      "the partners aren't side by side in one line, with the robin on the right"
+    } else if (robin.at.y > lark.at.y) != (way is :right) {
+      "it would take the ones up the hall. Have them slide {way.other().name} instead"
+    } else {
+      none
+    }
+
+    names = "Lark 1, Robin 1, {other_lark.name} and {other_robin.name}"
+    expect reach_warning(walked.steps[route.size], route.size)?.detail
+      == reason.map(why => "{names} can't slide, since {why}. Nobody moves.")
   }
 }
 
