@@ -107,6 +107,15 @@ test "any other second line is refused, with all three formations" {
   }
 }
 
+test "a slide with the next is refused by its line" {
+  card = write(Dance { figures: repertoire.sliding_midway() })
+  expect card.lines()[12] == "B2   (2) Slide left"
+  expect read(card.replace("Slide left", "Slide left with the next")) fails Unreadable {
+    line_number: 13,
+    problem: :unknown_call,
+  }
+}
+
 test "a line that can't be read is refused by its number" {
   expect read("") fails Unreadable { line_number: 1, problem: :no_title }
   expect read("milk\neggs\n") fails Unreadable { line_number: 2, problem: :no_formation }

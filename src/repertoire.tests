@@ -1,5 +1,6 @@
 // Well-known dances, which halls full of people have shown to work.
 import ./figures { Beats, Figure, Move }
+import ./formation { LineUp }
 
 pub fn figure(beats: Beats, move: Move) -> Figure { Figure { move, beats } }
 pub fn with_next(beats: Beats, move: Move) -> Figure { Figure { move, beats, is_with_next: true } }
@@ -85,6 +86,35 @@ pub fn butter_passing_through() -> List<Figure> {
     with_next(8, :swing(:neighbors)),
   ]
   opening + butter()[3..]
+}
+
+pub fn butter_sliding_last() -> List<Figure> {
+  [figure(8, :circle(:left, 3))] + butter()[2..7] + [figure(10, :swing(:partners)), butter()[0]]
+}
+
+// This one is duple improper.
+pub fn sliding_midway() -> List<Figure> {
+  [
+    figure(4, :balance(:neighbors)),
+    figure(12, :swing(:neighbors)),
+    figure(8, :long_lines),
+    figure(8, :chain(:robin)),
+    figure(4, :balance(:partners)),
+    figure(12, :swing(:partners)),
+    figure(2, :slide(:left)),
+    figure(6, :circle(:left, 3)),
+    figure(8, :do_si_do(:neighbors, 2)),
+  ]
+}
+
+// Dances that progress by a slide, with no warnings.
+pub fn with_slides() -> List<(LineUp, List<Figure>)> {
+  [
+    (:becket, butter()),
+    (:counterclockwise, [figure(2, :slide(:right))] + butter()[1..]),
+    (:becket, butter_sliding_last()),
+    (:improper, sliding_midway()),
+  ]
 }
 
 pub fn all() -> List<List<Figure>> { [baby_rose(), airpants(), heartbeat(), simplicity_swing()] }

@@ -98,6 +98,50 @@ test butter_rows {
   5, 0, 2  => "R2 L2, L4 R1, R4 L1, L5 R3, R5 L3"
 }
 
+test "through every round of a dance with a slide, nobody jumps or collides, and all come home" {
+  (line_up, dance) = repertoire.with_slides()[each(0..4)]
+  couples: Couples = each(4, 5, 6)
+  walked = walkthrough.walk(dance, line_up)
+  expect play_checked(dance, couples, line_up)
+    == dancers(couples).map(dancer => find(dancer, walked, couples, Playhead {}).pose.at)
+}
+
+test "in every round, a slide takes each couple one place together, at an even pace" {
+  (line_up, way): (LineUp, Hand) = each((:becket, :left), (:counterclockwise, :right))
+  (beats, couples): (figures.Beats, Couples) = (each(1, 2, 4), each(4, 5, 6))
+  dance = [figure(beats, :slide(way))]
+  _ = play_checked(dance, couples, line_up)
+
+  walked = walkthrough.walk(dance, line_up)
+  ticks = playhead.last_tick(walked)
+  for round in 0..2 * couples {
+    for dancer in dancers(couples) {
+      for tick in 1..=ticks {
+        before = find(dancer, walked, couples, Playhead { round, tick: tick - 1 }).pose
+        at = find(dancer, walked, couples, Playhead { round, tick }).pose.at
+        beside = find(dancer.partner(), walked, couples, Playhead { round, tick }).pose.at
+        expect before.at.to(at).length() == 2.0 / F64(ticks) and at.to(beside).length() <= 2.0
+
+        // They set off to their own left or right.
+        side = before.facing.turned(if way is :right { 0.25 } else { -0.25 })
+        expect side.x * before.at.to(at).x + side.y * before.at.to(at).y > 0.0
+      }
+    }
+  }
+}
+
+test "a couple that has slid out stands still across the end, facing the others" {
+  walked = walkthrough.walk(repertoire.butter(), :becket)
+  (dancer, at, ahead): (Dancer, Point, F64) = each(
+    (Dancer { couple: 2, role: :lark }, Point { x: 1.0, y: 0.0 }, 1.0),
+    (Dancer { couple: 3, role: :lark }, Point { x: -1.0, y: 6.0 }, -1.0),
+  )
+  for tick in 17..=512 {
+    seen = find(dancer, walked, 4, Playhead { tick })
+    expect seen.post.is_out(4) and seen.pose == Pose { at, facing: Point { x: 0.0, y: ahead } }
+  }
+}
+
 test "in a Becket dance that passes through, a waiting couple crosses over" {
   dance = repertoire.butter_passing_through()
   walked = walkthrough.walk(dance, :becket)

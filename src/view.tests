@@ -83,6 +83,23 @@ test "a pass with a third couple gets a warning and no tick, until its next is t
   expect mended.contains("✓ Progresses:") and not mended.contains("Beat 5")
 }
 
+test "Butter is entered by keys, and saved and opened as a Becket dance" {
+  var rig = Rig(Dance {})
+  screen = rig.press("Fic--slhybws")
+  expect rig.app.dance() == Dance { line_up: :becket, figures: repertoire.butter() }
+  expect screen.contains("✓ Progresses:") and screen.contains("No warnings")
+
+  _ = rig.press("S")
+  expect Fs.files["dance.txt"].starts_with("Untitled\nBecket contra\n\nA1   (2) Slide left\n")
+  var reopened = Rig(Dance {})
+  expect reopened.app.dance() == rig.app.dance()
+  expect reopened.press("F").contains("unsaved") and not reopened.press("u").contains("unsaved")
+}
+
+test "a second slide gets no green tick" {
+  expect screen_after("Fic--slhybws--i").contains("? Progresses, but with 1 figure out of reach")
+}
+
 test "warnings are shown" { expect screen_after("h").contains("Robin 1 is out of reach") }
 
 test "keys adjust the selected figure" {
@@ -151,6 +168,19 @@ test "a dancer can be followed down the hall, out at the end and back" {
   expect rig.press("...").contains("Robin 1 waits at the top")
   expect rig.press(".").contains("That's the last round")
   expect rig.press(",").contains("Round 7/8")
+}
+
+test "a Becket dancer can be stepped and followed round the end, and back in" {
+  var rig = Rig(Dance { line_up: :becket, figures: repertoire.butter() })
+  expect rig.press("ff").contains("Lark 2 is a two, going up")
+  screen = rig.press(right + right)
+  expect screen.contains("Lark 2 waits at the top")
+  expect labels_on(screen).join(" ") == "R2 L2 L4 R1 R4 L1 L3 R3"
+  expect screen.contains("L2↓") and screen.contains("L3↑") and screen.contains("L4→")
+
+  later = rig.press(".")
+  expect later.contains("Lark 2 is a one, going down")
+  expect labels_on(later).join(" ") == "L4 R2 R4 L2 L3 R1 R3 L1"
 }
 
 test "after composing, a caller can skip to the second round and play it" {

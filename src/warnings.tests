@@ -16,7 +16,61 @@ fn texts(dance: [Figure], topic: Topic, line_up: LineUp = :improper) -> List<Tex
 test "well-known dances get no warnings" {
   expect find(walkthrough.walk(repertoire.all()[each(0..4)])) == []
   expect find(walkthrough.walk(repertoire.butter_passing_through(), :becket)) == []
-  expect find(walkthrough.walk(repertoire.butter(), :becket)) == []
+}
+
+test "a dance can progress by a slide, in any formation and on any beat, with no warnings" {
+  (line_up, dance) = repertoire.with_slides()[each(0..4)]
+  walked = walkthrough.walk(dance, line_up)
+  expect walked.verdict().starts_with("Progresses:") and find(walked) == []
+}
+
+// The verdict, and then every warning.
+fn remarks(dance: [Figure], line_up: LineUp) -> List<Text> {
+  walked = walkthrough.walk(dance, line_up)
+  [walked.verdict()] + find(walked).map(warning => warning.text())
+}
+
+test "a slide the wrong way moves nobody, and its warning says which way to go" {
+  expect remarks(repertoire.butter(), :counterclockwise) == [
+    "Doesn't progress: everyone ends where they began.",
+    "Beat 1 (A1:1): Lark 1, Robin 1, Lark 2 and Robin 2 can't slide, since it would take the ones up the hall. Have them slide right instead. Nobody moves.",
+  ]
+}
+
+test "a slide needs partners side by side, with the robin on the right" {
+  reason = "Lark 1, Robin 1, Lark 2 and Robin 2 can't slide, since the partners aren't side by side"
+  expect texts(repertoire.butter(), :reach)[0].starts_with("Beat 1 (A1:1): {reason}")
+  expect remarks([figure(4, :twirl), figure(2, :slide(:left))], :becket) is [verdict, warning, _]
+    and verdict == "Doesn't progress: Lark 1 and Lark 2 end one place back."
+    and warning.starts_with("Beat 5 (A1:5): {reason}")
+}
+
+test "a round changes neighbors only once" {
+  slide = figure(2, :slide(:left))
+  expect remarks(repertoire.butter()[..7] + [figure(10, :swing(:partners)), slide], :becket) == [
+    "Progresses, but with 1 figure out of reach and not danced.",
+    "Beat 63 (B2:15): Lark 1, Robin 1, Lark 4 and Robin 4 can't slide, since the neighbors have already changed in this round. Nobody moves.",
+  ]
+  expect texts([slide] + repertoire.butter_passing_through()[..3], :reach, :becket) is [warning]
+    and warning.starts_with(
+      "Beat 11 (A1:11): Lark 1, Robin 1, Lark 4 and Robin 4 have already passed the next"
+    )
+}
+
+test "after a slide, the next are the same couple as the neighbors" {
+  var dance = repertoire.butter()
+  dance[2] = with_next(8, :swing(:neighbors))
+  expect remarks(dance, :becket) == remarks(repertoire.butter(), :becket)
+}
+
+test "in Becket too, a hand can be busy into the next round, unless a slide comes between" {
+  (slide, turn) = (figure(2, :slide(:left)), figure(8, :allemande(:larks, :right, 2)))
+  (pause, swing) = (figure(46, :pause), figure(8, :swing(:partners)))
+  expect texts([turn, slide, pause, swing], :hands, :becket) == [
+    "Beat 1 (A1:1): As the dance repeats, Lark 1's right hand is busy with Robin 1; Lark 4's right hand is busy with Robin 4.",
+  ]
+  expect texts([turn, pause, swing, slide], :hands, :becket) == []
+  expect texts([slide, turn, pause, swing], :hands, :becket) == []
 }
 
 test "a warning about reach names the beat and the dancers" {
