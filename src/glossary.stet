@@ -14,11 +14,25 @@ pub fn line_up(formation: LineUp) -> Text {
   "{formation.title}: {places}, with each robin (R) on the right of a lark (L)."
 }
 
+pub const formations: Text =
+  "Becket is duple improper circled one place left, and counterclockwise Becket is circled one "
+    + "place right. The ones always progress down the hall, and each dancer's places are counted "
+    + "from their own starting spot."
+
 pub const with_next: Text =
-  "First take hands four with the next couple, which is in reach once you've passed this one. "
-    + "\"Next\" means that same couple until all four have passed them too. Then it means a third "
-    + "couple, whom this program doesn't follow, so the figure is out of reach. Leave off "
-    + "\"next\" to stay with the couple that you've just passed."
+  "First take hands four with the next couple, which is in reach once both ones are further down "
+    + "the hall than both twos. \"Next\" means that same couple until that's so with them too. "
+    + "Then it means a third couple, whom this program doesn't follow, so the figure is out of "
+    + "reach. Leave off \"next\" to stay with the couple that you've just passed."
+
+pub const changing_neighbors: Text =
+  "A round changes neighbors only once, by a figure with the next or by a slide. In a slide, each "
+    + "couple faces across and moves one place to their own left or right, and from then on "
+    + "\"neighbors\" and \"next\" both mean the couple opposite. It's out of reach if the "
+    + "neighbors have already changed, if the partners aren't side by side in one line with the "
+    + "robin on the right, or if it would take the ones up the hall. A couple with nobody opposite "
+    + "slides on round the end, and waits across it without crossing over, until the next round's "
+    + "slide takes them into the other line."
 
 pub fn explain(move: Move) -> Text {
   if move is :pause {

@@ -96,6 +96,15 @@ pub fn page() {
   definition("n", 3, "With the next. {glossary.with_next}")
 
   ui.label("")
+  ui.label("Formations", style: Style { bold: true })
+  for line_up in LineUp.all { ui.text(glossary.line_up(line_up)) }
+  ui.text(glossary.formations)
+
+  ui.label("")
+  ui.label("Changing neighbors", style: Style { bold: true })
+  ui.text(glossary.changing_neighbors)
+
+  ui.label("")
   ui.label("If the terminal is closed", style: Style { bold: true })
   ui.text(
     "An unsaved dance is written to unsaved-dance-1.txt, in the folder where you started the "

@@ -300,10 +300,17 @@ test "the selected figure is explained, and so is every figure on the page of he
 }
 
 test "the help says how far next goes, and where to look for unsaved work" {
-  var rig = Rig(Dance {}, (80, 100))
+  var rig = Rig(Dance {}, (80, 120))
   help = words_of(rig.press("?").replace("│", " "))
   expect help.contains("a third couple, whom this program doesn't follow")
   expect help.contains("unsaved-dance-1.txt, in the folder where you started the program")
+}
+
+test "the help explains the formations and the slide" {
+  var rig = Rig(Dance {}, (80, 120))
+  help = words_of(rig.press("?").replace("│", " "))
+  expect LineUp.all.all(line_up => help.contains("{line_up.title}: the ones"))
+  expect help.contains("A round changes neighbors only once") and help.contains("round the end")
 }
 
 test "nothing is cut short at 80 by 24" {

@@ -68,6 +68,8 @@ fn main() {
     ("S", "Saved the calling card in dance.txt"),
   ])
   converse([("j", "First Night · 72/64 beats")])
+  converse([("NFic--slhybws", "No warnings"), ("S", "Saved the calling card")])
+  converse([("g", "Take hands four: Becket"), ("G.", "Round 2/8, beat 64")])
 
   // A dance has no limit on its length, and this is a thousand times a real one.
   io.save("dance.txt", "Long\nDuple improper contra\n" + "(7) Robins chain\n".repeat(10_000))
