@@ -1,5 +1,7 @@
 // The calling card: a dance as plain text that a caller can read, print and edit, and that this
 // program can read back.
+part proofs/card
+
 import unicode
 import extra/tui { Run }
 import ./dance { Dance, Note }
@@ -17,6 +19,8 @@ const remark_columns = 70
 const remark_openings: List<Text> = ["Progresses", "Doesn't progress", "Warning."]
 
 pub fn write(written: Dance) -> Text {
+  claim result.starts_with("{written.title}\n{formation_line(written.line_up)}\n")
+
   walked = walkthrough.walk(written.figures, written.line_up)
   var card = "{written.title}\n{formation_line(written.line_up)}\n"
   for row in sheet.rows(walked) {
@@ -87,6 +91,10 @@ pub data Unreadable { line_number: Size, problem: Problem }
 // The phrase headings and the program's remarks are skipped, since they follow from the figures.
 // Any other line that isn't a figure or a note is refused, because the next save would drop it.
 pub fn read(card: Str) -> Dance {
+  claim if succeeds {
+    read_formation(card.lines().get(1) else "") == result.line_up
+  }
+
   lines = card.lines()
   title = dance.title_from(lines.first() else "")
     else fail Unreadable { line_number: 1, problem: :no_title }
@@ -111,6 +119,17 @@ pub fn read(card: Str) -> Dance {
   }
 
   Dance { title, line_up, figures: listed, notes }
+}
+
+// Whatever its title, a card that's read back is in the formation that it was written in.
+pub proof fn opens_in_the_same_formation(written: Dance) {
+  claim if read(write(written)) returns opened { opened.line_up == written.line_up }
+
+  title_is_one_line(written.title)
+  formation_reads_back(written.line_up)
+  if write(written) returns card {
+    second_line_is(card, written.title, formation_line(written.line_up))
+  }
 }
 
 fn read_formation(line: Str) -> LineUp? {

@@ -3,7 +3,7 @@
 part proofs/legs
 
 import ./figures { Role }
-import ./formation { Formation, Part }
+import ./formation { Formation, LineUp, Part }
 import ./hall { Couples, Post, Spot }
 import ./playhead { Playhead, last_tick, ticks_per_beat }
 import ./progression
@@ -155,7 +155,7 @@ pub proof fn legs_join_up(
   spec (first, second) = (Stage.at(walked, now), Stage.at(walked, next))
   spec post = hall.post(couples, dancer.couple, now.round + first.changes())
   spec change = walked.change_of_neighbors()
-  if now.tick == change.beat * ticks_per_beat {
+  if now.tick == change.beat * ticks_per_beat and change.slide_beats == 0 {
     regrouping_moves_nobody(couples, post, dancer.role, first.to, change.formation)
   }
 }
@@ -224,7 +224,8 @@ pub proof fn someone_shows_the_fault(walked: Walkthrough, couples: Couples) {
   last_stage_is_the_end(walked, 0)
 }
 
-// A wait is at one end of the hall, lasts as long as a round, and turns the couple round.
+// A wait is at one end of the hall, and turns the couple round. With any slide that leads to it, it
+// lasts as long as a round.
 pub proof fn waits_one_round(
   dancer: Dancer,
   walked: Walkthrough,
@@ -237,16 +238,75 @@ pub proof fn waits_one_round(
 
   spec waiting = dancer.leg(walked, couples, now)
   spec after = dancer.leg(walked, couples, next)
-  claim waiting.length == last_tick(walked) and 0 <= waiting.done <= waiting.length
-  claim waiting.from.row == waiting.to.row == (if waiting.post.is_one { couples - 1 } else { 0 })
+  spec change = walked.change_of_neighbors()
+  spec slide_ticks = change.slide_beats * ticks_per_beat
+  spec is_sliding = waiting.activity is :sliding
+  claim waiting.length == (if is_sliding { slide_ticks } else { last_tick(walked) - slide_ticks })
+  claim 0 <= waiting.done <= waiting.length
+  claim waiting.to.row == (if waiting.post.is_one { couples - 1 } else { 0 })
+  claim is_sliding or waiting.from.row == waiting.to.row
   claim if waiting.is_over() {
-    not after.post.is_out(couples) and after.post.is_one != waiting.post.is_one
+    if is_sliding and slide_ticks < last_tick(walked) {
+      after.post == waiting.post and after.activity is :waiting_across_the_end
+    } else {
+      not after.post.is_out(couples) and after.post.is_one != waiting.post.is_one
+    }
   }
 
-  // They cross over, unless the dance brings both larks to the next neighbors in one line.
-  spec met = walked.change_of_neighbors().formation
-  claim (waiting.from.line == waiting.to.line)
-    == (met.corner(:lark_one).line == met.corner(:lark_two).line)
+  // After a slide, or in Becket with no change of neighbors, they have the robin on the right as
+  // they face the others, and stay there. Otherwise they cross over, unless the dance brings both
+  // larks to the next neighbors in one line.
+  spec met = change.formation
+  claim if slide_ticks > 0 or (walked.line_up is not :improper and not walked.end.has_moved_on) {
+    (waiting.to.line is :right) == ((dancer.role is :robin) == waiting.post.is_one)
+      and (is_sliding or waiting.from == waiting.to)
+  } else {
+    (waiting.from.line == waiting.to.line)
+      == (met.corner(:lark_one).line == met.corner(:lark_two).line)
+  }
 
   stages_join_up(walked, couples, now, next)
+}
+
+// In any round, and at the ends too, a slide takes both partners one place at once, and they start
+// and end it side by side.
+pub proof fn slide_keeps_couples_together(
+  couple: Int,
+  walked: Walkthrough,
+  couples: Couples,
+  now: Playhead,
+  index: Size,
+) {
+  require is_shown(Dancer { couple, role: :lark }, walked, couples, now)
+  require now.step_index(walked) == index and walked.steps[index].is_sliding()
+
+  spec lark = Dancer { couple, role: :lark }.leg(walked, couples, now)
+  spec robin = Dancer { couple, role: :robin }.leg(walked, couples, now)
+  claim lark.activity is :sliding and robin == Leg { ..lark, from: robin.from, to: robin.to }
+  claim are_next_to(lark.from, robin.from) and are_next_to(lark.to, robin.to)
+  claim are_next_to(lark.from, lark.to) and are_next_to(robin.from, robin.to)
+
+  // One of them follows the other.
+  claim if walked.steps[index].figure.move is :slide(:left) {
+    robin.to == lark.from
+  } else {
+    lark.to == robin.from
+  }
+
+  spec step = walked.steps[index]
+  spec stage = Stage.at(walked, now)
+  spec post = hall.post(couples, couple, now.round + 1)
+  walkthrough.steps_are_in_order(walked)
+  prove stage.is_sliding and stage.has_moved_on and stage.to == step.before.formation
+  prove lark == stage.slide(post, :lark, couples) and robin == stage.slide(post, :robin, couples)
+  prove stage.to
+    == (if step.figure.move is :slide(:left) {
+      LineUp.becket
+    } else {
+      LineUp.counterclockwise
+    }).formation()
+}
+
+spec fn are_next_to(a: Spot, b: Spot) -> Bool {
+  if a.line == b.line { a.row == b.row + 1 or b.row == a.row + 1 } else { a.row == b.row }
 }

@@ -30,6 +30,13 @@ proof fn regrouping_moves_nobody(
   }
 }
 
+spec fn is_slide_of(stage: Stage, change: Change, tick: Int) -> Bool {
+  stage.from == change.formation
+    and stage.to == change.formation
+    and stage.done == tick - change.beat * ticks_per_beat
+    and stage.length == change.slide_beats * ticks_per_beat
+}
+
 proof fn stages_join_up(walked: Walkthrough, couples: Couples, now: Playhead, next: Playhead) {
   require last_tick(walked) returns _ and now.tick <= last_tick(walked)
   require now.next_tick(walked, couples) == next
@@ -37,8 +44,16 @@ proof fn stages_join_up(walked: Walkthrough, couples: Couples, now: Playhead, ne
   spec first = Stage.at(walked, now)
   spec second = Stage.at(walked, next)
   spec change = walked.change_of_neighbors()
-  spec is_change = now.tick == change.beat * ticks_per_beat
-  claim 0 < change.beat <= walked.beats
+
+  // A slide on the first beat follows the last tick of the round before.
+  spec is_change =
+    next.tick == change.beat * ticks_per_beat + 1 or (now.tick == change.beat * ticks_per_beat)
+  spec slide_end = (change.beat + change.slide_beats) * ticks_per_beat
+  claim 0 < change.beat + change.slide_beats <= walked.beats
+  claim first.is_sliding == (change.beat * ticks_per_beat < now.tick <= slide_end)
+  claim second.is_sliding == (change.beat * ticks_per_beat < next.tick <= slide_end)
+  claim if first.is_sliding { is_slide_of(first, change, now.tick) }
+  claim if second.is_sliding { is_slide_of(second, change, next.tick) }
   claim first.has_moved_on == (now.tick > change.beat * ticks_per_beat)
   claim next.round + second.changes()
     == now.round + first.changes() + (if is_change { 1 } else { 0 })
@@ -49,7 +64,12 @@ proof fn stages_join_up(walked: Walkthrough, couples: Couples, now: Playhead, ne
   claim if first.done == first.length { second.done == 1 }
   claim if first.done == first.length and not is_change { second.from == first.to }
   claim if is_change {
-    second.from == change.formation and is_regrouping(first.to, second.from)
+    second.from == change.formation
+      and (if second.is_sliding {
+        first.to == second.from
+      } else {
+        is_regrouping(first.to, second.from)
+      })
   }
 
   walkthrough.steps_are_in_order(walked)
@@ -68,7 +88,7 @@ proof fn stages_join_up(walked: Walkthrough, couples: Couples, now: Playhead, ne
     }
   }
 
-  prove walked.steps[0].ready() == progression.Standing.start(walked.line_up)
+  prove walked.steps[0].before == progression.Standing.start(walked.line_up)
   prove next.step_index(walked)
     == (if now.tick == 0 or next.round != now.round {
       0
