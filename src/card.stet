@@ -50,7 +50,6 @@ pub fn printable(card: Str) -> Text {
 
   var safe = ""
   for char in card.chars {
-    invariant is_safe_to_print(safe)
     invariant if is_safe_to_print(card) { safe + _rest == card }
 
     safe.push_char(

@@ -296,7 +296,6 @@ pub proof fn slide_keeps_couples_together(
   spec step = walked.steps[index]
   spec stage = Stage.at(walked, now)
   spec post = hall.post(couples, couple, now.round + 1)
-  walkthrough.steps_are_in_order(walked)
   prove stage.is_sliding and stage.has_moved_on and stage.to == step.before.formation
   prove lark == stage.slide(post, :lark, couples) and robin == stage.slide(post, :robin, couples)
   prove stage.to

@@ -91,6 +91,7 @@ pub fn walk(figures: [Figure], line_up: LineUp = :improper) -> Walkthrough {
 
   var steps = List<Step>(), beats: Size = 0, standing = Standing.start(line_up)
   for at, figure in figures {
+    // The next figure starts where and when those walked so far have ended.
     invariant steps.size == at and follows(line_up, steps, beats, standing)
 
     steps.push(Step { figure, start: beats, before: standing })
