@@ -24,11 +24,7 @@ const editing_keys: List<KeyHelp> = [
   key("u", "undo", "Undo. U redoes."),
   key("T", "", "Give the dance a title."),
   key("F", "", "Change the formation, keeping the title, figures and notes."),
-  key(
-    "N",
-    "",
-    "Start an empty duple improper dance, with no notes. Saving it then replaces the card in the file.",
-  ),
+  key("N", "", "Clear to an empty duple improper dance, with no notes. Saving replaces the card."),
 ]
 
 const playing_keys: List<KeyHelp> = [
