@@ -160,7 +160,7 @@ pub type Obstacle = across_the_set | on_the_diagonal | not_on_the_diagonal | on_
 pub data Gap { other: Part, obstacle: Obstacle }
 
 // Returns who is out of this dancer's reach for the move, if anyone is.
-pub fn Formation.gap(self, move: Move, part: Part) -> Gap? {
+pub inline fn Formation.gap(self, move: Move, part: Part) -> Gap? {
   match move {
     :swing(who) => @swing_gap(who, part)
     :balance(who) | :allemande(who, _, _) | :do_si_do(who, _) => @pair_gap(who, part)
@@ -185,7 +185,7 @@ fn Formation.pair_gap(self, who: Who, part: Part) -> Gap? {
 }
 
 // A swing takes more room, so two pairs have to be on the sides.
-fn Formation.swing_gap(self, who: Who, part: Part) -> Gap? {
+inline fn Formation.swing_gap(self, who: Who, part: Part) -> Gap? {
   other = try part.paired_with(who)
   if who is :neighbors | :partners and @corner(other) == @corner(part).across() {
     return Gap { other, obstacle: :across_the_set }

@@ -69,7 +69,7 @@ pub fn Standing.slide_obstacle(self, way: Hand) -> SlideObstacle? {
 }
 
 // The hands four in which the figure is danced. For a slide, it's the one that the slide leads to.
-pub fn Standing.ready_for(self, figure: Figure) -> Standing {
+pub inline fn Standing.ready_for(self, figure: Figure) -> Standing {
   if figure.move is :slide(way) and @slide_obstacle(way) is none {
     return Standing { ..self, has_moved_on: true }
   }
