@@ -1,7 +1,7 @@
 # Notes
 
 ## Open questions
-- How should couple 5 wait in a Becket dance that has no slide? If the neighbors never change, they wait as they would for a slide. If the neighbors change by passing, they wait as in duple improper, so they may line up before they've crossed over.
+- Should `A` ask before it replaces a card in `dances`? The ticket doesn't say, and rule 7 forbids losing one, so it asks. The exception is the open card under the title that it was saved with, which it replaces as `S` does. So `A`, `N`, a second untitled dance and `A` again leaves only the second in dances/untitled.txt. Should that ask too?
 
 ## Rules that must always hold
 1. In any formation, I'm told that my dance progresses exactly when everyone ends one place along from their own starting spot, on the same side, with new neighbors. I never get a green tick for a dance that calls a third couple.
@@ -11,6 +11,9 @@
 5. No warning ever stops me from editing or saving.
 6. A couple that reaches the end waits out one round and comes back in the other way. A waiting couple stands on the sides where they'll be needed, which nearly always means crossing over, unless a slide took them there.
 7. A card that I saved, or that was rescued, opens as the same dance, in the same formation, with the same notes. My work isn't thrown away unless I say so: not by a closed terminal, and not by the file that rescues it.
+8. No title can make `A` write outside `dances`.
+9. `A` saves just what `S` would, whatever the warnings.
+10. Once I'm told that a dance was saved, `S` writes to the file that I was told of.
 
 ## Other rules
 - A dance is duple improper, Becket or counterclockwise Becket, and the ones always progress down the hall. A round changes neighbors only once. Waves are left out.
@@ -24,6 +27,7 @@
 - The next neighbors are in reach once both ones are further down the hall than both twos. After a figure with them, or a slide, "neighbors" means them for the rest of the round. So does "next", except while both ones are further down the hall than those twos too.
 - A slide is out of reach if the neighbors have already changed in this round, if the partners aren't side by side in one line with the robin on the right, or if it would take the ones up the hall. Its warning names all four dancers, and the first of those reasons that applies.
 - A couple that slides round the end counts as out from the first beat of that slide, and as back in from the first beat of the next round's.
+- In a Becket dance with no slide, couple 5 waits as they would for a slide if the neighbors never change. If the neighbors change by passing, they wait as in duple improper, so they may line up before they've crossed over.
 - In Becket someone can end "one place back", which the verdict lists before its other faults.
 - The verdict is taken after the last figure, even if that isn't beat 64, and the next round starts right then. If it progresses with figures left undanced, it says so.
 - A figure takes 1 to 64 beats, and goes round at most twice. A new swing after a balance is with the same person, for 12 beats.
@@ -36,3 +40,5 @@
 - A note is saved with every character that it has. In a printed card, a control character or a direction mark in it shows as �, though a tab stays. `v` wraps a note that's wider than the screen.
 - After a failed save the dance counts as unsaved, even if the edits are undone, since the file may have been replaced.
 - If something else has changed the file since it was opened or saved, a save asks before replacing it, and the dance counts as unsaved until it's saved. A file that was deleted is just written again.
+- `A` doesn't ask about a file that already holds just what it would write. If it fails, or isn't allowed to replace a file, the open card counts as it did before, unless that's the same file.
+- In a name that `A` makes, an accent is a visible mark that follows a letter, and stays as it was typed, joined to the letter or apart. Any other mark counts as punctuation, and so does a number such as ½ that isn't a digit.
