@@ -4,7 +4,7 @@
 // The cursor and the playhead move together. Selecting a figure shows the floor at its end, and
 // playing selects the figure that's being danced.
 import io
-import ./card_file { CardFile, Changed }
+import ./card_file { CardFile, Changed, NoName }
 import ./dance { Dance }
 import ./editor { Edit, Editor }
 import ./hall { Couples }
@@ -75,8 +75,27 @@ pub fn App.save(edit self) -> Bool {
     return false
   }
 
-  @notice = "Saved the calling card in {@file.path.display()}."
+  @tell_saved()
   true
+}
+
+fn App.tell_saved(edit self) {
+  @notice = "Saved the calling card in {@file.path.display()}."
+}
+
+pub fn App.save_by_title(edit self) {
+  @file.save_by_title(@editor.draft.dance) catch e {
+    match e {
+      NoName(_) => @notice = "Not saved: the title needs a letter or a digit."
+      // The reason comes first, since a long title's path would push it off the screen.
+      io.Error(error) => @notice = "Not saved: {error.reason}: {error.path}"
+      Changed(_) => @notice = "Not saved: another card has that name."
+    }
+
+    return
+  }
+
+  @tell_saved()
 }
 
 // Saves over the change that the caller was asked about.

@@ -1,7 +1,9 @@
-// The file that holds the calling card, and the files that unsaved work is rescued to.
+// The file that holds the calling card, the folder of cards that are saved under their titles, and
+// the files that unsaved work is rescued to.
 import file_changes { Snapshot }
 import io
 import ./card
+import ./card_name
 import ./dance { Dance }
 
 // A new card gets the usual permissions, less the umask. An existing one keeps its own.
@@ -98,6 +100,41 @@ pub fn CardFile.give_up(edit self, change: Changed) {
   claim @replaceable == old @replaceable + [change.contents]
 
   @replaceable.push(change.contents)
+}
+
+// The title has no letter or digit.
+pub type NoName {}
+
+// Saves the dance in the folder of dances, and from then on that's the card that's open.
+pub fn CardFile.save_by_title(edit self, current: Dance) {
+  name = card_name.from_title(current.title) else fail NoName {}
+  path: Path = "dances/{name}.txt"
+  io.make_folders("dances")
+
+  // Different titles can have one name, so even the open card may hold a dance that's to be kept.
+  was_open = @is_at(path)
+  var titled = CardFile { ..self, path }
+  if not was_open or current.title != @saved.title {
+    titled.replaceable = [card.write(current).into_bytes()]
+  }
+
+  titled.save(current) catch e {
+    // The open card may have had no file until this save made it.
+    if was_open or @is_at(path) {
+      @is_in_doubt = titled.is_in_doubt
+      for contents in titled.replaceable { @replaceable.push_unique(contents) }
+    }
+
+    fail e
+  }
+
+  self = titled
+}
+
+// Whether this card's file is there, however its path is spelled. If the disk can't say, the answer
+// is no, so that trouble with the open card doesn't stop a dance from being saved somewhere else.
+fn CardFile.is_at(self, path: Path) -> Bool {
+  io.is_same_file(@path, path) catch _ { false }
 }
 
 // Writes the dance's card to a new file in the working folder, and returns that file's name.

@@ -39,6 +39,7 @@ pub fn handle(edit app: App) {
   if is_typed('v') { app.screen = :card }
   if is_typed('T') { app.screen = :retitling("") }
   if is_typed('S') or ui.is_pressed(:char('s'), mods: :ctrl) { _ = app.save() }
+  if is_typed('A') { app.save_by_title() }
   if is_typed('q') {
     if app.has_unsaved_changes() { app.screen = :quitting } else { ui.quit() }
   }

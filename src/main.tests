@@ -2,6 +2,7 @@
 import sockets { FakeSignals }
 import system { FakeDisk, FakeEnv, FakeLog, FakeStdin, FakeStdout }
 import unix { FakeTerminal, SignalKind }
+import ./repertoire
 
 with Env = FakeEnv.new(),
   Fs, Disk, FileInfo, FileControl = FakeDisk.new(),
@@ -222,4 +223,25 @@ test "a save that fails once the file is replaced doesn't let the earlier dance 
   expect run_typing(["N", "S", "u", "q", "\x03"]) == 130
   expect Stdout.out.contains("Not saved") and calls_in("dance.txt") == []
   expect Stdout.out.contains("A1   (8) Neighbors swing")
+}
+
+test "A saves a dance under its title, q doesn't ask, and the card opens again" {
+  expect run_typing(["Nbscdwbwshx", "TThe Baby Rose\r", "A", "q"]) == 0
+  expect Fs.files.keys() == ["dances/the-baby-rose.txt"]
+  saved = copy Fs.files["dances/the-baby-rose.txt"]
+  expect card.read(saved.utf8_lossy())
+    == Dance { title: "The Baby Rose", figures: repertoire.baby_rose() }
+
+  Env.arguments = ["dances/the-baby-rose.txt"]
+  expect run_typing(["S", "q"]) == 0 and Fs.files["dances/the-baby-rose.txt"] == saved
+}
+
+test "A saves a dance that S can't, and a later rescue still goes to the starting folder" {
+  Env.arguments = ["missing/x.txt"]
+  Signals.after(5s, :hup)
+  _ = run_typing(["ahS", "TBusy Hands\r", "A", "z"])
+  expect Stdout.out.contains("Not saved")
+  expect Fs.files.keys().sorted() == ["dances/busy-hands.txt", "unsaved-dance-1.txt"]
+  expect Fs.files["dances/busy-hands.txt"].contains("hand is busy")
+  expect calls_in("dances/busy-hands.txt").size == 2 and calls_in("unsaved-dance-1.txt").size == 3
 }

@@ -376,16 +376,20 @@ test "a title is typed without its letters being taken as figures, and heads the
 }
 
 // Every key of the main screen but q, with Esc to leave the pages and dialogs.
-const all_keys: List<Text> = "sbcahdxlyrpoetiz+-wm[]njkJKgGuUFNT\x7f \r\t,.fCv?S\x1b".char_list()
+const all_keys: List<Text> = "sbcahdxlyrpoetiz+-wm[]njkJKgGuUFNT\x7f \r\t,.fCv?SA\x1b".char_list()
     .map(char => "{char}")
   + [left, right]
 
 type Choices = List<u8> where it.size <= 60
 
 test "whatever has been pressed, a figure can be inserted and the dance saved" (choices: Choices) {
-  var rig = baby_rose()
+  var rig = baby_rose(), open_card = "dance.txt"
   for choice in choices {
     _ = rig.press(all_keys[choice % all_keys.size])
+    if rig.app.notice.strip_prefix("Saved the calling card in ") is some(told) {
+      open_card = told.trim_suffix(".")
+    }
+
     if choice >= 192 { _ = rig.wait(1) }
 
     // The floor shows the figure that's selected.
@@ -396,7 +400,7 @@ test "whatever has been pressed, a figure can be inserted and the dance saved" (
   count = rig.app.dance().figures.size
   _ = rig.press("hS")
   expect rig.app.dance().figures.size == count + 1
-  expect card.read(Fs.files["dance.txt"].utf8_lossy()) == rig.app.dance()
+  expect card.read(Fs.files[open_card].utf8_lossy()) == rig.app.dance()
 }
 
 // The figures and the cursor, as the page of help says that the keys change them.
@@ -615,4 +619,89 @@ test "F keeps the title, the figures and the notes, and N goes back to duple imp
   expect rig.app.dance() == Dance { ..opened, line_up: :becket }
   expect not rig.press("u").contains("unsaved") and rig.app.dance() == opened
   expect rig.press("UN").contains("Take hands four: Duple improper") and rig.app.dance() == Dance {}
+}
+
+// Starts as the program does when it's given a file's name.
+fn opening(path: Path) -> Rig {
+  Rig { app: App.new(CardFile.open(path, Dance {})), session: ui.Session.new((80, 24)) }
+}
+
+fn dance_in(name: Str) -> Dance { card.read(Fs.files[name].utf8_lossy()) }
+
+test "a variation is saved beside its original, and the card that A wrote last is the open one" {
+  butter = Dance {
+    title: "Butter",
+    line_up: :becket,
+    figures: repertoire.butter(),
+    notes: ["Note: by Gene Hubert"],
+  }
+
+  Fs.write_file("b.txt", card.write(butter))
+  var rig = opening("b.txt")
+  variation = "dances/butter-2-short-swing.txt"
+  screen = rig.press("G-TButter #2 (short swing)\rA")
+  expect screen.contains("Saved the calling card in {variation}.")
+    and not screen.contains("unsaved")
+  expect Fs.files[variation].starts_with("Butter #2 (short swing)\nBecket contra\n")
+  expect Fs.files[variation].contains("(11) Partners swing\n\nNote: by Gene Hubert\n")
+  expect Fs.files[variation].contains("tune")
+
+  expect rig.press("uu").contains("unsaved") and rig.app.dance() == butter
+  expect rig.press("S").contains("Saved the calling card in {variation}.")
+  expect rig.press("A").contains("Saved the calling card in dances/butter.txt.")
+  _ = rig.press("G-qy")
+  expect rig.session.has_quit() and Fs.files["dances/butter.txt"].contains("(11) Partners swing")
+  expect dance_in(variation) == butter and Fs.files["b.txt"] == card.write(butter).bytes
+  expect Fs.files.size == 3
+}
+
+test "A names the file after the title, and says where it is" {
+  (typed, name) = each(
+    ("TMary’s Café Reel!\r", "dances/marys-café-reel.txt"),
+    ("T3-33-33\r", "dances/3-33-33.txt"),
+    ("T../../Up & Away\r", "dances/up-away.txt"),
+    ("TВАЛЬС\r", "dances/вальс.txt"),
+    ("", "dances/untitled.txt"),
+  )
+  expect screen_after(typed + "A").contains("Saved the calling card in {name}.")
+  expect Fs.files.keys() == [name]
+}
+
+test "if A can't save, it says why, and the card that was open stays open" {
+  var rig = opening("x.txt")
+  expect rig.press("bsT?!\rA").contains("Not saved: the title needs a letter or a digit.")
+  expect not Fs.is_folder("dances")
+
+  screen = rig.press("T{"a".repeat(300)}\rA")
+  expect screen.contains("Not saved: {system.FsError.invalid}") and screen.contains("unsaved")
+  _ = rig.press("S")
+  expect Fs.files.keys() == ["x.txt"] and dance_in("x.txt") == rig.app.dance()
+}
+
+test "A leaves the dance, the selection, undo and redo as they were, whether or not it saves" {
+  var rig = Rig(Dance {})
+  _ = rig.press(each("", "T?!\r", "T{"a".repeat(300)}\r") + "bschuk")
+  before = copy rig.app.editor
+  _ = rig.press("A")
+  expect rig.app.editor == before
+}
+
+test "A writes the card that S does, for any dance" (opened: Dance) {
+  var rig = Rig(opened)
+  _ = rig.press("TReel\rSA")
+  expect Fs.files["dances/reel.txt"] == Fs.files["dance.txt"]
+}
+
+test "retitling, N and undo don't change which card is open" {
+  var rig = Rig(Dance {})
+  _ = rig.press("sTReel\rA" + each("TJig\r", "N", "uu") + "S")
+  expect Fs.files.keys() == ["dances/reel.txt"] and dance_in("dances/reel.txt") == rig.app.dance()
+}
+
+test "A doesn't wipe out another dance whose title has the same name" {
+  var rig = Rig(Dance {})
+  _ = rig.press("sTButter\rA")
+  if each(false, true) { rig = Rig(Dance {}) }
+  expect rig.press("lTButter+\rA").contains("another card has that name")
+  expect dance_in("dances/butter.txt").title == "Butter" and rig.app.has_unsaved_changes()
 }
