@@ -17,7 +17,14 @@ import ./warnings { Warning }
 // A preview plays until the selected figure ends.
 pub type Transport = stopped | previewing | playing
 
-pub type Screen = composing | help | card | retitling(Text) | quitting | replacing(Changed)
+pub type Screen =
+  | composing
+  | help
+  | card
+  | retitling(Text)
+  | quitting
+  | replacing(Changed)
+  | replacing_by_title(Changed)
 
 pub data App {
   editor: Editor,
@@ -83,13 +90,14 @@ fn App.tell_saved(edit self) {
   @notice = "Saved the calling card in {@file.path.display()}."
 }
 
-pub fn App.save_by_title(edit self) {
-  @file.save_by_title(@editor.draft.dance) catch e {
+// If the name is taken, the caller is asked whether to replace that file.
+pub fn App.save_by_title(edit self, given_up: Changed? = none) {
+  @file.save_by_title(@editor.draft.dance, given_up) catch e {
     match e {
       NoName(_) => @notice = "Not saved: the title needs a letter or a digit."
       // The reason comes first, since a long title's path would push it off the screen.
       io.Error(error) => @notice = "Not saved: {error.reason}: {error.path}"
-      Changed(_) => @notice = "Not saved: another card has that name."
+      Changed(change) => @screen = :replacing_by_title(change)
     }
 
     return
@@ -100,9 +108,14 @@ pub fn App.save_by_title(edit self) {
 
 // Saves over the change that the caller was asked about.
 pub fn App.replace_changed_file(edit self) {
-  :replacing(change) = replace(edit @screen, :composing) else panic("the caller was asked")
-  @file.give_up(change)
-  _ = @save()
+  match replace(edit @screen, :composing) {
+    :replacing(change) => {
+      @file.give_up(change)
+      _ = @save()
+    }
+    :replacing_by_title(change) => @save_by_title(change)
+    else => panic("the caller was asked")
+  }
 }
 
 // Returns the ticks at which the selected figure starts and ends.

@@ -44,8 +44,8 @@ pub fn CardFile.open(take path: Path, take fresh: Dance) -> CardFile {
   CardFile { path, saved: card.read(text), replaceable: [text.into_bytes()] }
 }
 
-// Something else has put this in the file since it was opened or saved.
-pub type Changed { contents: List<u8> }
+// The file holds something that a save may not replace without asking.
+pub type Changed { pub readonly path: Path, contents: List<u8> }
 
 pub fn CardFile.save(edit self, current: Dance) {
   // Any dance is saved, whatever its warnings: only the disk or a change to the file can stop it.
@@ -81,7 +81,7 @@ pub fn CardFile.save(edit self, current: Dance) {
   found = file_changes.snapshot(@path)
   if found.bytes is some(contents) and not @replaceable.has(contents) {
     @is_in_doubt = true
-    fail Changed { contents }
+    fail Changed { path: @path, contents }
   }
 
   written = card.write(current).into_bytes()
@@ -106,7 +106,8 @@ pub fn CardFile.give_up(edit self, change: Changed) {
 pub type NoName {}
 
 // Saves the dance in the folder of dances, and from then on that's the card that's open.
-pub fn CardFile.save_by_title(edit self, current: Dance) {
+// `given_up` is what an earlier try found there, if the caller has said to replace it.
+pub fn CardFile.save_by_title(edit self, current: Dance, given_up: Changed? = none) {
   name = card_name.from_title(current.title) else fail NoName {}
   path: Path = "dances/{name}.txt"
   io.make_folders("dances")
@@ -118,6 +119,7 @@ pub fn CardFile.save_by_title(edit self, current: Dance) {
     titled.replaceable = [card.write(current).into_bytes()]
   }
 
+  if given_up is some(change) { titled.give_up(change) }
   titled.save(current) catch e {
     // The open card may have had no file until this save made it.
     if was_open or @is_at(path) {

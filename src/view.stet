@@ -32,7 +32,8 @@ pub fn show(edit app: App) {
 
   // Nor does it save over someone else's change, unless it has asked and been told to.
   claim before CardFile.give_up(_, _) {
-    old app.screen is :replacing(_) and ui.is_pressed(key: :char('R')) returned true
+    old app.screen is :replacing(_) | :replacing_by_title(_)
+      and ui.is_pressed(key: :char('R')) returned true
   }
 
   // Ctrl-C still closes the screen. It's noted because a closed terminal ends it in the same way.
@@ -58,9 +59,23 @@ pub fn show(edit app: App) {
       main_screen(app)
       quit_dialog(edit app)
     }
-    :replacing(_) => {
+    :replacing(change) => {
       main_screen(app)
-      replace_dialog(edit app)
+      replace_dialog(
+        edit app,
+        "The file has changed",
+        "Something else has written to {change.path.display()}. Saving would replace that, so copy "
+          + "the file first if you want both.",
+      )
+    }
+    :replacing_by_title(change) => {
+      main_screen(app)
+      replace_dialog(
+        edit app,
+        "Not saved: that name is taken",
+        "Something else is already in {change.path.display()}. Saving would replace that, so give "
+          + "this dance another title if you want both.",
+      )
     }
   }
 }
@@ -120,13 +135,9 @@ fn quit_dialog(edit app: App) {
 }
 
 // No key of the main screen answers this, since it can come up in the middle of typing.
-fn replace_dialog(edit app: App) {
-  ui.dialog("replace", "The file has changed", () => {
-    ui.text(
-      "Something else has written to {app.file.path.display()}. Saving would replace that, so copy "
-        + "the file first if you want both."
-    )
-
+fn replace_dialog(edit app: App, heading: Str, message: Str) {
+  ui.dialog("replace", heading, () => {
+    ui.text(message)
     if ui.is_pressed(:char('R'), help: "replace it") { app.replace_changed_file() }
     if ui.is_pressed(:escape, help: "don't save") { app.screen = :composing }
     ui.key_help()

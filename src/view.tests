@@ -687,7 +687,8 @@ test "A leaves the dance, the selection, undo and redo as they were, whether or 
 }
 
 test "A writes the card that S does, for any dance" (opened: Dance) {
-  var rig = Rig(opened)
+  note: dance.Note = "Note: by Zoë"
+  var rig = Rig(Dance { ..opened, notes: opened.notes + [note] })
   _ = rig.press("TReel\rSA")
   expect Fs.files["dances/reel.txt"] == Fs.files["dance.txt"]
 }
@@ -698,10 +699,56 @@ test "retitling, N and undo don't change which card is open" {
   expect Fs.files.keys() == ["dances/reel.txt"] and dance_in("dances/reel.txt") == rig.app.dance()
 }
 
-test "A doesn't wipe out another dance whose title has the same name" {
+test "A asks before it replaces a dance whose title has the same name, even on the open card" {
   var rig = Rig(Dance {})
   _ = rig.press("sTButter\rA")
   if each(false, true) { rig = Rig(Dance {}) }
-  expect rig.press("lTButter+\rA").contains("another card has that name")
-  expect dance_in("dances/butter.txt").title == "Butter" and rig.app.has_unsaved_changes()
+  screen = rig.press("lTButter+\rA")
+  expect screen.contains("that name is taken") and screen.contains("dances/butter.txt")
+  expect rig.press("\x1b").contains("unsaved") and dance_in("dances/butter.txt").title == "Butter"
+
+  expect rig.press("AR").contains("Saved the calling card in dances/butter.txt.")
+  _ = rig.press("hS")
+  expect Fs.files.keys() == ["dances/butter.txt"]
+  expect dance_in("dances/butter.txt") == rig.app.dance()
+}
+
+test "if A isn't allowed to replace a file, the card that was open is still open and saved" {
+  Fs.write_file("dances/untitled.txt", "milk")
+  var rig = Rig(Dance {})
+  expect not rig.press("sSA\x1b").contains("unsaved")
+  expect rig.press("lS").contains("Saved the calling card in dance.txt.")
+  expect Fs.files["dances/untitled.txt"] == "milk"
+}
+
+test "agreeing that A may replace a file doesn't give up a later change to it" {
+  Fs.write_file("dances/untitled.txt", "first")
+  var rig = Rig(Dance {})
+  _ = rig.press("sA")
+  Fs.write_file("dances/untitled.txt", "second")
+  expect rig.press("R").contains("is taken") and Fs.files["dances/untitled.txt"] == "second"
+  expect rig.press("R").contains("Saved the calling card")
+}
+
+test "A saves to the open card as S does, however its path was spelled" {
+  Fs.write_file("dances/rose.txt", noted_card)
+  var rig = opening(each<Path>("dances/rose.txt", "./dances/rose.txt", "/here/dances/rose.txt"))
+  expect rig.press("lA").contains("Saved the calling card in dances/rose.txt.")
+  expect rig.press("hA").contains("Saved") and dance_in("dances/rose.txt") == rig.app.dance()
+
+  Fs.files["dances/rose.txt"].extend("Note: by hand\n")
+  expect rig.press("A").contains("is taken") and rig.press("\x1b").contains("unsaved")
+  expect Fs.files["dances/rose.txt"].ends_with("Note: by hand\n")
+}
+
+test "A goes back to an earlier card unasked only if that already holds this dance" {
+  var rig = Rig(Dance {})
+  expect rig.press("sTReel\rATJig\rAuA").contains("Saved the calling card in dances/reel.txt.")
+  expect rig.press("UlA").contains("is taken") and dance_in("dances/jig.txt").figures.size == 1
+}
+
+test "the question can be answered at 80 by 24, however long the name" {
+  Fs.write_file("dances/{"a".repeat(240)}.txt", "milk")
+  screen = screen_after("T{"a".repeat(240)}\rA")
+  expect screen.contains("want both.") and screen.contains("shift+r replace it")
 }
