@@ -63,3 +63,75 @@ test "a new card has the same permissions as any other new file" {
   expect file_details.metadata("dance.txt", follow: true)?.mode
     == file_details.metadata("other.txt", follow: true)?.mode
 }
+
+test "whichever step of a save by title fails, the open card stays open, and isn't misjudged" {
+  run_as_written()
+  (earlier, later) = (
+    Dance { title: each("Reel", "Reel?"), figures: repertoire.baby_rose() },
+    Dance { title: "Reel", figures: repertoire.heartbeat() },
+  )
+  opened: Path = each("dance.txt", "./dances/reel.txt")
+  var file = CardFile.open(opened, earlier)
+  io.make_folders("dances")
+  if each(false, true) { file.save(earlier) }
+
+  Fs.failing_changes = [Fs.changes_tried + each(0..16)]
+  var is_saved = true
+  file.save_by_title(later) catch _ { is_saved = false }
+  Fs.failing_changes = []
+
+  expect file.path.display() == if is_saved { "dances/reel.txt" } else { opened.display() }
+  expect file.holds(later) == is_saved
+  reopened = CardFile.open(file.path, earlier).saved
+  expect [earlier, later].all(known => known == reopened or not file.holds(known))
+
+  // Whichever card was left there is this program's own, so the next save has nothing to ask.
+  file.save(Dance {})
+}
+
+test "a dance that was saved by title outlasts a power cut, and so does its new folder" {
+  run_as_written()
+  current = Dance { figures: repertoire.baby_rose() }
+  var file = CardFile.open("dance.txt", Dance {})
+  Fs.power_loss_after = Fs.changes_tried + each(0..16)
+  file.save_by_title(current) catch _ {}
+  Disk.restart(each(0..4))
+
+  reopened = CardFile.open("dances/untitled.txt", Dance {}).saved
+  expect reopened == current or (reopened == Dance {} and not file.holds(current))
+}
+
+// Returns whether the dance was saved.
+fn try_saving_by_title(current: Dance) -> Bool {
+  var file = CardFile.open("dance.txt", Dance {})
+  file.save_by_title(current) catch _ { return false }
+  true
+}
+
+test "of two copies that save under one title at the same time, just one is told that it saved" {
+  (mine, theirs) =
+    (Dance { figures: repertoire.baby_rose() }, Dance { figures: repertoire.heartbeat() })
+  (is_mine_saved, is_theirs_saved) =
+    tasks.all(() => try_saving_by_title(mine), () => try_saving_by_title(theirs))
+  expect is_mine_saved != is_theirs_saved
+  expect dance_in("dances/untitled.txt") == if is_mine_saved { mine } else { theirs }
+}
+
+fn dance_in(path: Path) -> Dance { CardFile.open(path, Dance {}).saved }
+
+test "a link among the dances doesn't lead a save by title out of their folder" {
+  io.make_folders("dances")
+  file_details.make_symlink("../dance.txt", "dances/untitled.txt")
+  var file = CardFile.open("dance.txt", Dance {})
+  if each(false, true) { file.save(Dance {}) }
+  before = copy Fs.files
+  expect file.save_by_title(Dance { line_up: :becket }) fails io.Error { reason: :denied, .. }
+  expect Fs.files == before
+}
+
+test "a file called dances is left alone" {
+  Fs.write_file("dances", "milk")
+  var file = CardFile.open("dance.txt", Dance {})
+  expect file.save_by_title(Dance {}) fails io.Error { path: "dances", .. }
+  expect Fs.files.keys() == ["dances"] and Fs.files["dances"] == "milk"
+}

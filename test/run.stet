@@ -61,6 +61,24 @@ fn check_rescue() {
   if io.read_text("dance.txt") != saved { panic("the card was changed") }
 }
 
+// Only the built program is held to its limits, and only a real disk to its length of a name.
+fn check_saving_by_title() {
+  saved = io.read_text("dance.txt")
+  converse([
+    ("T{"a".repeat(300)}\rA", "Not saved: "),
+    ("uT../../Up & Away\rA", "Saved the calling card in dances/up-away.txt."),
+    ("e", "unsaved"),
+    ("S", "Saved the calling card in dances/up-away.txt."),
+  ])
+
+  titled = io.read_text("dances/up-away.txt")
+  if titled.count("(7) Robins chain") != 10_000 or not titled.contains("(4) Petronella turn") {
+    panic("the dance wasn't saved under its title")
+  }
+
+  if io.read_text("dance.txt") != saved { panic("the card was changed") }
+}
+
 fn main() {
   converse([
     (" ", "Round 1/8, beat"),
@@ -75,4 +93,5 @@ fn main() {
   io.save("dance.txt", "Long\nDuple improper contra\n" + "(7) Robins chain\n".repeat(10_000))
   converse([("G", "beat 70000"), ("tS", "Saved the calling card")])
   check_rescue()
+  check_saving_by_title()
 }
