@@ -37,6 +37,7 @@ const playing_keys: List<KeyHelp> = [
   key("Tab", "", "Go to the next warning."),
   key("v", "card", "View the calling card."),
   key("S", "save", "Save the calling card. So does Ctrl-S."),
+  key("A", "", "Save it under its title, in the folder dances. More is below."),
   key("?", "help", "Show this page."),
   key("q", "quit", "Quit."),
 ]
@@ -99,6 +100,15 @@ pub fn page() {
   ui.label("")
   ui.label("Changing neighbors", style: Style { bold: true })
   ui.text(glossary.changing_neighbors)
+
+  ui.label("")
+  ui.label("Saving under the title", style: Style { bold: true })
+  ui.text(
+    "A saves The Baby Rose as dances/the-baby-rose.txt, in the folder where you started the "
+      + "program, and asks first if another card has that name. From then on S saves there too, "
+      + "even after T or N. To open it again, start the program with dances/the-baby-rose.txt "
+      + "after its name."
+  )
 
   ui.label("")
   ui.label("If the terminal is closed", style: Style { bold: true })

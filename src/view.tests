@@ -306,6 +306,13 @@ test "the help says how far next goes, and where to look for unsaved work" {
   expect help.contains("unsaved-dance-1.txt, in the folder where you started the program")
 }
 
+test "the help explains A, and how to open such a card again" {
+  var rig = Rig(Dance {}, (80, 120))
+  help = words_of(rig.press("?").replace("│", " "))
+  expect help.contains("A Save it under its title")
+  expect help.contains("start the program with dances/the-baby-rose.txt")
+}
+
 test "the help explains the formations and the slide" {
   var rig = Rig(Dance {}, (80, 120))
   help = words_of(rig.press("?").replace("│", " "))
