@@ -71,6 +71,7 @@ pub fn App.save(edit self) -> Bool {
   }
 
   claim result == (CardFile.save returned _)
+  claim if result { @names_open_card() }
   claim @dance() == old @dance()
 
   @file.save(@editor.draft.dance) catch e {
@@ -90,8 +91,23 @@ fn App.tell_saved(edit self) {
   @notice = "Saved the calling card in {@file.path.display()}."
 }
 
+spec fn App.names_open_card(self) -> Bool {
+  @notice == "Saved the calling card in {@file.path.display()}."
+}
+
 // If the name is taken, the caller is asked whether to replace that file.
 pub fn App.save_by_title(edit self, given_up: Changed? = none) {
+  claim CardFile.save_by_title called
+  claim before CardFile.save_by_title(_, current, _) { current == old @dance() }
+  claim @editor == old @editor
+
+  // The caller is told that it was saved only if it was, and in the file that's now open.
+  claim if CardFile.save_by_title returned _ {
+    @names_open_card() and not @has_unsaved_changes()
+  } else {
+    @file.path == old @file.path and (@notice == old @notice or @notice.starts_with("Not saved"))
+  }
+
   @file.save_by_title(@editor.draft.dance, given_up) catch e {
     match e {
       NoName(_) => @notice = "Not saved: the title needs a letter or a digit."

@@ -108,8 +108,44 @@ pub type NoName {}
 // Saves the dance in the folder of dances, and from then on that's the card that's open.
 // `given_up` is what an earlier try found there, if the caller has said to replace it.
 pub fn CardFile.save_by_title(edit self, current: Dance, given_up: Changed? = none) {
+  // Whatever the title, it makes only that folder, and writes only a file that's directly in it.
+  claim never uses files except [files.read, io.make_folders, CardFile.save]
+  claim before io.make_folders(folder, _) { folder.bytes == "dances".bytes }
+  claim before CardFile.save(file, _) {
+    card_name.from_title(current.title) is some(name)
+      and card_name.is_plain(name)
+      and file.path == in_dances(name)
+  }
+
+  // It's saved as any card is, whatever its warnings. Only the title or the disk can stop that.
+  claim before CardFile.save(_, saving) { saving == current }
+  claim (io.make_folders called) == (card_name.from_title(current.title) is not none)
+  claim after io.make_folders(_, _) returned _ { CardFile.save called }
+
+  // Unless the caller has given it up, it replaces only this same card, or else what the open card
+  // may be saved over, if that's the same file and has the same title.
+  claim before CardFile.save(file, _) {
+    every known in file.replaceable {
+      known == card.write(current).bytes
+        or (given_up is some(change) and known == change.contents)
+        or (io.is_same_file(old @path, file.path) returned true
+          and current.title == old @saved.title
+          and old @replaceable.has(known))
+    }
+  }
+
+  // The card that's written becomes the open one, and only once the disk has it.
+  claim succeeds == (CardFile.save returned _)
+  claim if succeeds {
+    @holds(current)
+      and card_name.from_title(current.title) is some(name)
+      and @path == in_dances(name)
+  }
+
+  claim if fails { @path == old @path and @saved == old @saved }
+
   name = card_name.from_title(current.title) else fail NoName {}
-  path: Path = "dances/{name}.txt"
+  path = in_dances(name)
   io.make_folders("dances")
 
   // Different titles can have one name, so even the open card may hold a dance that's to be kept.
@@ -131,6 +167,12 @@ pub fn CardFile.save_by_title(edit self, current: Dance, given_up: Changed? = no
   }
 
   self = titled
+}
+
+fn in_dances(name: Str) -> Path {
+  claim not result.is_valid() or result.bytes.starts_with("dances/")
+
+  "dances/{name}.txt"
 }
 
 // Whether this card's file is there, however its path is spelled. If the disk can't say, the answer

@@ -4,6 +4,9 @@ import unicode
 // Returns the title's words in lower case with hyphens between them, or none if it has no letter or
 // digit.
 pub fn from_title(title: Str) -> Text? {
+  // No name can lead to another folder.
+  claim if result is some(name) { is_plain(name) and not name.is_empty() }
+
   var name = "", is_in_word = false, is_on_letter = false
   for char in unicode.lower(title).chars {
     if char is '\'' | '’' { continue }
@@ -19,6 +22,10 @@ pub fn from_title(title: Str) -> Text? {
   }
 
   if name.is_empty() { none } else { name }
+}
+
+pub spec fn is_plain(name: Str) -> Bool {
+  every byte in name.bytes { byte is not '/' | '\\' | '.' }
 }
 
 // This covers the vowel signs of scripts such as Devanagari. An invisible mark, such as the one

@@ -28,6 +28,11 @@ pub fn handle(edit app: App) {
     if char == 'S' { App.save called }
   }
 
+  claim is_typed('A') called
+  claim after is_typed(char) returned true {
+    if char == 'A' { App.save_by_title called }
+  }
+
   ui.intercept_keys(_ => {
     app.notice.clear()
     false

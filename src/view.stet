@@ -36,6 +36,9 @@ pub fn show(edit app: App) {
       and ui.is_pressed(key: :char('R')) returned true
   }
 
+  // The open card stays the one that the caller was last told of.
+  claim app.file.path == old app.file.path or CardFile.save_by_title returned _
+
   // Ctrl-C still closes the screen. It's noted because a closed terminal ends it in the same way.
   ui.intercept_keys(event => {
     if event is :key(:char('c'), :ctrl) { app.has_pressed_ctrl_c = true }
