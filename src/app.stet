@@ -111,6 +111,8 @@ pub fn App.save_by_title(edit self, given_up: Changed? = none) {
   @file.save_by_title(@editor.draft.dance, given_up) catch e {
     match e {
       NoName(_) => @notice = "Not saved: the title needs a letter or a digit."
+      io.Error(error) if error.reason is :invalid =>
+        @notice = "Not saved: {error.reason}. The title may be too long for a file's name."
       // The reason comes first, since a long title's path would push it off the screen.
       io.Error(error) => @notice = "Not saved: {error.reason}: {error.path}"
       Changed(change) => @screen = :replacing_by_title(change)

@@ -681,6 +681,7 @@ test "if A can't save, it says why, and the card that was open stays open" {
 
   screen = rig.press("T{"a".repeat(300)}\rA")
   expect screen.contains("Not saved: {system.FsError.invalid}") and screen.contains("unsaved")
+  expect words_of(screen).contains("The title may be too long")
   _ = rig.press("S")
   expect Fs.files.keys() == ["x.txt"] and dance_in("x.txt") == rig.app.dance()
 }
