@@ -42,3 +42,4 @@
 - If something else has changed the file since it was opened or saved, a save asks before replacing it, and the dance counts as unsaved until it's saved. A file that was deleted is just written again.
 - `A` doesn't ask about a file that already holds just what it would write. If it fails, or isn't allowed to replace a file, the open card counts as it did before, unless that's the same file.
 - In a name that `A` makes, an accent is a visible mark that follows a letter, and stays as it was typed, joined to the letter or apart. Any other mark counts as punctuation, and so does a number such as ½ that isn't a digit.
+- `dances` may be a link to another folder. A link inside it that leads out of it is denied, even when it's named on the command line.

@@ -71,7 +71,12 @@ pub fn App.save(edit self) -> Bool {
   }
 
   claim result == (CardFile.save returned _)
-  claim if result { @names_open_card() }
+  claim if result {
+    @names_open_card()
+  } else {
+    @notice == old @notice or @notice.starts_with("Not saved")
+  }
+
   claim @dance() == old @dance()
 
   @file.save(@editor.draft.dance) catch e {
