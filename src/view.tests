@@ -760,3 +760,67 @@ test "the question can be answered at 80 by 24, however long the name" {
   screen = screen_after("T{"a".repeat(240)}\rA")
   expect screen.contains("want both.") and screen.contains("shift+r replace it")
 }
+
+test "saving the next dance on the way out asks before it replaces the one that was just kept" {
+  var rig = Rig(Dance {})
+  _ = rig.press("NbscdwbwshxTThe Baby Rose\rA")
+  kept = copy Fs.files["dances/the-baby-rose.txt"]
+  on_quitting = rig.press("NFic--slhybwsTButter\rq")
+  on_saving = rig.press("y")
+  expect Fs.files["dances/the-baby-rose.txt"] == kept
+  expect on_quitting.contains("before you go?") and on_quitting.contains("dances/the-baby-rose.txt")
+  expect asks_to_replace(on_saving, "dances/the-baby-rose.txt")
+  expect on_saving.contains("another dance") and not on_saving.contains("has changed")
+
+  expect rig.press("\x1b").contains("Butter · 64/64 beats · unsaved") and not rig.session.has_quit()
+  expect rig.press("A").contains("Saved the calling card in dances/butter.txt.")
+  _ = rig.press("q")
+  expect rig.session.has_quit() and Fs.files["dances/the-baby-rose.txt"] == kept
+}
+
+fn asks_to_replace(screen: Str, name: Str) -> Bool {
+  screen.contains("shift+r replace it") and screen.contains(name)
+}
+
+test "a second untitled dance takes the first one's card only after R, and then it's its own" {
+  var rig = Rig(Dance {})
+  _ = rig.press("NbsA")
+  first = copy rig.app.dance()
+  expect asks_to_replace(rig.press("NccA"), "dances/untitled.txt")
+  _ = rig.press("\x1b")
+  expect asks_to_replace(rig.press("S"), "dances/untitled.txt")
+  expect dance_in("dances/untitled.txt") == first
+
+  for typed in ["R", "zS", "zA"] {
+    expect rig.press(typed).contains("Saved") and dance_in("dances/untitled.txt") == rig.app.dance()
+  }
+}
+
+test "undoing N goes back to the earlier dance, whose card may by then be the later one's" {
+  var rig = opening("x.txt")
+  expect rig.press("bsS").contains("Saved") and rig.press("NuzS").contains("Saved")
+  earlier = copy rig.app.dance()
+  expect asks_to_replace(rig.press("NcS"), "x.txt") and rig.press("R").contains("Saved")
+  expect asks_to_replace(rig.press("uuS"), "x.txt") and rig.app.dance() == earlier
+  expect dance_in("x.txt").figures == [figure(8, :circle(:left, 3))]
+}
+
+test "redoing N goes back to the dance that it began, but pressing it again begins a third" {
+  var rig = opening("x.txt")
+  expect rig.press("NcSuuUzS").contains("Saved") and dance_in("x.txt") == rig.app.dance()
+  expect asks_to_replace(rig.press("uuNlS"), "x.txt")
+}
+
+test "another dance is saved unasked if there's no file, or the file holds just the same" {
+  var rig = baby_rose()
+  expect rig.press("NbsS").contains("Saved the calling card in dance.txt.")
+  expect rig.press("NbsS").contains("Saved the calling card in dance.txt.")
+}
+
+test "a dance whose card was spared is still saved when undo brings it back" {
+  var rig = Rig(Dance {})
+  _ = rig.press("bsANc" + each("S", "A", "qy") + "\x1b")
+  expect not rig.press("uu").contains("unsaved")
+  _ = rig.press("q")
+  expect rig.session.has_quit() and dance_in("dances/untitled.txt") == rig.app.dance()
+}
