@@ -824,3 +824,82 @@ test "a dance whose card was spared is still saved when undo brings it back" {
   _ = rig.press("q")
   expect rig.session.has_quit() and dance_in("dances/untitled.txt") == rig.app.dance()
 }
+
+// What a caller does in one sitting. If a save asks, they say to replace the file only if they
+// insist.
+type Deed = press(Composing) | save(Saving) | insist(Saving)
+type Deeds = List<Deed> where 8 <= it.size <= 24
+type Composing = add_a_figure | retitle | begin_another | undo | redo
+type Saving = to_the_open_card | by_title | on_the_way_out
+
+// Which dance is being composed, and which one each card is of, as the caller would count them.
+data Sitting {
+  // The dance at each point that undo and redo can reach, with the current one at `at`.
+  history: List<Int> = [0],
+  at: Int = 0,
+  begun: Int = 0,
+  owners: Map<Text, Int> = Map(),
+  open_card: Text = "dance.txt",
+}
+
+fn Sitting.compose(edit self, edit rig: Rig, deed: Composing) {
+  _ = rig.press(["z", "TReel\r", "N", "u", "U"][Int(deed)])
+  match deed {
+    :undo => @at = max(@at - 1, 0)
+    :redo => @at = min(@at + 1, @history.size - 1)
+    else => {
+      if deed is :begin_another { @begun += 1 }
+      @history.truncate(@at + 1)
+      @history.push(if deed is :begin_another { @begun } else { @history[@at] })
+      @at += 1
+    }
+  }
+}
+
+fn Sitting.save(edit self, edit rig: Rig, how: Saving, is_insisting: Bool) {
+  if how is :on_the_way_out and not rig.app.has_unsaved_changes() { return }
+  current = copy rig.app.dance()
+  name = if how is :by_title { "dances/{current.title.lower_ascii()}.txt" } else { copy @open_card }
+
+  // A also spares an earlier version of this dance, on another card or under another title.
+  is_free = not Fs.files.has(name)
+    or dance_in(name) == current
+    or (@owners[name] == @history[@at]
+      and (how is not :by_title or (name == @open_card and dance_in(name).title == current.title)))
+
+  var expected = copy Fs.files
+  expect asks_to_replace(rig.press(["S", "A", "qy"][Int(how)]), name) == not is_free
+  if not is_free {
+    _ = rig.press(if is_insisting { "R" } else { "\x1b" })
+  }
+
+  if is_free or is_insisting {
+    expected[name] = card.write(current).into_bytes()
+    @owners[name] = @history[@at]
+    @open_card = name
+  }
+
+  expect Fs.files == expected
+  expect rig.session.has_quit() == (is_free and how is :on_the_way_out)
+}
+
+test "in any sitting, a save asks before it replaces one dance's card with another's" (
+  is_new: Bool,
+  deeds: Deeds,
+) {
+  var sitting = Sitting {}
+  if not is_new {
+    Fs.write_file("dance.txt", card.write(Dance { figures: repertoire.baby_rose() }))
+    sitting.owners["dance.txt"] = 0
+  }
+
+  var rig = Rig(Dance {}, (60, 12))
+  for deed in deeds {
+    match deed {
+      :press(key) => sitting.compose(edit rig, key)
+      :save(how) | :insist(how) => sitting.save(edit rig, how, deed is :insist(_))
+    }
+
+    if rig.session.has_quit() { return }
+  }
+}
