@@ -1,7 +1,7 @@
 # Notes
 
 ## Open questions
-- Should `A` ask before it replaces a card in `dances`? The ticket doesn't say, and rule 7 forbids losing one, so it asks. The exception is the open card under the title that it was saved with, which it replaces as `S` does. So `A`, `N`, a second untitled dance and `A` again leaves only the second in dances/untitled.txt. Should that ask too?
+- Should `N`, or leaving after it, ask about an earlier dance that was never saved? Rule 11 could be read that way. Today pressing `N` counts as saying so: undo brings that dance back, but `q` and a rescue look only at the one on the screen.
 
 ## Rules that must always hold
 1. In any formation, I'm told that my dance progresses exactly when everyone ends one place along from their own starting spot, on the same side, with new neighbors. I never get a green tick for a dance that calls a third couple.
@@ -14,6 +14,7 @@
 8. No title can make `A` write outside `dances`.
 9. `A` saves just what `S` would, whatever the warnings.
 10. Once I'm told that a dance was saved, `S` writes to the file that I was told of.
+11. I never lose a dance without saying so, either by saving another or by leaving.
 
 ## Other rules
 - A dance is duple improper, Becket or counterclockwise Becket, and the ones always progress down the hall. A round changes neighbors only once. Waves are left out.
@@ -32,7 +33,7 @@
 - The verdict is taken after the last figure, even if that isn't beat 64, and the next round starts right then. If it progresses with figures left undanced, it says so.
 - A figure takes 1 to 64 beats, and goes round at most twice. A new swing after a balance is with the same person, for 12 beats.
 - Playing goes at 120 beats a minute, and stops when everyone is home, after two rounds for each couple. Editing or selecting a figure goes back to the first round. Playing from the end of a round starts that round again, or the first one if everyone is home.
-- Quitting with unsaved changes asks first. Only the key counts as Ctrl-C, so a SIGINT from elsewhere rescues the dance as any other signal does.
+- Quitting with unsaved changes asks first, and names the file that `y` writes. Only the key counts as Ctrl-C, so a SIGINT from elsewhere rescues the dance as any other signal does.
 - A rescue's name is taken if anything has it, even a folder or a broken link. A name that was only given on the command line, and has no file yet, is free. A title that's still being typed isn't rescued.
 - A card's second line names its formation, in any case. Any other is refused, with a message that names all three.
 - A file with a line that isn't part of a card is refused, by that line's number, and left as it is.
@@ -40,6 +41,9 @@
 - A note is saved with every character that it has. In a printed card, a control character or a direction mark in it shows as �, though a tab stays. `v` wraps a note that's wider than the screen.
 - After a failed save the dance counts as unsaved, even if the edits are undone, since the file may have been replaced.
 - If something else has changed the file since it was opened or saved, a save asks before replacing it, and the dance counts as unsaved until it's saved. A file that was deleted is just written again.
-- `A` doesn't ask about a file that already holds just what it would write. If it fails, or isn't allowed to replace a file, the open card counts as it did before, unless that's the same file.
+- `N` begins another dance, whatever its title. Undo and redo go back to the dance that was there, and other edits leave it the same dance. A card is of the dance that was opened from it, or last saved to it.
+- A save that would replace one dance's card with another's asks first, and names the file. After Escape, the dance on that card still counts as saved. The program stays open after `R` too, even if the save was on the way out.
+- No save asks if there's no file, or the file already holds just what it would write.
+- If `A` fails, or isn't allowed to replace a file, the open card counts as it did before, unless that's the same file.
 - In a name that `A` makes, an accent is a visible mark that follows a letter, and stays as it was typed, joined to the letter or apart. Any other mark counts as punctuation, and so does a number such as ½ that isn't a digit.
 - `dances` may be a link to another folder. A link inside it that leads out of it is denied, even when it's named on the command line.

@@ -5,7 +5,7 @@
 // playing selects the figure that's being danced.
 import io
 import ./card_file { CardFile, Changed, NoName }
-import ./dance { Dance }
+import ./dance { Dance, DanceId }
 import ./editor { Edit, Editor }
 import ./hall { Couples }
 import ./legs { Dancer }
@@ -43,11 +43,13 @@ pub data App {
 
 pub fn App.new(take file: CardFile) -> App {
   claim result.dance() == file.saved and result.file.path == file.path
+  claim result.dance_id() == dance.first_id
 
   App { editor: Editor.new(file.saved), file }
 }
 
 pub fn App.dance(self) -> read Dance { @editor.draft.dance }
+fn App.dance_id(self) -> DanceId { @editor.draft.id }
 pub fn App.cursor(self) -> Size { @editor.draft.cursor }
 
 pub fn App.walked(self) -> Walkthrough {
@@ -63,11 +65,11 @@ pub fn App.has_unsaved_changes(self) -> Bool {
 }
 
 // Returns whether the dance was saved. If it wasn't, the notice says why, or the caller is asked
-// whether to replace a file that has changed.
+// whether to replace what the file holds.
 pub fn App.save(edit self) -> Bool {
   claim CardFile.save called
-  claim before CardFile.save(file, current) {
-    file.path == old @file.path and current == old @dance()
+  claim before CardFile.save(file, current, id) {
+    file.path == old @file.path and current == old @dance() and id == old @dance_id()
   }
 
   claim result == (CardFile.save returned _)
@@ -79,7 +81,7 @@ pub fn App.save(edit self) -> Bool {
 
   claim @dance() == old @dance()
 
-  @file.save(@editor.draft.dance) catch e {
+  @file.save(@editor.draft.dance, @dance_id()) catch e {
     match e {
       io.Error(reason) => @notice = "Not saved: {reason}"
       Changed(change) => @screen = :replacing(change)
@@ -103,7 +105,10 @@ spec fn App.names_open_card(self) -> Bool {
 // If the name is taken, the caller is asked whether to replace that file.
 pub fn App.save_by_title(edit self, given_up: Changed? = none) {
   claim CardFile.save_by_title called
-  claim before CardFile.save_by_title(_, current, _) { current == old @dance() }
+  claim before CardFile.save_by_title(_, current, id, _) {
+    current == old @dance() and id == old @dance_id()
+  }
+
   claim @editor == old @editor
 
   // The caller is told that it was saved only if it was, and in the file that's now open.
@@ -113,7 +118,7 @@ pub fn App.save_by_title(edit self, given_up: Changed? = none) {
     @file.path == old @file.path and (@notice == old @notice or @notice.starts_with("Not saved"))
   }
 
-  @file.save_by_title(@editor.draft.dance, given_up) catch e {
+  @file.save_by_title(@editor.draft.dance, @dance_id(), given_up) catch e {
     match e {
       NoName(_) => @notice = "Not saved: the title needs a letter or a digit."
       io.Error(error) if error.reason is :invalid =>
@@ -133,7 +138,7 @@ pub fn App.save_by_title(edit self, given_up: Changed? = none) {
 pub fn App.replace_changed_file(edit self) {
   match replace(edit @screen, :composing) {
     :replacing(change) => {
-      @file.give_up(change)
+      @file.give_up(change, @dance_id())
       _ = @save()
     }
     :replacing_by_title(change) => @save_by_title(change)
@@ -165,7 +170,8 @@ pub fn App.select(edit self, cursor: Int) {
 
 pub fn App.apply(edit self, change: Edit) {
   // The edit is made just as the editor would make it, whatever else is true of the dance.
-  claim @editor.draft == (old @editor.draft.edited(change) else old @editor.draft)
+  claim @editor.draft
+    == (old @editor.draft.edited(change, @editor.unused_id) else old @editor.draft)
   claim if @editor.draft != old @editor.draft { @editor.previous() == old @editor.draft }
 
   if not @editor.apply(change) {

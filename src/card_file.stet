@@ -4,7 +4,7 @@ import file_changes { Snapshot }
 import io
 import ./card
 import ./card_name
-import ./dance { Dance }
+import ./dance { Dance, DanceId, first_id }
 
 // A new card gets the usual permissions, less the umask. An existing one keeps its own.
 const new_file_mode = 0o666
@@ -14,13 +14,18 @@ pub type CardFile {
   pub readonly path: Path,
   // The dance as it was last opened or saved.
   pub readonly saved: Dance,
+  // What the file held then, or none if there was no file.
+  saved_text: List<u8>? = none,
   // A save can fail after it has replaced the file, or find that something else has. Then the file
   // may not hold that dance.
   is_in_doubt: Bool = false,
   // What a save may find in the file and replace: the text that was last opened or saved, that of
   // any save that has failed since, and any change that the caller has given up.
-  replaceable: List<List<u8>> = [],
+  replaceable: List<Replaceable> = [],
 }
+
+// Only a save of that one dance may replace these contents.
+data Replaceable { id: DanceId, contents: List<u8> }
 
 // Whether opening the file again would bring back this dance, as far as this program has seen.
 pub fn CardFile.holds(self, current: Dance) -> Bool { not @is_in_doubt and @saved == current }
@@ -33,7 +38,10 @@ pub fn CardFile.open(take path: Path, take fresh: Dance) -> CardFile {
   claim if succeeds { result.path == path and not result.is_in_doubt }
   claim if succeeds {
     every io.read_text(_, _) returned contents {
-      result.saved == card.read(contents) and result.replaceable == [contents.bytes]
+      result.saved == card.read(contents)
+        and result.replaceable is [known]
+        and known.id == first_id
+        and known.contents == contents.bytes
     }
   }
 
@@ -41,17 +49,31 @@ pub fn CardFile.open(take path: Path, take fresh: Dance) -> CardFile {
     return CardFile { path, saved: fresh }
   }
 
-  CardFile { path, saved: card.read(text), replaceable: [text.into_bytes()] }
+  saved = card.read(text)
+  contents = text.into_bytes()
+  CardFile {
+    path,
+    saved,
+    saved_text: contents,
+    replaceable: [Replaceable { id: first_id, contents }],
+  }
 }
 
 // The file holds something that a save may not replace without asking.
-pub type Changed { pub readonly path: Path, contents: List<u8> }
+pub type Changed {
+  pub readonly path: Path,
+  contents: List<u8>,
+  // Whether it belongs to another of this run's dances. If not, something else has written it.
+  pub readonly is_another_dance: Bool,
+}
 
-pub fn CardFile.save(edit self, current: Dance) {
-  // Any dance is saved, whatever its warnings: only the disk or a change to the file can stop it.
+pub fn CardFile.save(edit self, current: Dance, id: DanceId) {
+  // Any dance is saved, whatever its warnings: only the disk or what the file holds can stop it.
   claim file_changes.snapshot called
   claim after file_changes.snapshot(_, _) returned found {
-    if old @may_replace(found) { Snapshot.replace_if_unchanged called }
+    if old @may_replace(found, id, card.write(current).bytes) {
+      Snapshot.replace_if_unchanged called
+    }
   }
 
   // What goes to the disk is this dance's card, in the file that was opened, and nothing else.
@@ -62,10 +84,15 @@ pub fn CardFile.save(edit self, current: Dance) {
   claim never uses files except [files.read, Snapshot.replace_if_unchanged]
   claim @path == old @path
 
-  // It takes the place of nothing that the caller hasn't seen or given up.
-  claim before Snapshot.replace_if_unchanged(replaced, _, _, _) { old @may_replace(replaced) }
+  // It takes the place of no other dance, and of nothing that the caller hasn't seen, unless
+  // they've given that up.
+  claim before Snapshot.replace_if_unchanged(replaced, _, _, _) {
+    old @may_replace(replaced, id, card.write(current).bytes)
+  }
+
   claim every known in @replaceable {
-    known == card.write(current).bytes or (fails and old @replaceable.has(known))
+    (known.id == id and known.contents == card.write(current).bytes)
+      or (fails and old @replaceable.has(known))
   }
 
   // A dance counts as saved only once the disk has it.
@@ -75,31 +102,41 @@ pub fn CardFile.save(edit self, current: Dance) {
 
   claim if fails { @saved == old @saved }
   claim if succeeds { @holds(current) }
-  claim if fails and not @is_in_doubt { old @holds(current) }
-
-  @is_in_doubt = not @holds(current)
-  found = file_changes.snapshot(@path)
-  if found.bytes is some(contents) and not @replaceable.has(contents) {
-    @is_in_doubt = true
-    fail Changed { path: @path, contents }
+  claim if fails and not @is_in_doubt {
+    old @holds(current)
+      or (not old @is_in_doubt
+        and Snapshot.replace_if_unchanged never called
+        and any file_changes.snapshot(_, _) returned found { found.bytes == old @saved_text })
   }
 
+  was_in_doubt = @is_in_doubt
+  @is_in_doubt = not @holds(current)
+  found = file_changes.snapshot(@path)
   written = card.write(current).into_bytes()
-  @replaceable.push_unique(written)
+  if found.bytes is some(contents)
+      and contents != written
+      and not @replaceable.has(Replaceable { id, contents }) {
+    @is_in_doubt = was_in_doubt or found.bytes != @saved_text
+    is_another_dance = @replaceable.any(known => known.contents == contents)
+    fail Changed { path: @path, contents, is_another_dance }
+  }
+
+  own = Replaceable { id, contents: written }
+  @replaceable.push_unique(own)
   found.replace_if_unchanged(@path, written, mode: new_file_mode)
-  (@saved, @is_in_doubt, @replaceable) = (current, false, [written])
+  (@saved, @saved_text, @is_in_doubt, @replaceable) = (current, written, false, [own])
 }
 
-spec fn CardFile.may_replace(self, found: Snapshot) -> Bool {
+spec fn CardFile.may_replace(self, found: Snapshot, id: DanceId, written: [u8]) -> Bool {
   contents = found.bytes else return true
-  @replaceable.has(contents)
+  contents == written or @replaceable.has(Replaceable { id, contents })
 }
 
-// Lets the next save replace that change, though not a later one.
-pub fn CardFile.give_up(edit self, change: Changed) {
-  claim @replaceable == old @replaceable + [change.contents]
+// Lets that dance's next save replace that change, though not a later one.
+pub fn CardFile.give_up(edit self, change: Changed, id: DanceId) {
+  claim @replaceable == old @replaceable + [Replaceable { id, contents: change.contents }]
 
-  @replaceable.push(change.contents)
+  @replaceable.push(Replaceable { id, contents: change.contents })
 }
 
 // The title has no letter or digit.
@@ -107,7 +144,7 @@ pub type NoName {}
 
 // Saves the dance in the folder of dances, and from then on that's the card that's open.
 // `given_up` is what an earlier try found there, if the caller has said to replace it.
-pub fn CardFile.save_by_title(edit self, current: Dance, given_up: Changed? = none) {
+pub fn CardFile.save_by_title(edit self, current: Dance, id: DanceId, given_up: Changed? = none) {
   // Whatever the title, it makes only that folder, and writes only a file that's directly in it.
   claim never uses files except [files.read, io.make_folders, CardFile.save]
   claim before io.make_folders(folder, _) { folder.bytes == "dances".bytes }
@@ -118,7 +155,7 @@ pub fn CardFile.save_by_title(edit self, current: Dance, given_up: Changed? = no
   }
 
   // It's saved as any card is, whatever its warnings. Only the title or the disk can stop that.
-  claim before CardFile.save(_, saving) { saving == current }
+  claim before CardFile.save(_, saving, saving_id) { saving == current and saving_id == id }
   claim (io.make_folders called) == (card_name.from_title(current.title) is not none)
   claim after io.make_folders(_, _) returned _ { CardFile.save called }
 
@@ -126,8 +163,7 @@ pub fn CardFile.save_by_title(edit self, current: Dance, given_up: Changed? = no
   // may be saved over, if that's the same file and has the same title.
   claim before CardFile.save(file, _) {
     every known in file.replaceable {
-      known == card.write(current).bytes
-        or (given_up is some(change) and known == change.contents)
+      (given_up is some(change) and known.contents == change.contents)
         or (io.is_same_file(old @path, file.path) returned true
           and current.title == old @saved.title
           and old @replaceable.has(known))
@@ -151,16 +187,13 @@ pub fn CardFile.save_by_title(edit self, current: Dance, given_up: Changed? = no
   // Different titles can have one name, so even the open card may hold a dance that's to be kept.
   was_open = @is_at(path)
   var titled = CardFile { ..self, path }
-  if not was_open or current.title != @saved.title {
-    titled.replaceable = [card.write(current).into_bytes()]
-  }
-
-  if given_up is some(change) { titled.give_up(change) }
-  titled.save(current) catch e {
+  if not was_open or current.title != @saved.title { titled.replaceable = [] }
+  if given_up is some(change) { titled.give_up(change, id) }
+  titled.save(current, id) catch e {
     // The open card may have had no file until this save made it.
     if was_open or @is_at(path) {
       @is_in_doubt = titled.is_in_doubt
-      for contents in titled.replaceable { @replaceable.push_unique(contents) }
+      for known in titled.replaceable { @replaceable.push_unique(known) }
     }
 
     fail e

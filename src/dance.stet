@@ -22,6 +22,13 @@ pub data Dance {
   notes: List<Note> = [],
 }
 
+// Tells apart the dances that are composed in one run of the program, whatever their titles. A
+// dance keeps its id however it's edited.
+pub type DanceId = Size
+
+// The dance that the program starts with.
+pub const first_id: DanceId = 0
+
 // Some editors put this at the start of a file, which is where a card has its title.
 const byte_order_mark = '\u{feff}'
 

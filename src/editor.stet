@@ -2,13 +2,13 @@
 // warnings, so no warning can stand in the way of an edit.
 must only panic explicitly
 
-import ./dance { Dance, Title }
+import ./dance { Dance, DanceId, Title, first_id }
 import ./figures { Figure, Kind }
 import ./revisions { Revision }
 
 // `cursor` counts the figures above the place where a new one goes. The last of those is the
 // selected figure, so none is selected at 0.
-pub data Draft { dance: Dance, cursor: Size } where cursor <= dance.figures.size
+pub data Draft { id: DanceId, dance: Dance, cursor: Size } where cursor <= dance.figures.size
 
 pub type Edit =
   | insert(Kind)
@@ -23,7 +23,12 @@ pub type Edit =
 pub fn Draft.selected(self) -> Figure? { @dance.figures.get(@cursor - 1) }
 
 // Returns the draft after the edit, or none if there's nothing for the edit to change.
-pub fn Draft.edited(self, change: Edit) -> Draft? {
+pub fn Draft.edited(self, change: Edit, unused_id: DanceId) -> Draft? {
+  // Clearing begins another dance, and any other edit leaves it the same one.
+  claim if result is some(draft) {
+    draft.id == (if change is :clear { unused_id } else { @id })
+  }
+
   // Any figure can go anywhere, and the figures around it are kept.
   claim if change is :insert(kind) {
     result is some(draft)
@@ -79,7 +84,7 @@ pub fn Draft.edited(self, change: Edit) -> Draft? {
   // Only clearing the dance touches its notes.
   claim if change is not :clear and result is some(draft) { draft.dance.notes == @dance.notes }
 
-  var dance = @dance, cursor = @cursor
+  var id = @id, dance = @dance, cursor = @cursor
   match change {
     :insert(kind) => {
       dance.figures.insert(cursor, kind.figure_after(@selected()))
@@ -106,10 +111,10 @@ pub fn Draft.edited(self, change: Edit) -> Draft? {
     }
     :retitle(title) => dance.title = title
     :change_formation => dance.line_up = dance.line_up.next()
-    :clear => (dance, cursor) = (Dance {}, 0)
+    :clear => (id, dance, cursor) = (unused_id, Dance {}, 0)
   }
 
-  Draft { dance, cursor }
+  Draft { id, dance, cursor }
 }
 
 // Whether the figure at `upper` and the one below it have traded places, and no others have moved.
@@ -124,9 +129,18 @@ pub type Editor {
   pub readonly draft: Draft,
   undone: List<Frozen<Draft>> = [],
   earlier: List<Frozen<Draft>> = [],
+  // Undo doesn't take this back, since a dance that redo can no longer reach may still have a card.
+  pub readonly unused_id: DanceId = first_id + 1,
 }
+  // No dance has ever had that id.
+  claim @draft.id < @unused_id
+  claim every draft in @earlier { draft.id < @unused_id }
+  claim every draft in @undone { draft.id < @unused_id }
+  claim every method { @unused_id >= old @unused_id }
 
-pub fn Editor.new(take dance: Dance) -> Editor { Editor { draft: Draft { dance, cursor: 0 } } }
+pub fn Editor.new(take dance: Dance) -> Editor {
+  Editor { draft: Draft { id: first_id, dance, cursor: 0 } }
+}
 
 // The drafts that undo and redo would bring back.
 pub spec fn Editor.previous(self) -> Draft? { (try @earlier.last()).value }
@@ -134,11 +148,12 @@ pub spec fn Editor.next(self) -> Draft? { (try @undone.last()).value }
 
 // Returns false if there's nothing for the edit to change.
 pub fn Editor.apply(edit self, change: Edit) -> Bool {
-  claim result == (old @draft.edited(change) is not none)
-  claim @draft == (old @draft.edited(change) else old @draft)
+  claim result == (old @draft.edited(change, @unused_id) is not none)
+  claim @draft == (old @draft.edited(change, @unused_id) else old @draft)
   claim if result { @previous() == old @draft and @next() is none }
 
-  edited = @draft.edited(change) else return false
+  edited = @draft.edited(change, @unused_id) else return false
+  if edited.id == @unused_id { @unused_id += 1 }
   @earlier.push(Frozen.of(replace(edit @draft, edited)))
   @undone.clear()
   true

@@ -24,7 +24,7 @@ const editing_keys: List<KeyHelp> = [
   key("u", "undo", "Undo. U redoes."),
   key("T", "", "Give the dance a title."),
   key("F", "", "Change the formation, keeping the title, figures and notes."),
-  key("N", "", "Clear to an empty duple improper dance, with no notes. Saving replaces the card."),
+  key("N", "", "Begin another dance: empty, duple improper and with no notes."),
 ]
 
 const playing_keys: List<KeyHelp> = [
@@ -106,8 +106,8 @@ pub fn page() {
   ui.text(
     "A saves The Baby Rose as dances/the-baby-rose.txt, in the folder where you started the "
       + "program, and asks first if another card has that name. From then on S saves there too, "
-      + "even after T or N. To open it again, start the program with dances/the-baby-rose.txt "
-      + "after its name."
+      + "even after T or N, but any save asks before it replaces one dance with another. To open "
+      + "it again, start the program with dances/the-baby-rose.txt after its name."
   )
 
   ui.label("")

@@ -220,7 +220,7 @@ test "a save that fails once the file is replaced doesn't let the earlier dance 
 
   // The first sync is of the new card, and the second is of the folder that it's been put in.
   Fs.syncs_before_failure = 1
-  expect run_typing(["N", "S", "u", "q", "\x03"]) == 130
+  expect run_typing(["N", "S", "R", "u", "q", "\x03"]) == 130
   expect Stdout.out.contains("Not saved") and calls_in("dance.txt") == []
   expect Stdout.out.contains("A1   (8) Neighbors swing")
 }

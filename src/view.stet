@@ -30,8 +30,9 @@ pub fn show(edit app: App) {
       or (old app.screen is :quitting and ui.is_pressed(key: :char('n')) returned true)
   }
 
-  // Nor does it save over someone else's change, unless it has asked and been told to.
-  claim before CardFile.give_up(_, _) {
+  // Nor does it save over another dance or someone else's change, unless it has asked and been told
+  // to.
+  claim before CardFile.give_up(_, _, _) {
     old app.screen is :replacing(_) | :replacing_by_title(_)
       and ui.is_pressed(key: :char('R')) returned true
   }
@@ -61,6 +62,15 @@ pub fn show(edit app: App) {
     :quitting => {
       main_screen(app)
       quit_dialog(edit app)
+    }
+    :replacing(change) if change.is_another_dance => {
+      main_screen(app)
+      replace_dialog(
+        edit app,
+        "That card holds another dance",
+        "Saving would replace the dance in {change.path.display()}. If you want both, give this one "
+          + "a title of its own and save it with A.",
+      )
     }
     :replacing(change) => {
       main_screen(app)
@@ -126,6 +136,7 @@ fn title_dialog(edit app: App) {
 
 fn quit_dialog(edit app: App) {
   ui.dialog("quit", "Save the dance before you go?", () => {
+    ui.text("Saving writes it to {app.file.path.display()}.")
     if ui.is_pressed(:char('y'), help: "save and quit") {
       app.screen = :composing
       if app.save() { ui.quit() }

@@ -405,7 +405,11 @@ test "whatever has been pressed, a figure can be inserted and the dance saved" (
 
   _ = rig.press("\x1b")
   count = rig.app.dance().figures.size
-  _ = rig.press("hS")
+  if rig.press("hS").contains("That card holds another dance") {
+    expect choices.any(choice => all_keys[choice % all_keys.size] == "N")
+    _ = rig.press("R")
+  }
+
   expect rig.app.dance().figures.size == count + 1
   expect card.read(Fs.files[open_card].utf8_lossy()) == rig.app.dance()
 }
@@ -554,8 +558,12 @@ test "a save goes through unless it would wipe out what its caller hasn't seen o
         edit rig = rigs[Int(who)]
         before: List<u8>? = copy Fs.files.get("dance.txt")
         screen = rig.press(if happening is :save(_) { "S" } else { "SR" })
-        if happening is :insist(_) or before is none or before == last_seen[Int(who)] {
-          expect Fs.files["dance.txt"] == card.write(rig.app.dance()).bytes
+        written = card.write(rig.app.dance()).into_bytes()
+        if happening is :insist(_)
+            or before is none
+            or before == last_seen[Int(who)]
+            or before == written {
+          expect Fs.files["dance.txt"] == written
           expect not rig.app.has_unsaved_changes()
           last_seen[Int(who)] = Fs.files["dance.txt"]
         } else {
@@ -615,7 +623,7 @@ test "notes outlast the figures, the title and a clearing that's undone, but not
   var rig = with_notes()
   _ = rig.press(each("Nu", "G\x7f\x7f", "TReel\r") + "S")
   expect Fs.files["dance.txt"].contains("\n\n{both_notes}\n\n> ")
-  _ = rig.press("NS")
+  _ = rig.press("NSR")
   expect Fs.files["dance.txt"] == card.write(Dance {}).bytes
 }
 
@@ -703,7 +711,7 @@ test "A writes the card that S does, for any dance" (opened: Dance) {
 
 test "retitling, N and undo don't change which card is open" {
   var rig = Rig(Dance {})
-  _ = rig.press("sTReel\rA" + each("TJig\r", "N", "uu") + "S")
+  _ = rig.press("sTReel\rA" + each("TJig\rS", "NSR", "uuS"))
   expect Fs.files.keys() == ["dances/reel.txt"] and dance_in("dances/reel.txt") == rig.app.dance()
 }
 
