@@ -245,3 +245,21 @@ test "A saves a dance that S can't, and a later rescue still goes to the startin
   expect Fs.files["dances/busy-hands.txt"].contains("hand is busy")
   expect calls_in("dances/busy-hands.txt").size == 2 and calls_in("unsaved-dance-1.txt").size == 3
 }
+
+// Waits until `run_until` has typed its keys, but hasn't yet ended the program.
+fn wait_for_typing() { _ = tasks.sleep(1500ms) }
+
+test "closing the terminal rescues a dance whose card has been deleted" {
+  run_as_written()
+  _ = tasks.all(
+    () => run_until(:signal(:hup), "zA"),
+    () => {
+      wait_for_typing()
+      io.remove("dances/first-night.txt")
+    },
+  )
+
+  expect Fs.files.keys() == ["unsaved-dance-1.txt"]
+  expect calls_in("unsaved-dance-1.txt")
+    == ["Pause"] + card.read(sample_card).figures.map(figure => figure.call())
+}

@@ -911,3 +911,21 @@ test "in any sitting, a save asks before it replaces one dance's card with anoth
     if rig.session.has_quit() { return }
   }
 }
+
+test "q asks if the saved card has been deleted, and y writes it again" {
+  var rig = baby_rose()
+  _ = rig.press("zA")
+  _ = Fs.files.swap_remove("dances/the-baby-rose.txt")
+  expect rig.press("q").contains("before you go?") and not rig.session.has_quit()
+  _ = rig.press("y")
+  expect rig.session.has_quit() and dance_in("dances/the-baby-rose.txt") == rig.app.dance()
+}
+
+test "q asks if the saved card has been overwritten, and y asks about that change" {
+  var rig = baby_rose()
+  _ = rig.press("zA")
+  Fs.write_file("dances/the-baby-rose.txt", "milk")
+  expect rig.press("q").contains("before you go?") and not rig.session.has_quit()
+  expect rig.press("y").contains("The file has changed") and not rig.session.has_quit()
+  expect rig.press("\x1b").contains("unsaved") and Fs.files["dances/the-baby-rose.txt"] == "milk"
+}
