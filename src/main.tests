@@ -159,15 +159,23 @@ test "notes are rescued and printed, but an escape in one isn't sent to the term
   expect Stdout.out.contains("\n\nNote: by\tZoë\nNote: \u{fffd}[2J\n\n> ")
 }
 
-// A terminal that's closed while SIGHUP is ignored just ends the input.
-type Stop = ctrl_c | discard | end_of_input | signal(SignalKind)
+// A terminal that's closed while SIGHUP is ignored just ends the input. To quit is to press q, and
+// then Ctrl-C if that asks.
+type Stop = quit | ctrl_c | discard | end_of_input | signal(SignalKind)
 
 // Types the keys, and then ends the program in that way.
 fn run_until(stop: Stop, typed: Str) {
   match stop {
+    :quit => {
+      Stdin.after(2s, "q")
+      Stdin.after(3s, "\x03")
+    }
     :ctrl_c => Stdin.after(2s, "\x03")
     :discard => Stdin.after(2s, "\x1bqn")
-    :end_of_input => Stdin.stays_open = false
+    :end_of_input => {
+      Stdin.after(2s, "")
+      Stdin.stays_open = false
+    }
     :signal(kind) => Signals.after(2s, kind)
   }
 
@@ -262,4 +270,76 @@ test "closing the terminal rescues a dance whose card has been deleted" {
   expect Fs.files.keys() == ["unsaved-dance-1.txt"]
   expect calls_in("unsaved-dance-1.txt")
     == ["Pause"] + card.read(sample_card).figures.map(figure => figure.call())
+}
+
+// What can become of a card while the program has it open. The first two leave its text as it was.
+type Fate =
+  | left_alone
+  | written_again
+  | deleted
+  | moved_with_its_folder
+  | emptied
+  | added_to
+  | one_letter_changed
+  | made_a_folder
+  | locked_away
+
+fn befall(fate: Fate, name: Str) {
+  path: Path = "dances/{name}"
+  text = io.read_text(path)
+  match fate {
+    :left_alone => {}
+    :written_again => io.save(path, text)
+    :deleted => io.remove(path)
+    :moved_with_its_folder => io.rename("dances", "elsewhere")
+    :emptied => io.save(path, "")
+    :added_to => io.save(path, text + "(4) Pause\n")
+    :one_letter_changed => io.save(path, text.replace("Rose", "Nose"))
+    :made_a_folder => {
+      io.remove(path)
+      io.make_folders(path)
+    }
+    :locked_away => Fs.denied.push("dances/{name}")
+  }
+}
+
+test "however the caller leaves, the dance is kept exactly when its card is no longer as it was" {
+  run_as_written()
+  (opened, typed): (Text, Text) =
+    each(("dances/rose.txt", ""), ("dances/rose.txt", "S"), ("old.txt", "A"))
+  (fate, stop): (Fate, Stop) =
+    (each(Fate.all), each(:quit, :ctrl_c, :end_of_input, :signal(each(:hup, :usr1))))
+  Fs.write_file(opened, rose_card)
+  Env.arguments = [opened]
+  _ = tasks.all(
+    () => run_until(stop, typed),
+    () => {
+      wait_for_typing()
+      befall(fate, "rose.txt")
+    },
+  )
+
+  written = card.write(card.read(rose_card))
+  is_unsaved = fate is not :left_alone | :written_again
+  is_rescued = is_unsaved and stop is :end_of_input | :signal(_)
+  expect Stdout.out.contains("before you go?") == (is_unsaved and stop is :quit)
+  expect Stdout.out.contains(written) == is_unsaved
+  expect Fs.files.has("unsaved-dance-1.txt") == is_rescued
+  expect not is_rescued or Fs.files["unsaved-dance-1.txt"] == written.bytes
+}
+
+test "an untouched dance that never had a file isn't kept, even if one has turned up" {
+  run_as_written()
+  if each(false, true) { Env.arguments = ["dance.txt"] }
+  (has_turned_up, stop): (Bool, Stop) = (each(false, true), each(:quit, :ctrl_c, :signal(:hup)))
+  _ = tasks.all(
+    () => run_until(stop, ""),
+    () => {
+      wait_for_typing()
+      if has_turned_up { io.save("dance.txt", rose_card) }
+    },
+  )
+
+  expect not Stdout.out.contains("before you go?") and not Stdout.out.contains("wasn't saved")
+  expect not Fs.files.has("unsaved-dance-1.txt")
 }
