@@ -86,7 +86,11 @@ fn main() {
     ("S", "Saved the calling card in dance.txt"),
   ])
   converse([("j", "First Night · 72/64 beats")])
-  converse([("NFic--slhybws", "No warnings"), ("S", "Saved the calling card")])
+  converse([
+    ("NFic--slhybws", "No warnings"),
+    ("S", "That card holds another dance"),
+    ("R", "Saved the calling card"),
+  ])
   converse([("g", "Take hands four: Becket"), ("G.", "Round 2/8, beat 64")])
 
   // A dance has no limit on its length, and this is a thousand times a real one.
