@@ -34,6 +34,7 @@
 - A figure takes 1 to 64 beats, and goes round at most twice. A new swing after a balance is with the same person, for 12 beats.
 - Playing goes at 120 beats a minute, and stops when everyone is home, after two rounds for each couple. Editing or selecting a figure goes back to the first round. Playing from the end of a round starts that round again, or the first one if everyone is home.
 - Quitting with unsaved changes asks first, and names the file that `y` writes. Only the key counts as Ctrl-C, so a SIGINT from elsewhere rescues the dance as any other signal does.
+- Leaving in any way first reads the card that was opened or saved. If it has gone, differs by a byte or can't be read, the dance counts as unsaved until it's saved. An untouched sample or empty dance that never had a file isn't unsaved.
 - A rescue's name is taken if anything has it, even a folder or a broken link. A name that was only given on the command line, and has no file yet, is free. A title that's still being typed isn't rescued.
 - A card's second line names its formation, in any case. Any other is refused, with a message that names all three.
 - A file with a line that isn't part of a card is refused, by that line's number, and left as it is.

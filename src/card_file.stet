@@ -16,8 +16,8 @@ pub type CardFile {
   pub readonly saved: Dance,
   // What the file held then, or none if there was no file.
   saved_text: List<u8>? = none,
-  // A save can fail after it has replaced the file, or find that something else has. Then the file
-  // may not hold that dance.
+  // A save can fail after it has replaced the file, and something else can turn out to have changed
+  // or removed it. Then the file may not hold that dance.
   is_in_doubt: Bool = false,
   // What a save may find in the file and replace: the text that was last opened or saved, that of
   // any save that has failed since, and any change that the caller has given up.
@@ -39,6 +39,7 @@ pub fn CardFile.open(take path: Path, take fresh: Dance) -> CardFile {
   claim if succeeds {
     every io.read_text(_, _) returned contents {
       result.saved == card.read(contents)
+        and result.saved_text == contents.bytes
         and result.replaceable is [known]
         and known.id == first_id
         and known.contents == contents.bytes
@@ -57,6 +58,30 @@ pub fn CardFile.open(take path: Path, take fresh: Dance) -> CardFile {
     saved_text: contents,
     replaceable: [Replaceable { id: first_id, contents }],
   }
+}
+
+// Reads the file, in case it has gone, changed or become unreadable since it was opened or saved.
+pub fn CardFile.look_again(edit self) {
+  claim never uses files except [files.read]
+  claim before io.read(source, _) { source == old @path }
+  claim identical(self, CardFile { ..old self, is_in_doubt: @is_in_doubt })
+
+  // A dance that had a file still counts as saved exactly when that has just been read, unchanged.
+  claim (not @is_in_doubt)
+    == (not old @is_in_doubt
+      and (@saved_text is none or any io.read(_, _) returned found { @saved_text == found }))
+
+  if @saved_text is some(text) and not is_known_to_hold(@path, text) { @is_in_doubt = true }
+}
+
+// Only a regular file is read, since a pipe in its place could keep the caller waiting forever.
+fn is_known_to_hold(path: Path, text: [u8]) -> Bool {
+  (io.stat(path)?.kind == :file and io.read(path, max_bytes: text.size) == text) catch _ { false }
+}
+
+// Whether this is what a look at the file has just found, and not only what was remembered.
+pub spec fn CardFile.was_looked_at(self) -> Bool {
+  any CardFile.look_again(file) returned _ { identical(file, self) }
 }
 
 // The file holds something that a save may not replace without asking.
@@ -97,10 +122,12 @@ pub fn CardFile.save(edit self, current: Dance, id: DanceId) {
 
   // A dance counts as saved only once the disk has it.
   claim if succeeds {
-    Snapshot.replace_if_unchanged returned _ and @saved == current
+    Snapshot.replace_if_unchanged returned _
+      and @saved == current
+      and @saved_text == card.write(current).bytes
   }
 
-  claim if fails { @saved == old @saved }
+  claim if fails { @saved == old @saved and @saved_text == old @saved_text }
   claim if succeeds { @holds(current) }
   claim if fails and not @is_in_doubt {
     old @holds(current)
@@ -178,7 +205,9 @@ pub fn CardFile.save_by_title(edit self, current: Dance, id: DanceId, given_up: 
       and @path == in_dances(name)
   }
 
-  claim if fails { @path == old @path and @saved == old @saved }
+  claim if fails {
+    @path == old @path and @saved == old @saved and @saved_text == old @saved_text
+  }
 
   name = card_name.from_title(current.title) else fail NoName {}
   path = in_dances(name)

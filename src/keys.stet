@@ -46,6 +46,7 @@ pub fn handle(edit app: App) {
   if is_typed('S') or ui.is_pressed(:char('s'), mods: :ctrl) { _ = app.save() }
   if is_typed('A') { app.save_by_title() }
   if is_typed('q') {
+    app.file.look_again()
     if app.has_unsaved_changes() { app.screen = :quitting } else { ui.quit() }
   }
 }

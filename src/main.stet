@@ -100,14 +100,18 @@ fn compose(take file: CardFile, other_signals: SignalQueue) -> u8 {
   // However else the screen closes, unsaved work is kept.
   claim run_on_screen never called or run_on_screen returned :quit or keep_unsaved called
   claim if run_on_screen returned :quit { keep_unsaved never called }
+  claim before keep_unsaved(closed) { closed.file.was_looked_at() }
+  claim before run_on_screen(_, _) { CardFile.look_again never called }
 
   var app = App.new(file)
   ending = run_on_screen(edit app, other_signals) catch e {
+    app.file.look_again()
     keep_unsaved(app)
     return io.report(1, "contra: can't use the terminal: {e}")
   }
 
   if ending is :quit { return 0 }
+  app.file.look_again()
   keep_unsaved(app)
   130  // as a shell reports Ctrl-C
 }

@@ -25,13 +25,12 @@ const heading_margin = 4
 pub fn show(edit app: App) {
   // It never quits with unsaved work, unless it has asked and been told to discard it.
   claim before ui.quit() {
-    last App.has_unsaved_changes returned false
+    (last App.has_unsaved_changes(judged) returned false and judged.file.was_looked_at())
       or last App.save returned true
       or (old app.screen is :quitting and ui.is_pressed(key: :char('n')) returned true)
   }
 
-  // Nor does it save over another dance or someone else's change, unless it has asked and been told
-  // to.
+  // Nor does it save over another dance or someone else's change, unless it's been told to.
   claim before CardFile.give_up(_, _, _) {
     old app.screen is :replacing(_) | :replacing_by_title(_)
       and ui.is_pressed(key: :char('R')) returned true

@@ -1,5 +1,6 @@
 // Types into the built program, PROGRAM, on a terminal of its own, and checks what it draws.
 import exec
+import file_details
 import io
 import net
 import settings
@@ -79,6 +80,18 @@ fn check_saving_by_title() {
   if io.read_text("dance.txt") != saved { panic("the card was changed") }
 }
 
+// Closes the terminal on a dance with no edits, whose card has been deleted. Reading the pipe
+// that's put in its place would never end.
+fn check_rescue_of_deleted_card() {
+  saved = io.read_text("dance.txt")
+  (child, terminal) = start_and_type([])
+  io.remove("dance.txt")
+  file_details.make_pipe("dance.txt", 0o600)
+  Net.close(terminal)
+  if not exec.wait_for_end(child) is :killed(1) { panic("it didn't end by the hangup") }
+  if io.read_text("unsaved-dance-2.txt") != saved { panic("the only copy wasn't rescued") }
+}
+
 fn main() {
   converse([
     (" ", "Round 1/8, beat"),
@@ -98,4 +111,5 @@ fn main() {
   converse([("G", "beat 70000"), ("tS", "Saved the calling card")])
   check_rescue()
   check_saving_by_title()
+  check_rescue_of_deleted_card()
 }
