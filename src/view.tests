@@ -929,3 +929,25 @@ test "q asks if the saved card has been overwritten, and y asks about that chang
   expect rig.press("y").contains("The file has changed") and not rig.session.has_quit()
   expect rig.press("\x1b").contains("unsaved") and Fs.files["dances/the-baby-rose.txt"] == "milk"
 }
+
+test "a swing with the next that nobody danced doesn't spoil a progression" {
+  var rig = Rig(Dance {})
+  screen = rig.press("NbsswnsG")
+  expect left_side(screen).contains("? Progresses, but with 1 figure out of reach and not danced.")
+  expect left_side(screen).contains(
+    "Beat 17 (A2:1): Lark 1 can't reach Robin 1 across the set; Lark 4 can't reach Robin 4 across"
+  )
+
+  // Couple 1 swings with couple 2, and couple 3 with couple 4.
+  posts = scene.dancers(4).map(dancer => scene.find(dancer, rig.app.walked(), 4, rig.app.now).post)
+  expect posts.map(post => post.upper_row()) == [0, 0, 0, 0, 2, 2, 2, 2]
+
+  with_next = left_side(rig.press("n"))
+  expect with_next.contains("Next neighbors swing")
+  expect with_next.contains("Doesn't progress: everyone ends two places along.")
+}
+
+test "a swing with the next that nobody danced doesn't make a progression" {
+  expect left_side(screen_after("NFc--pswnc[[----"))
+    .contains("Doesn't progress: everyone ends no further along; everyone ends on the wrong side.")
+}
