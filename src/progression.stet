@@ -102,8 +102,8 @@ spec fn ready_to_slide(way: Hand) -> Formation {
 }
 
 pub fn Standing.after(self, figure: Figure) -> Standing {
-  // A figure that's out of reach can't help a dance to progress.
-  claim if not @can_dance(figure) { result.has_progressed() == @has_progressed() }
+  // A figure that's out of reach changes nothing, not even the neighbors while it lasts.
+  claim if not @can_dance(figure) { result == self and @ready_for(figure) == self }
 
   // Any other leads where its move does, with either set of neighbors.
   claim if @can_dance(figure) {

@@ -1,5 +1,6 @@
 import ./figures { Figure, Move }
 import ./formation { LineUp }
+import ./hall
 import ./playhead { Playhead, last_tick, ticks_per_beat }
 import ./point { Point }
 import ./repertoire { figure, with_next }
@@ -183,6 +184,32 @@ test "each figure that's left undanced is warned of, by its beat and a dancer's 
   expect found.all(
     warning => warning.detail.starts_with("Lark ") or warning.detail.starts_with("Robin ")
   )
+}
+
+test "wherever a figure is out of reach, the rest is judged and shown as with a pause" {
+  (line_up, couples): (LineUp, hall.Couples) = (each(LineUp.all), each(4, 5))
+  route = routes.all_from(line_up)[each(0..48)]
+  ending = routes.completed(route + [figure(4, :circle(:left, 1))], line_up)[route.size..]
+  paused = walkthrough.walk(route + [figure(4, :pause)] + ending, line_up)
+  moves: List<Move> = [:swing(:partners), :swing(:neighbors), :chain(:robin), :hey(:lark, :full)]
+  for call in moves.flat_map(move => [figure(4, move), with_next(4, move)])
+      + [figure(4, :slide(:left))] {
+    walked = walkthrough.walk(route + [call] + ending, line_up)
+    if walked.steps[route.size].is_danced() { continue }
+    expect walked.end == paused.end
+    expect find(walked).filter(warning => warning.figure != route.size)
+      == find(paused).filter(warning => warning.figure != route.size)
+
+    for round in 0..2 {
+      for step in walked.steps {
+        now = Playhead { round, tick: step.end() * ticks_per_beat - 1 }
+        expect scene.dancers(couples).all(
+          dancer => scene.find(dancer, walked, couples, now)
+            == scene.find(dancer, paused, couples, now)
+        )
+      }
+    }
+  }
 }
 
 // A dancer as the floor shows them.
