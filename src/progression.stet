@@ -68,8 +68,9 @@ pub fn Standing.slide_obstacle(self, way: Hand) -> SlideObstacle? {
   none
 }
 
-// The hands four in which the figure is danced. For a slide, it's the one that the slide leads to.
-pub inline fn Standing.ready_for(self, figure: Figure) -> Standing {
+// The hands four that the figure calls on, whether or not they can dance it. For a slide, it's the
+// one that the slide leads to.
+pub inline fn Standing.called_for(self, figure: Figure) -> Standing {
   if figure.move is :slide(way) and @slide_obstacle(way) is none {
     return Standing { ..self, has_moved_on: true }
   }
@@ -91,14 +92,19 @@ pub fn Standing.can_dance(self, figure: Figure) -> Bool {
     }
 
   if figure.move is :slide(way) { return @slide_obstacle(way) is none }
-  ready = @ready_for(figure)
-  if figure.is_with_next and (not ready.has_moved_on or ready.has_passed_next()) { return false }
-  ready.formation.can_dance(figure.move)
+  called = @called_for(figure)
+  if figure.is_with_next and (not called.has_moved_on or called.has_passed_next()) { return false }
+  called.formation.can_dance(figure.move)
 }
 
 // Wherever the dance began, a slide left is from Becket, and a slide right from counterclockwise.
 spec fn ready_to_slide(way: Hand) -> Formation {
   (if way is :left { LineUp.becket } else { LineUp.counterclockwise }).formation()
+}
+
+// The hands four that the dancers are in while the figure lasts.
+pub fn Standing.ready_for(self, figure: Figure) -> Standing {
+  if @can_dance(figure) { @called_for(figure) } else { self }
 }
 
 pub fn Standing.after(self, figure: Figure) -> Standing {
@@ -110,9 +116,9 @@ pub fn Standing.after(self, figure: Figure) -> Standing {
     result.formation == @ready_for(figure).formation.after(figure.move)
   }
 
-  ready = @ready_for(figure)
-  if not @can_dance(figure) { return ready }
-  Standing { ..ready, formation: ready.formation.after(figure.move) }
+  if not @can_dance(figure) { return self }
+  called = @called_for(figure)
+  Standing { ..called, formation: called.formation.after(figure.move) }
 }
 
 // A slide takes everyone one place along their own line, to new neighbors, or else changes nothing.

@@ -87,26 +87,26 @@ spec fn busy_hold(walked: Walkthrough, index: Size, part: Part) -> Hold? {
 
 // Whether the text names everyone who can't do the figure.
 spec fn names_the_stranded(text: Str, step: Step) -> Bool {
-  ready = step.ready()
+  called = step.called()
   if step.figure.move is :slide(_)
-      or (step.figure.is_with_next and ready.has_moved_on and ready.formation.has_ones_below()) {
-    return every part in Part.all { text.contains(ready.name(part)) }
+      or (step.figure.is_with_next and called.has_moved_on and called.formation.has_ones_below()) {
+    return every part in Part.all { text.contains(called.name(part)) }
   }
 
-  if ready.has_moved_on or not step.figure.is_with_next { return names_gaps(text, step) }
+  if called.has_moved_on or not step.figure.is_with_next { return names_gaps(text, step) }
   every part in Part.all {
-    if (ready.formation.corner(part).row is :upper) == part.is_one {
-      text.contains(ready.name(part))
+    if (called.formation.corner(part).row is :upper) == part.is_one {
+      text.contains(called.name(part))
     }
   }
 }
 
 // Whether it names everyone who can't reach someone, and the person that they can't reach.
 spec fn names_gaps(text: Str, step: Step) -> Bool {
-  ready = step.ready()
+  called = step.called()
   every part in Part.all {
-    if ready.formation.gap(step.figure.move, part) is some(gap) {
-      text.contains(ready.name(part)) and text.contains(ready.name(gap.other))
+    if called.formation.gap(step.figure.move, part) is some(gap) {
+      text.contains(called.name(part)) and text.contains(called.name(gap.other))
     }
   }
 }
@@ -144,14 +144,14 @@ fn reach_warning(step: Step, index: Size) -> Warning? {
   }
 
   if step.is_danced() { return none }
-  ready = step.ready()
-  reason = if step.figure.move is :slide(way) and ready.slide_obstacle(way) is some(obstacle) {
-    "{ready.names(Part.all)} can't slide, since {slide_reason(obstacle, way)}"
-  } else if step.figure.is_with_next and not ready.has_moved_on {
-    behind = Part.all.filter(part => not ready.formation.has_passed(part))
-    "{ready.names(behind)} can't reach the next neighbors without first passing these ones"
-  } else if step.figure.is_with_next and ready.has_passed_next() {
-    "{ready.names(Part.all)} have already passed the next neighbors. Leave off \"next\" to stay "
+  called = step.called()
+  reason = if step.figure.move is :slide(way) and called.slide_obstacle(way) is some(obstacle) {
+    "{called.names(Part.all)} can't slide, since {slide_reason(obstacle, way)}"
+  } else if step.figure.is_with_next and not called.has_moved_on {
+    behind = Part.all.filter(part => not called.formation.has_passed(part))
+    "{called.names(behind)} can't reach the next neighbors without first passing these ones"
+  } else if step.figure.is_with_next and called.has_passed_next() {
+    "{called.names(Part.all)} have already passed the next neighbors. Leave off \"next\" to stay "
       + "with that couple"
   } else {
     gaps_text(step)
@@ -171,13 +171,13 @@ fn slide_reason(obstacle: SlideObstacle, way: Hand) -> Text {
 fn gaps_text(step: Step) -> Text {
   claim names_gaps(result, step)
 
-  ready = step.ready()
+  called = step.called()
   var phrases = List<Text>(), named = List<Part>()
   for part in Part.all {
-    gap = ready.formation.gap(step.figure.move, part) else continue
+    gap = called.formation.gap(step.figure.move, part) else continue
     if named.has(part) { continue }
     named.push(gap.other)
-    phrases.push(gap_text(ready, part, gap))
+    phrases.push(gap_text(called, part, gap))
   }
 
   phrases.join("; ")
