@@ -118,3 +118,13 @@ pub fn with_slides() -> List<(LineUp, List<Figure>)> {
 }
 
 pub fn all() -> List<List<Figure>> { [baby_rose(), airpants(), heartbeat(), simplicity_swing()] }
+
+// A plain dance of 64 beats, whose dancers meet the next neighbors after this many.
+pub fn changing_neighbors_after(beats: Int) -> List<Figure> {
+  [
+    figure(beats - 2, :pause),
+    figure(2, :pass_through(:along)),
+    with_next(8, :do_si_do(:neighbors, 2)),
+    figure(56 - beats, :pause),
+  ]
+}

@@ -951,3 +951,29 @@ test "a swing with the next that nobody danced doesn't make a progression" {
   expect left_side(screen_after("NFc--pswnc[[----"))
     .contains("Doesn't progress: everyone ends no further along; everyone ends on the wrong side.")
 }
+
+test "a couple that's out has one dancer in each line when a round lines up" {
+  var rig = Rig(Dance { figures: repertoire.changing_neighbors_after(26) })
+  expect rig.app.dance().figures.map(shown => shown.beats) == [24, 2, 8, 30]
+  for (typed, round, couple) in [("Cg", 1, 5), (".", 2, 2)] {
+    screen = rig.press(typed)
+    expect screen.contains("Round {round}/10, lined up") and screen.contains("✓ Progresses:")
+    expect screen.contains("3 warnings")
+
+    // Couple 1 is dancing, so its columns are those of the lines.
+    expect columns_of(screen, couple) == columns_of(screen, 1)
+    expect screen.lines().any(line => line.contains("│out") and line.contains("L{couple}"))
+  }
+}
+
+// The columns in which a couple's two dancers are drawn, from left to right.
+fn columns_of(screen: Str, couple: Int) -> List<Int> {
+  var columns = List<Int>()
+  for line in screen.lines() {
+    for label in ["L{couple}", "R{couple}"] {
+      if line.cut_text(label) is (before, some(_)) { columns.push(before.char_count()) }
+    }
+  }
+
+  columns.sorted()
+}
