@@ -20,6 +20,11 @@ pub fn find(dancer: Dancer, walked: Walkthrough, couples: Couples, now: Playhead
   claim result.post == shown.post
   claim if shown.is_over() { identical(result.pose.at, place(shown.to)) }
 
+  // When a round lines up, everyone is on a spot, and nobody is on the way between two.
+  claim if now.tick == 0 {
+    identical(result.pose.at, place(shown.from)) or identical(result.pose.at, place(shown.to))
+  }
+
   leg = dancer.leg(walked, couples, now)
   pose = match leg.activity {
     :dancing => dancing(dancer.role, leg.post, walked, now)

@@ -78,6 +78,36 @@ fn rows_at(walked: Walkthrough, couples: Couples, round: Size, beat: Size) -> Te
   rows.map(row => row.join(" ")).join(", ")
 }
 
+// Every round has to line up with a dancer in each line of every row, just where the round before
+// left them.
+fn expect_lined_up(walked: Walkthrough, couples: Couples) {
+  for round in 0..playhead.rounds(walked, couples) {
+    rows = rows_at(walked, couples, round, 0)
+    expect not rows.contains("--")
+    expect round == 0 or rows == rows_at(walked, couples, round - 1, walked.beats)
+  }
+}
+
+test "on whichever beat the neighbors change, each round lines up with nobody between the lines" {
+  dance = repertoire.changing_neighbors_after(each(3..56))
+  expect_lined_up(walkthrough.walk(dance), each(4, 5, 6))
+}
+
+test "any dance lines up with nobody between the lines, however long it goes on with the next" (
+  opening: ShortDance,
+  couples: Couples,
+) {
+  line_up = each(LineUp.all)
+  dance = each(copy opening, routes.completed(opening, line_up))
+  for beats in 1..=64 by 7 {
+    expect_lined_up(walkthrough.walk(dance + [with_next(beats, :pause)], line_up), couples)
+  }
+}
+
+test "a couple whose wait is half over near a line-up crosses with no jump, and all come home" {
+  expect_everyone_home(repertoire.changing_neighbors_after(each(24..=32)), 5)
+}
+
 test "a Becket dance lines up with the couples on the sides, and an odd one across the end" {
   expect rows_at(walkthrough.walk([], :becket), 4, 0, 0) == "L2 R1, R2 L1, L4 R3, R4 L3"
   expect rows_at(walkthrough.walk([], :counterclockwise), 5, 0, 0)
