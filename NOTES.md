@@ -16,6 +16,7 @@
 10. Once I'm told that a dance was saved, `S` writes to the file that I was told of.
 11. I never lose a dance without saying so, either by saving another or by leaving.
 12. A figure that's out of reach leaves everyone where a pause would, with the same neighbors.
+13. When a round lines up, no couple is partway through crossing over.
 
 ## Other rules
 - A dance is duple improper, Becket or counterclockwise Becket, and the ones always progress down the hall. A round changes neighbors only once. Waves are left out.
@@ -28,6 +29,7 @@
 - Warnings name the dancers of couple 1's hands four in the first round: couples 1 and 2, and then 1 and 4 once they've moved on. A figure that's out of reach names those that it called, so 1 and 4 if it's with next neighbors whom they'd come to. Every other hands four has the same trouble.
 - The next neighbors are in reach once both ones are further down the hall than both twos. Once a figure with them or a slide has been danced, "neighbors" means them for the rest of the round. So does "next", except while both ones are further down the hall than those twos too.
 - A slide is out of reach if the neighbors have already changed in this round, if the partners aren't side by side in one line with the robin on the right, or if it would take the ones up the hall. Its warning names all four dancers, and the first of those reasons that applies.
+- A waiting couple crosses over halfway through their wait, and takes an eighth of it. If a round would line up while they were crossing, they set off once it has.
 - A couple that slides round the end counts as out from the first beat of that slide, and as back in from the first beat of the next round's.
 - In a Becket dance with no slide, couple 5 waits as they would for a slide if the neighbors never change. If the neighbors change by passing, they wait as in duple improper, so they may line up before they've crossed over.
 - In Becket someone can end "one place back", which the verdict lists before its other faults.

@@ -29,7 +29,7 @@ pub fn find(dancer: Dancer, walked: Walkthrough, couples: Couples, now: Playhead
   pose = match leg.activity {
     :dancing => dancing(dancer.role, leg.post, walked, now)
     :sliding => sliding(dancer.role, leg, dancer.partner().leg(walked, couples, now))
-    :waiting_to_cross => waiting_to_cross(leg)
+    :waiting_to_cross => waiting_to_cross(leg, now.tick)
     :waiting_across_the_end => ready_to_come_in(leg)
   }
 
@@ -62,13 +62,18 @@ fn sliding(role: Role, leg: Leg, partners_leg: Leg) -> Pose {
   Pose { at, facing: at.to(beside).turned(if role is :lark { -0.25 } else { 0.25 }) }
 }
 
-// Halfway through their wait, a couple crosses over and turns to face the others.
-fn waiting_to_cross(leg: Leg) -> Pose {
-  share = if leg.done == 0 { 0.0 } else { F64(leg.done) / F64(leg.length) }
+// Halfway through their wait, a couple crosses over and turns to face the others. If a round would
+// line up while they were crossing, they set off once it has.
+fn waiting_to_cross(leg: Leg, tick: Size) -> Pose {
+  // The wait lasts as long as a round, and a round lines up when this much of it has gone by.
+  lined_up = if tick <= leg.done { leg.done - tick } else { leg.done - tick + leg.length }
+  (halfway, crossing_ticks) = (leg.length / 2, leg.length / 8)
+  start = if halfway < lined_up < halfway + crossing_ticks { lined_up } else { halfway }
+
   (here, there) = (place(leg.from), place(leg.to))
-  if share <= 0.5 or there == here { return motion.standing(here) }
-  if share < 0.625 { return motion.pass(here, there, (share - 0.5) * 8.0) }
-  ready_to_come_in(leg)
+  if leg.done <= start or there == here { return motion.standing(here) }
+  if leg.done >= start + crossing_ticks { return ready_to_come_in(leg) }
+  motion.pass(here, there, F64(leg.done - start) / F64(crossing_ticks))
 }
 
 fn ready_to_come_in(leg: Leg) -> Pose {
