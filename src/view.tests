@@ -977,3 +977,13 @@ fn columns_of(screen: Str, couple: Int) -> List<Int> {
 
   columns.sorted()
 }
+
+test "after a swing on the diagonal the ones face down and the twos up, and on a side, across" {
+  (typed, labels) = each(
+    ("Ndwwww]dww]swwwwG", ["L1↓", "R1↓"]),
+    ("Ndwwww]dww]swwwwwG", ["L2↑", "R2↑"]),
+    ("NFswwwwG", ["L1←", "R1←"]),
+  )
+  screen = screen_after(typed)
+  expect labels.all(label => screen.contains(label))
+}
