@@ -49,6 +49,23 @@ test "a swing of any length ends where the verdict puts the dancers" {
   }
 }
 
+test "wherever a lark and a robin swing, they end facing one way, with the robin on the right" {
+  who: Who = each(:neighbors, :partners, :ones, :twos)
+  step = step_of(:swing(who), all_formations()[each(0..24)])
+  if not step.is_danced() { return }
+  for part in [Part.lark_one, :lark_two] {
+    other = part.paired_with(who) else continue
+    (lark, robin) = (pose(step, part, 1.0), pose(step, other, 1.0))
+    (right, beside) = (lark.facing.turned(0.25), lark.at.to(robin.at))
+    expect is_near(lark.facing, robin.facing) and right.x * beside.x + right.y * beside.y > 1.0
+
+    // That's across if they're on a side, and otherwise down for the ones and up for the twos.
+    is_on_a_side = lark.at.x * robin.at.x > 0.0
+    ahead = Point { x: 0.0, y: if who is :ones { 1.0 } else { -1.0 } }
+    expect is_near(lark.facing, if is_on_a_side { Point { x: -lark.at.x, y: 0.0 } } else { ahead })
+  }
+}
+
 test "nobody jumps, collides or strays into another hands four" {
   formation = all_formations()[each(0..24)]
   for move in figures.all_moves() {
