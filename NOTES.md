@@ -2,6 +2,7 @@
 
 ## Open questions
 - Should `N`, or leaving after it, ask about an earlier dance that was never saved? Rule 11 could be read that way. Today pressing `N` counts as saying so: undo brings that dance back, but `q` and a rescue look only at the one on the screen.
+- Should two larks or two robins who swing on the diagonal end facing down and up, as the ones and the twos do? The ticket speaks only of a couple, and the help doesn't say, so they face across.
 
 ## Rules that must always hold
 1. In any formation, I'm told that my dance progresses exactly when everyone ends one place along from their own starting spot, on the same side, with new neighbors. I never get a green tick for a dance that calls a third couple.
@@ -23,6 +24,7 @@
 - Around a figure that's out of reach, the dance is judged and shown as with a pause of that length, at the ends of the set too.
 - The walk-through stops after a round that doesn't progress, since there are no new hands fours to take.
 - Turning on the spot is free, so the way that a dancer faces never causes a warning or spoils a progression.
+- After a swing, two larks or two robins face across, unless they're straight across from each other. Then the one faces down and the two up.
 - Only an allemande, a star, a swing or a California twirl leaves a hand busy. Only an allemande, a star, a chain or a twirl needs one at once. The same hand may stay with the same person.
 - A figure with a busy hand is still danced. A pause, or sitting a figure out, frees the hand.
 - Hands are also checked from the last figure into the first, once a dance fills the tune and progresses.

@@ -123,12 +123,16 @@ fn swing(step: Step, who: Who, part: Part, done: F64) -> Pose {
   is_trading = step.after().formation.corner(part) != formation.corner(part)
   turns = F64(step.figure.beats / 4) + if is_trading { 0.5 } else { 0.0 }
   (at, middle) = (orbit(here, there, turns, 0.45, done), here.toward(there, 0.5))
+
+  // A couple opens out across the set only on a side. Two larks or two robins aren't a couple, so
+  // they do on the diagonal too.
+  ends_across = if who is :larks | :robins { here.y != there.y } else { here.x == there.x }
   facing = if done < 0.95 {
     at.to(middle)
-  } else if here.y == there.y {
-    way_ahead(part)
-  } else {
+  } else if ends_across {
     standing(at).facing
+  } else {
+    way_ahead(part)
   }
 
   Pose { at, facing, hand: middle }

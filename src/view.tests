@@ -987,3 +987,8 @@ test "after a swing on the diagonal the ones face down and the twos up, and on a
   screen = screen_after(typed)
   expect labels.all(label => screen.contains(label))
 }
+
+test "two larks who swing on the diagonal end facing across" {
+  screen = screen_after("NswwG")
+  expect screen.contains("Larks swing") and screen.contains("L1←") and screen.contains("L2→")
+}
