@@ -102,9 +102,10 @@ spec fn ready_to_slide(way: Hand) -> Formation {
   (if way is :left { LineUp.becket } else { LineUp.counterclockwise }).formation()
 }
 
-// The hands four that the dancers are in while the figure lasts.
-pub fn Standing.ready_for(self, figure: Figure) -> Standing {
-  if @can_dance(figure) { @called_for(figure) } else { self }
+// The hands four that the dancers are in while the figure lasts. Only a figure with the next can
+// call on another hands four and still be out of reach.
+pub inline fn Standing.ready_for(self, figure: Figure) -> Standing {
+  if figure.is_with_next and not @can_dance(figure) { self } else { @called_for(figure) }
 }
 
 pub fn Standing.after(self, figure: Figure) -> Standing {
