@@ -28,7 +28,7 @@
 - Only an allemande, a star, a swing or a California twirl leaves a hand busy. Only an allemande, a star, a chain or a twirl needs one at once. The same hand may stay with the same person.
 - A figure with a busy hand is still danced. A pause, or sitting a figure out, frees the hand.
 - Hands are also checked from the last figure into the first, once a dance fills the tune and progresses.
-- Warnings name the dancers of couple 1's hands four in the first round: couples 1 and 2, and then 1 and 4 once they've moved on. A figure that's out of reach names those that it called, so 1 and 4 if it's with next neighbors whom they'd come to. Every other hands four has the same trouble.
+- Warnings name the dancers of couple 1's hands four in the first round: couples 1 and 2, and then 1 and 4 once they've moved on. Every other hands four has the same trouble. A warning about reach names the dancers that the figure called, so it can name couple 4 though couple 1 stays with couple 2.
 - The next neighbors are in reach once both ones are further down the hall than both twos. Once a figure with them or a slide has been danced, "neighbors" means them for the rest of the round. So does "next", except while both ones are further down the hall than those twos too.
 - A slide is out of reach if the neighbors have already changed in this round, if the partners aren't side by side in one line with the robin on the right, or if it would take the ones up the hall. Its warning names all four dancers, and the first of those reasons that applies.
 - A waiting couple crosses over halfway through their wait, and takes an eighth of it. If a round would line up while they were crossing, they set off once it has.
