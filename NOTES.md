@@ -1,9 +1,5 @@
 # Notes
 
-## Open questions
-- Should `N`, or leaving after it, ask about an earlier dance that was never saved? Rule 11 could be read that way. Today pressing `N` counts as saying so: undo brings that dance back, but `q` and a rescue look only at the one on the screen.
-- Should two larks or two robins who swing on the diagonal end facing down and up, as the ones and the twos do? The ticket speaks only of a couple, and the help doesn't say, so they face across.
-
 ## Rules that must always hold
 1. In any formation, I'm told that my dance progresses exactly when everyone ends one place along from their own starting spot, on the same side, with new neighbors. I never get a green tick for a dance that calls a third couple.
 2. What I watch is what was judged: nobody jumps, and no two dancers end up on one spot. That holds for a slide, which never parts a couple either, at the ends too, in any round.
@@ -24,7 +20,7 @@
 - Around a figure that's out of reach, the dance is judged and shown as with a pause of that length, at the ends of the set too.
 - The walk-through stops after a round that doesn't progress, since there are no new hands fours to take.
 - Turning on the spot is free, so the way that a dancer faces never causes a warning or spoils a progression.
-- After a swing, two larks or two robins face across, unless they're straight across from each other. Then the one faces down and the two up.
+- After a swing, two larks or two robins face across if they're on a side or on the diagonal. If they're straight across from each other, the one faces down and the two up.
 - Only an allemande, a star, a swing or a California twirl leaves a hand busy. Only an allemande, a star, a chain or a twirl needs one at once. The same hand may stay with the same person.
 - A figure with a busy hand is still danced. A pause, or sitting a figure out, frees the hand.
 - Hands are also checked from the last figure into the first, once a dance fills the tune and progresses.
@@ -48,6 +44,7 @@
 - After a failed save the dance counts as unsaved, even if the edits are undone, since the file may have been replaced.
 - If something else has changed the file since it was opened or saved, a save asks before replacing it, and the dance counts as unsaved until it's saved. A file that was deleted is just written again.
 - `N` begins another dance, whatever its title. Undo and redo go back to the dance that was there, and other edits leave it the same dance. A card is of the dance that was opened from it, or last saved to it.
+- Pressing `N` counts as saying that an unsaved dance may go. Undo brings it back, but leaving doesn't ask about it or rescue it.
 - A save that would replace one dance's card with another's asks first, and names the file. After Escape, the dance on that card still counts as saved. The program stays open after `R` too, even if the save was on the way out.
 - No save asks if there's no file, or the file already holds just what it would write.
 - If `A` fails, or isn't allowed to replace a file, the open card counts as it did before, unless that's the same file.
