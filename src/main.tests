@@ -109,6 +109,13 @@ test "closing the terminal puts unsaved work in a file of its own, and leaves th
   expect Fs.files.size == 2
 }
 
+test "closing the terminal after N doesn't rescue the dance from before it" {
+  Env.arguments = ["x.txt"]
+  Signals.after(2s, :hup)
+  _ = run_typing(["bsN"])
+  expect Fs.files.is_empty() and not Stdout.out.contains("wasn't saved")
+}
+
 test "a card that was saved or rescued opens in the same formation" {
   Env.arguments = ["rose.txt"]
   Signals.after(2s, :hup)

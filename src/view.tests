@@ -14,6 +14,9 @@ with Fs, Disk, FileInfo, FileControl = FakeDisk.new()
 
 const right = "\x1b[C"
 const left = "\x1b[D"
+const home = "\x1b[H"
+const end = "\x1b[F"
+const delete = "\x1b[3~"
 
 type Rig { app: App, session: ui.Session }
 
@@ -57,6 +60,16 @@ fn dancers_on(screen: Str) -> Text {
   labels.join(" ")
 }
 
+test "an empty dance says how to begin, and has nothing to undo, adjust or save" {
+  var rig = opening("x.txt")
+  expect left_side(rig.screen()).contains("Press a figure's key to begin, such as b and then s.")
+  expect rig.press("u").contains("There's nothing to undo.")
+  expect rig.press("U").contains("There's nothing to redo.")
+  expect rig.press(each("+", delete)).contains("No figure is selected.")
+  _ = rig.press("q")
+  expect rig.session.has_quit() and Fs.files.is_empty()
+}
+
 test "a key inserts its figure" {
   expect words_of(screen_after("bs")).contains("Neighbors swing 12 ··▄▄▄▄▄▄")
 }
@@ -65,6 +78,13 @@ test "the verdict follows the dancers" {
   expect screen_after("l").contains("✗ Doesn't progress")
   expect screen_after("s").contains("✓ Progresses:")
   expect screen_after("hs").contains("? Progresses, but with 1 figure out of reach")
+}
+
+test "a pass through may go back through the same couple, so three in a row progress" {
+  screen = left_side(screen_after("pppG"))
+  expect screen.count("Pass through along") == 3
+  expect screen.contains("✓ Progresses:") and screen.contains(" 1 warning ")
+  expect screen.contains("Beat 7 (A1:7): The dance ends with 58 beats of the tune still to fill.")
 }
 
 test "a pass with a third couple gets a warning and no tick, until its next is taken off" {
@@ -199,6 +219,17 @@ test "watching, looking things up and saving keep the round, until the last one 
   _ = rig.press(typed)
   is_starting_over = round == 7 and beat == 4 and typed.starts_with(" ")
   expect rig.app.now.round == if is_starting_over { 0 } else { round }
+}
+
+const sample_card: Str = embed "sample.txt"
+
+test "Home and End go to the ends of the first round, and C goes back to that round" {
+  var rig = Rig(card.read(sample_card))
+  expect rig.press(end).contains("Round 1/8, beat 64")
+  expect rig.press(home).contains("Round 1/8, lined up")
+  expect rig.press(",").contains("Round 1/8, lined up")
+  expect rig.press(end + "..").contains("Round 3/8, beat 64")
+  expect rig.press("C").contains("Round 1/10, beat 64")
 }
 
 test "the hall can have more couples" {
@@ -504,7 +535,7 @@ test "the keys edit any dance as they would a plain list" (opened: List<Figure>,
 
 test "undo, redo and a new title work on a dance that's full of warnings" {
   var rig = Rig(Dance { figures: troubled() })
-  _ = rig.press("j\x1b[3~u")
+  _ = rig.press("j{delete}u")
   expect rig.app.dance().figures == troubled()
   _ = rig.press("UTKnot\r\x13")
   expect card.read(Fs.files["dance.txt"].utf8_lossy())
@@ -833,6 +864,25 @@ test "a dance whose card was spared is still saved when undo brings it back" {
   expect rig.session.has_quit() and dance_in("dances/untitled.txt") == rig.app.dance()
 }
 
+test "each question about a card has its own heading, and R doesn't go on to quit" {
+  var rig = opening("x.txt")
+  screen = rig.press("bsANcA")
+  expect screen.contains("Not saved: that name is taken")
+  expect asks_to_replace(screen, "dances/untitled.txt")
+  for typed in ["S", "qy"] {
+    _ = rig.press("\x1b")
+    again = rig.press(typed)
+    expect again.contains("That card holds another dance")
+    expect asks_to_replace(again, "dances/untitled.txt")
+  }
+
+  _ = rig.press("R")
+  expect dance_in("dances/untitled.txt").figures == [figure(8, :circle(:left, 3))]
+  expect not rig.session.has_quit()
+  _ = rig.press("q")
+  expect rig.session.has_quit()
+}
+
 // What a caller does in one sitting. If a save asks, they say to replace the file only if they
 // insist.
 type Deed = press(Composing) | save(Saving) | insist(Saving)
@@ -930,6 +980,39 @@ test "q asks if the saved card has been overwritten, and y asks about that chang
   expect rig.press("\x1b").contains("unsaved") and Fs.files["dances/the-baby-rose.txt"] == "milk"
 }
 
+test "a card that q found missing stays unsaved until the next save, even if it's put back" {
+  var rig = opening("x.txt")
+  _ = rig.press("bsS")
+  saved = Fs.files.swap_remove("x.txt") else panic("it was saved")
+  expect rig.press("q").contains("Save the dance before you go?")
+  _ = rig.press("\x1b")
+  Fs.files["x.txt"] = saved
+  expect rig.screen().contains("unsaved")
+  expect rig.press("q").contains("Save the dance before you go?")
+  _ = rig.press("\x1b")
+  expect rig.press("S").contains("Saved the calling card in x.txt.")
+  _ = rig.press("q")
+  expect rig.session.has_quit()
+}
+
+test "N says that an unsaved dance may go, so q doesn't ask about it" {
+  var rig = opening("x.txt")
+  _ = rig.press("bsNq")
+  expect rig.session.has_quit() and Fs.files.is_empty()
+}
+
+test "q asks about an unsaved dance that undo has brought back from before N" {
+  var rig = opening("x.txt")
+  expect rig.press("bsNuq").contains("Save the dance before you go?")
+  expect not rig.session.has_quit()
+}
+
+test "the dance after N takes a card that the one before was never saved to" {
+  var rig = opening("x.txt")
+  _ = rig.press("bsNcSq")
+  expect rig.session.has_quit() and dance_in("x.txt").figures == [figure(8, :circle(:left, 3))]
+}
+
 test "a swing with the next that nobody danced doesn't spoil a progression" {
   var rig = Rig(Dance {})
   screen = rig.press("NbsswnsG")
@@ -991,4 +1074,14 @@ test "after a swing on the diagonal the ones face down and the twos up, and on a
 test "two larks who swing on the diagonal end facing across" {
   screen = screen_after("NswwG")
   expect screen.contains("Larks swing") and screen.contains("L1←") and screen.contains("L2→")
+}
+
+test "two robins who swing face down and up if they're straight across, and otherwise across" {
+  (typed, labels) = each(
+    ("Fdwwww]swwwG", ["R1↓", "R2↑"]),
+    ("dwwww]swwwG", ["R1←", "R2←"]),
+    ("swwwG", ["R1→", "R2←"]),
+  )
+  screen = screen_after(typed)
+  expect screen.contains("Robins swing") and labels.all(label => screen.contains(label))
 }
