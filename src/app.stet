@@ -4,7 +4,7 @@
 // The cursor and the playhead move together. Selecting a figure shows the floor at its end, and
 // playing selects the figure that's being danced.
 import io
-import ./card_file { CardFile, Changed, NoName }
+import ./card_file { CardFile, Conflict, NoName }
 import ./dance { Dance, DanceId }
 import ./editor { Edit, Editor }
 import ./hall { Couples }
@@ -17,14 +17,7 @@ import ./warnings { Warning }
 // A preview plays until the selected figure ends.
 pub type Transport = stopped | previewing | playing
 
-pub type Screen =
-  | composing
-  | help
-  | card
-  | retitling(Text)
-  | quitting
-  | replacing(Changed)
-  | replacing_by_title(Changed)
+pub type Screen = composing | help | card | retitling(Text) | quitting | replacing(Conflict)
 
 pub data App {
   editor: Editor,
@@ -84,7 +77,7 @@ pub fn App.save(edit self) -> Bool {
   @file.save(@editor.draft.dance, @dance_id()) catch e {
     match e {
       io.Error(reason) => @notice = "Not saved: {reason}"
-      Changed(change) => @screen = :replacing(change)
+      Conflict(conflict) => @screen = :replacing(conflict)
     }
 
     return false
@@ -103,7 +96,7 @@ spec fn App.names_open_card(self) -> Bool {
 }
 
 // If the name is taken, the caller is asked whether to replace that file.
-pub fn App.save_by_title(edit self, given_up: Changed? = none) {
+pub fn App.save_by_title(edit self, given_up: Conflict? = none) {
   claim CardFile.save_by_title called
   claim before CardFile.save_by_title(_, current, id, _) {
     current == old @dance() and id == old @dance_id()
@@ -125,7 +118,7 @@ pub fn App.save_by_title(edit self, given_up: Changed? = none) {
         @notice = "Not saved: {error.reason}. The title may be too long for a file's name."
       // The reason comes first, since a long title's path would push it off the screen.
       io.Error(error) => @notice = "Not saved: {error.reason}: {error.path}"
-      Changed(change) => @screen = :replacing_by_title(change)
+      Conflict(conflict) => @screen = :replacing(conflict)
     }
 
     return
@@ -134,16 +127,12 @@ pub fn App.save_by_title(edit self, given_up: Changed? = none) {
   @tell_saved()
 }
 
-// Saves over the change that the caller was asked about.
-pub fn App.replace_changed_file(edit self) {
-  match replace(edit @screen, :composing) {
-    :replacing(change) => {
-      @file.give_up(change, @dance_id())
-      _ = @save()
-    }
-    :replacing_by_title(change) => @save_by_title(change)
-    else => panic("the caller was asked")
-  }
+// Saves over what the caller was asked about.
+pub fn App.replace_file(edit self) {
+  :replacing(conflict) = replace(edit @screen, :composing) else panic("the caller was asked")
+  if conflict.cause is :name_taken { return @save_by_title(conflict) }
+  @file.give_up(conflict, @dance_id())
+  _ = @save()
 }
 
 // Returns the ticks at which the selected figure starts and ends.

@@ -85,12 +85,12 @@ pub spec fn CardFile.was_looked_at(self) -> Bool {
 }
 
 // The file holds something that a save may not replace without asking.
-pub type Changed {
-  pub readonly path: Path,
-  contents: List<u8>,
-  // Whether it belongs to another of this run's dances. If not, something else has written it.
-  pub readonly is_another_dance: Bool,
-}
+pub type Conflict { pub readonly path: Path, pub readonly cause: Cause, contents: List<u8> }
+
+pub type Cause =
+  | changed_elsewhere  // Something else has written to the open card.
+  | another_dance      // The open card is of another of this run's dances.
+  | name_taken         // A save by title found its file in use, whoever wrote that.
 
 pub fn CardFile.save(edit self, current: Dance, id: DanceId) {
   // Any dance is saved, whatever its warnings: only the disk or what the file holds can stop it.
@@ -145,7 +145,8 @@ pub fn CardFile.save(edit self, current: Dance, id: DanceId) {
       and not @replaceable.has(Replaceable { id, contents }) {
     @is_in_doubt = was_in_doubt or found.bytes != @saved_text
     is_another_dance = @replaceable.any(known => known.contents == contents)
-    fail Changed { path: @path, contents, is_another_dance }
+    cause: Cause = if is_another_dance { :another_dance } else { :changed_elsewhere }
+    fail Conflict { path: @path, cause, contents }
   }
 
   own = Replaceable { id, contents: written }
@@ -160,10 +161,10 @@ spec fn CardFile.may_replace(self, found: Snapshot, id: DanceId, written: [u8]) 
 }
 
 // Lets that dance's next save replace that change, though not a later one.
-pub fn CardFile.give_up(edit self, change: Changed, id: DanceId) {
-  claim @replaceable == old @replaceable + [Replaceable { id, contents: change.contents }]
+pub fn CardFile.give_up(edit self, conflict: Conflict, id: DanceId) {
+  claim @replaceable == old @replaceable + [Replaceable { id, contents: conflict.contents }]
 
-  @replaceable.push(Replaceable { id, contents: change.contents })
+  @replaceable.push(Replaceable { id, contents: conflict.contents })
 }
 
 // The title has no letter or digit.
@@ -171,7 +172,7 @@ pub type NoName {}
 
 // Saves the dance in the folder of dances, and from then on that's the card that's open.
 // `given_up` is what an earlier try found there, if the caller has said to replace it.
-pub fn CardFile.save_by_title(edit self, current: Dance, id: DanceId, given_up: Changed? = none) {
+pub fn CardFile.save_by_title(edit self, current: Dance, id: DanceId, given_up: Conflict? = none) {
   // Whatever the title, it makes only that folder, and writes only a file that's directly in it.
   claim never uses files except [files.read, io.make_folders, CardFile.save]
   claim before io.make_folders(folder, _) { folder.bytes == "dances".bytes }
@@ -190,7 +191,7 @@ pub fn CardFile.save_by_title(edit self, current: Dance, id: DanceId, given_up: 
   // may be saved over, if that's the same file and has the same title.
   claim before CardFile.save(file, _) {
     every known in file.replaceable {
-      (given_up is some(change) and known.contents == change.contents)
+      (given_up is some(conflict) and known.contents == conflict.contents)
         or (io.is_same_file(old @path, file.path) returned true
           and current.title == old @saved.title
           and old @replaceable.has(known))
@@ -217,7 +218,7 @@ pub fn CardFile.save_by_title(edit self, current: Dance, id: DanceId, given_up: 
   was_open = @is_at(path)
   var titled = CardFile { ..self, path }
   if not was_open or current.title != @saved.title { titled.replaceable = [] }
-  if given_up is some(change) { titled.give_up(change, id) }
+  if given_up is some(conflict) { titled.give_up(conflict, id) }
   titled.save(current, id) catch e {
     // The open card may have had no file until this save made it.
     if was_open or @is_at(path) {
@@ -225,7 +226,10 @@ pub fn CardFile.save_by_title(edit self, current: Dance, id: DanceId, given_up: 
       for known in titled.replaceable { @replaceable.push_unique(known) }
     }
 
-    fail e
+    match e {
+      Conflict(conflict) => fail Conflict { ..conflict, cause: :name_taken }
+      io.Error(error) => fail error
+    }
   }
 
   self = titled

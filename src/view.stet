@@ -3,7 +3,7 @@ import extra/term_ui as ui
 import extra/tui { Style }
 import ./app { App, Screen }
 import ./card
-import ./card_file { CardFile }
+import ./card_file { CardFile, Conflict }
 import ./checks_view
 import ./floor_view
 import ./help_view
@@ -32,8 +32,7 @@ pub fn show(edit app: App) {
 
   // Nor does it save over another dance or someone else's change, unless it's been told to.
   claim before CardFile.give_up(_, _, _) {
-    old app.screen is :replacing(_) | :replacing_by_title(_)
-      and ui.is_pressed(key: :char('R')) returned true
+    old app.screen is :replacing(_) and ui.is_pressed(key: :char('R')) returned true
   }
 
   // The open card stays the one that the caller was last told of.
@@ -62,32 +61,10 @@ pub fn show(edit app: App) {
       main_screen(app)
       quit_dialog(edit app)
     }
-    :replacing(change) if change.is_another_dance => {
+    :replacing(conflict) => {
       main_screen(app)
-      replace_dialog(
-        edit app,
-        "That card holds another dance",
-        "Saving would replace the dance in {change.path.display()}. If you want both, give this one "
-          + "a title of its own and save it with A.",
-      )
-    }
-    :replacing(change) => {
-      main_screen(app)
-      replace_dialog(
-        edit app,
-        "The file has changed",
-        "Something else has written to {change.path.display()}. Saving would replace that, so copy "
-          + "the file first if you want both.",
-      )
-    }
-    :replacing_by_title(change) => {
-      main_screen(app)
-      replace_dialog(
-        edit app,
-        "Not saved: that name is taken",
-        "Something else is already in {change.path.display()}. Saving would replace that, so give "
-          + "this dance another title if you want both.",
-      )
+      (heading, message) = question(conflict)
+      replace_dialog(edit app, heading, message)
     }
   }
 }
@@ -151,8 +128,30 @@ fn quit_dialog(edit app: App) {
 fn replace_dialog(edit app: App, heading: Str, message: Str) {
   ui.dialog("replace", heading, () => {
     ui.text(message)
-    if ui.is_pressed(:char('R'), help: "replace it") { app.replace_changed_file() }
+    if ui.is_pressed(:char('R'), help: "replace it") { app.replace_file() }
     if ui.is_pressed(:escape, help: "don't save") { app.screen = :composing }
     ui.key_help()
   })
+}
+
+// Returns the heading and the message that ask whether to replace a file.
+fn question(conflict: Conflict) -> (Text, Text) {
+  name = conflict.path.display()
+  match conflict.cause {
+    :changed_elsewhere => (
+      "The file has changed",
+      "Something else has written to {name}. Saving would replace that, so copy the file first if "
+        + "you want both.",
+    )
+    :another_dance => (
+      "That card holds another dance",
+      "Saving would replace the dance in {name}. If you want both, give this one a title of its "
+        + "own and save it with A.",
+    )
+    :name_taken => (
+      "Not saved: that name is taken",
+      "Something else is already in {name}. Saving would replace that, so give this dance another "
+        + "title if you want both.",
+    )
+  }
 }
