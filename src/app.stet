@@ -4,7 +4,7 @@
 // The cursor and the playhead move together. Selecting a figure shows the floor at its end, and
 // playing selects the figure that's being danced.
 import io
-import ./card_file { CardFile, Conflict, NoName }
+import ./card_file { CardFile, Conflict, NoName, Target }
 import ./dance { Dance, DanceId }
 import ./editor { Edit, Editor }
 import ./hall { Couples }
@@ -59,61 +59,29 @@ pub fn App.has_unsaved_changes(self) -> Bool {
 
 // Returns whether the dance was saved. If it wasn't, the notice says why, or the caller is asked
 // whether to replace what the file holds.
-pub fn App.save(edit self) -> Bool {
+pub fn App.save(edit self, target: Target, given_up: Conflict? = none) -> Bool {
   claim CardFile.save called
-  claim before CardFile.save(file, current, id) {
-    file.path == old @file.path and current == old @dance() and id == old @dance_id()
-  }
-
-  claim result == (CardFile.save returned _)
-  claim if result {
-    @names_open_card()
-  } else {
-    @notice == old @notice or @notice.starts_with("Not saved")
-  }
-
-  claim @dance() == old @dance()
-
-  @file.save(@editor.draft.dance, @dance_id()) catch e {
-    match e {
-      io.Error(reason) => @notice = "Not saved: {reason}"
-      Conflict(conflict) => @screen = :replacing(conflict)
-    }
-
-    return false
-  }
-
-  @tell_saved()
-  true
-}
-
-fn App.tell_saved(edit self) {
-  @notice = "Saved the calling card in {@file.path.display()}."
-}
-
-spec fn App.names_open_card(self) -> Bool {
-  @notice == "Saved the calling card in {@file.path.display()}."
-}
-
-// If the name is taken, the caller is asked whether to replace that file.
-pub fn App.save_by_title(edit self, given_up: Conflict? = none) {
-  claim CardFile.save_by_title called
-  claim before CardFile.save_by_title(_, current, id, _) {
-    current == old @dance() and id == old @dance_id()
+  claim before CardFile.save(file, saving_to, current, id, _) {
+    file.path == old @file.path
+      and saving_to == target
+      and current == old @dance()
+      and id == old @dance_id()
   }
 
   claim @editor == old @editor
 
   // The caller is told that it was saved only if it was, and in the file that's now open.
-  claim if CardFile.save_by_title returned _ {
-    @names_open_card() and not @has_unsaved_changes()
+  claim result == (CardFile.save returned _)
+  claim if result {
+    @notice == "Saved the calling card in {@file.path.display()}." and not @has_unsaved_changes()
   } else {
     @file.path == old @file.path and (@notice == old @notice or @notice.starts_with("Not saved"))
   }
 
-  @file.save_by_title(@editor.draft.dance, @dance_id(), given_up) catch e {
+  @file.save(target, @editor.draft.dance, @dance_id(), given_up) catch e {
     match e {
       NoName(_) => @notice = "Not saved: the title needs a letter or a digit."
+      io.Error(error) if target is :open_card => @notice = "Not saved: {error}"
       io.Error(error) if error.reason is :invalid =>
         @notice = "Not saved: {error.reason}. The title may be too long for a file's name."
       // The reason comes first, since a long title's path would push it off the screen.
@@ -121,18 +89,17 @@ pub fn App.save_by_title(edit self, given_up: Conflict? = none) {
       Conflict(conflict) => @screen = :replacing(conflict)
     }
 
-    return
+    return false
   }
 
-  @tell_saved()
+  @notice = "Saved the calling card in {@file.path.display()}."
+  true
 }
 
-// Saves over what the caller was asked about.
+// Tries the save again, and this time it may replace what the caller was asked about.
 pub fn App.replace_file(edit self) {
   :replacing(conflict) = replace(edit @screen, :composing) else panic("the caller was asked")
-  if conflict.cause is :name_taken { return @save_by_title(conflict) }
-  @file.give_up(conflict, @dance_id())
-  _ = @save()
+  _ = @save(conflict.cause.target, conflict)
 }
 
 // Returns the ticks at which the selected figure starts and ends.

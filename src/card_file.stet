@@ -21,11 +21,11 @@ pub type CardFile {
   is_in_doubt: Bool = false,
   // What a save may find in the file and replace: the text that was last opened or saved, that of
   // any save that has failed since, and any change that the caller has given up.
-  replaceable: List<Replaceable> = [],
+  versions: List<Version> = [],
 }
 
-// Only a save of that one dance may replace these contents.
-data Replaceable { id: DanceId, contents: List<u8> }
+// A text of the file, which only a save of that one dance may replace.
+data Version { id: DanceId, contents: List<u8> }
 
 // Whether opening the file again would bring back this dance, as far as this program has seen.
 pub fn CardFile.holds(self, current: Dance) -> Bool { not @is_in_doubt and @saved == current }
@@ -40,7 +40,7 @@ pub fn CardFile.open(take path: Path, take fresh: Dance) -> CardFile {
     every io.read_text(_, _) returned contents {
       result.saved == card.read(contents)
         and result.saved_text == contents.bytes
-        and result.replaceable is [known]
+        and result.versions is [known]
         and known.id == first_id
         and known.contents == contents.bytes
     }
@@ -52,12 +52,7 @@ pub fn CardFile.open(take path: Path, take fresh: Dance) -> CardFile {
 
   saved = card.read(text)
   contents = text.into_bytes()
-  CardFile {
-    path,
-    saved,
-    saved_text: contents,
-    replaceable: [Replaceable { id: first_id, contents }],
-  }
+  CardFile { path, saved, saved_text: contents, versions: [Version { id: first_id, contents }] }
 }
 
 // Reads the file, in case it has gone, changed or become unreadable since it was opened or saved.
@@ -84,155 +79,194 @@ pub spec fn CardFile.was_looked_at(self) -> Bool {
   any CardFile.look_again(file) returned _ { identical(file, self) }
 }
 
-// The file holds something that a save may not replace without asking.
-pub type Conflict { pub readonly path: Path, pub readonly cause: Cause, contents: List<u8> }
-
-pub type Cause =
-  | changed_elsewhere  // Something else has written to the open card.
-  | another_dance      // The open card is of another of this run's dances.
-  | name_taken         // A save by title found its file in use, whoever wrote that.
-
-pub fn CardFile.save(edit self, current: Dance, id: DanceId) {
-  // Any dance is saved, whatever its warnings: only the disk or what the file holds can stop it.
-  claim file_changes.snapshot called
-  claim after file_changes.snapshot(_, _) returned found {
-    if old @may_replace(found, id, card.write(current).bytes) {
-      Snapshot.replace_if_unchanged called
-    }
-  }
-
-  // What goes to the disk is this dance's card, in the file that was opened, and nothing else.
-  claim before Snapshot.replace_if_unchanged(_, target, contents, _) {
-    target == old @path and contents == card.write(current).bytes
-  }
-
-  claim never uses files except [files.read, Snapshot.replace_if_unchanged]
-  claim @path == old @path
-
-  // It takes the place of no other dance, and of nothing that the caller hasn't seen, unless
-  // they've given that up.
-  claim before Snapshot.replace_if_unchanged(replaced, _, _, _) {
-    old @may_replace(replaced, id, card.write(current).bytes)
-  }
-
-  claim every known in @replaceable {
-    (known.id == id and known.contents == card.write(current).bytes)
-      or (fails and old @replaceable.has(known))
-  }
-
-  // A dance counts as saved only once the disk has it.
-  claim if succeeds {
-    Snapshot.replace_if_unchanged returned _
-      and @saved == current
-      and @saved_text == card.write(current).bytes
-  }
-
-  claim if fails { @saved == old @saved and @saved_text == old @saved_text }
-  claim if succeeds { @holds(current) }
-  claim if fails and not @is_in_doubt {
-    old @holds(current)
-      or (not old @is_in_doubt
-        and Snapshot.replace_if_unchanged never called
-        and any file_changes.snapshot(_, _) returned found { found.bytes == old @saved_text })
-  }
-
-  was_in_doubt = @is_in_doubt
-  @is_in_doubt = not @holds(current)
-  found = file_changes.snapshot(@path)
-  written = card.write(current).into_bytes()
-  if found.bytes is some(contents)
-      and contents != written
-      and not @replaceable.has(Replaceable { id, contents }) {
-    @is_in_doubt = was_in_doubt or found.bytes != @saved_text
-    is_another_dance = @replaceable.any(known => known.contents == contents)
-    cause: Cause = if is_another_dance { :another_dance } else { :changed_elsewhere }
-    fail Conflict { path: @path, cause, contents }
-  }
-
-  own = Replaceable { id, contents: written }
-  @replaceable.push_unique(own)
-  found.replace_if_unchanged(@path, written, mode: new_file_mode)
-  (@saved, @saved_text, @is_in_doubt, @replaceable) = (current, written, false, [own])
-}
-
-spec fn CardFile.may_replace(self, found: Snapshot, id: DanceId, written: [u8]) -> Bool {
-  contents = found.bytes else return true
-  contents == written or @replaceable.has(Replaceable { id, contents })
-}
-
-// Lets that dance's next save replace that change, though not a later one.
-pub fn CardFile.give_up(edit self, conflict: Conflict, id: DanceId) {
-  claim @replaceable == old @replaceable + [Replaceable { id, contents: conflict.contents }]
-
-  @replaceable.push(Replaceable { id, contents: conflict.contents })
-}
+// Where a save goes: to the card that's open, or to the folder of dances, under the dance's title.
+pub type Target = open_card | by_title
 
 // The title has no letter or digit.
 pub type NoName {}
 
-// Saves the dance in the folder of dances, and from then on that's the card that's open.
-// `given_up` is what an earlier try found there, if the caller has said to replace it.
-pub fn CardFile.save_by_title(edit self, current: Dance, id: DanceId, given_up: Conflict? = none) {
-  // Whatever the title, it makes only that folder, and writes only a file that's directly in it.
-  claim never uses files except [files.read, io.make_folders, CardFile.save]
+// The file holds something that a save may not replace without asking.
+pub type Conflict { pub readonly path: Path, pub readonly cause: Cause, found: Version }
+
+// What's in the way, and the kind of save that can run into it.
+pub table Cause     | target: Target {
+  changed_elsewhere | :open_card
+  another_dance     | :open_card
+  name_taken        | :by_title
+}
+
+// Saves the dance, and from then on the file that it went to is the open card. `given_up` is what
+// an earlier try found there, if the caller has said to replace it.
+pub fn CardFile.save(
+  edit self,
+  target: Target,
+  current: Dance,
+  id: DanceId,
+  given_up: Conflict? = none,
+) {
+  // Whatever the title, it makes no folder but the one for dances.
+  claim never uses files except [files.read, io.make_folders, write]
   claim before io.make_folders(folder, _) { folder.bytes == "dances".bytes }
-  claim before CardFile.save(file, _) {
-    card_name.from_title(current.title) is some(name)
-      and card_name.is_plain(name)
-      and file.path == in_dances(name)
+  claim (io.make_folders called)
+    == (target is :by_title and card_name.from_title(current.title) is not none)
+
+  // Any dance goes on to be written, whatever its warnings, and to the file that was asked for.
+  claim if target is :open_card { write called }
+  claim after io.make_folders(_, _) returned _ { write called }
+  claim before write(path, saving, saving_id, _, passed_on) {
+    old @leads_to(target, current, path)
+      and (saving == current and saving_id == id and identical(passed_on, given_up))
   }
 
-  // It's saved as any card is, whatever its warnings. Only the title or the disk can stop that.
-  claim before CardFile.save(_, saving, saving_id) { saving == current and saving_id == id }
-  claim (io.make_folders called) == (card_name.from_title(current.title) is not none)
-  claim after io.make_folders(_, _) returned _ { CardFile.save called }
-
-  // Unless the caller has given it up, it replaces only this same card, or else what the open card
-  // may be saved over, if that's the same file and has the same title.
-  claim before CardFile.save(file, _) {
-    every known in file.replaceable {
-      (given_up is some(conflict) and known.contents == conflict.contents)
-        or (io.is_same_file(old @path, file.path) returned true
-          and current.title == old @saved.title
-          and old @replaceable.has(known))
+  // A save by title may replace the open card's versions only if that's the same file, and has the
+  // same title.
+  claim before write(path, _, _, replaceable, _) {
+    if target is :open_card {
+      replaceable == old @versions
+    } else {
+      replaceable.is_empty()
+        or (replaceable == old @versions
+          and io.is_same_file(old @path, path) returned true
+          and current.title == old @saved.title)
     }
   }
 
-  // The card that's written becomes the open one, and only once the disk has it.
-  claim succeeds == (CardFile.save returned _)
+  // It lets a later save replace nothing new, but for this card and what the caller has given up.
+  claim every known in @versions {
+    (known.id == id and known.contents == card.write(current).bytes)
+      or (fails and (old @versions.has(known) or given_up?.found == known))
+  }
+
+  // A dance counts as saved, and its file as the open card, only once the disk has it.
+  claim succeeds == (write returned _)
   claim if succeeds {
     @holds(current)
-      and card_name.from_title(current.title) is some(name)
-      and @path == in_dances(name)
+      and @saved_text == card.write(current).bytes
+      and old @leads_to(target, current, @path)
   }
 
   claim if fails {
     @path == old @path and @saved == old @saved and @saved_text == old @saved_text
   }
 
-  name = card_name.from_title(current.title) else fail NoName {}
-  path = in_dances(name)
-  io.make_folders("dances")
+  claim if fails and target is :open_card and not @is_in_doubt {
+    old @holds(current)
+      or (not old @is_in_doubt
+        and Snapshot.replace_if_unchanged never called
+        and any file_changes.snapshot(_, _) returned found { found.bytes == old @saved_text })
+  }
+
+  path = if target is :by_title { make_place_for(current.title) } else { copy @path }
+  was_open = target is :open_card or @is_at(path)
 
   // Different titles can have one name, so even the open card may hold a dance that's to be kept.
-  was_open = @is_at(path)
-  var titled = CardFile { ..self, path }
-  if not was_open or current.title != @saved.title { titled.replaceable = [] }
-  if given_up is some(conflict) { titled.give_up(conflict, id) }
-  titled.save(current, id) catch e {
+  is_same_card = was_open and (target is :open_card or current.title == @saved.title)
+  replaceable = if is_same_card { @versions[..] } else { [] }
+  written = write(path, current, id, replaceable, given_up) catch setback {
     // The open card may have had no file until this save made it.
-    if was_open or @is_at(path) {
-      @is_in_doubt = titled.is_in_doubt
-      for known in titled.replaceable { @replaceable.push_unique(known) }
-    }
-
-    match e {
-      Conflict(conflict) => fail Conflict { ..conflict, cause: :name_taken }
-      io.Error(error) => fail error
+    if was_open or @is_at(path) { @note_setback(setback, current, given_up) }
+    match setback {
+      :unread(error) | :unfinished(error, _) => fail error
+      :occupied(found) => fail Conflict { path, cause: @cause(target, found), found }
     }
   }
 
-  self = titled
+  self = CardFile { path, saved: current, saved_text: written.contents, versions: [written] }
+}
+
+// Whether a save to that target belongs at this path, which for a title is directly in `dances`.
+spec fn CardFile.leads_to(self, target: Target, current: Dance, path: Path) -> Bool {
+  if target is :open_card { return path == @path }
+  name = card_name.from_title(current.title) else return false
+  card_name.is_plain(name) and path == in_dances(name)
+}
+
+// How far a save got: it couldn't read the file, found this in its way, or failed to write this.
+type Setback = unread(io.Error) | occupied(Version) | unfinished(io.Error, Version)
+
+// Puts the dance's card in the file, unless that holds some other text that it may not replace.
+fn write(
+  path: Path,
+  current: Dance,
+  id: DanceId,
+  replaceable: [Version],
+  given_up: Conflict?,
+) -> Version {
+  // Only the disk or what the file holds can stop it.
+  claim file_changes.snapshot called
+  claim after file_changes.snapshot(_, _) returned found {
+    if may_replace(found, current, id, replaceable, given_up) {
+      Snapshot.replace_if_unchanged called
+    }
+  }
+
+  // What goes to the disk is this dance's card, in this file, and nothing else.
+  claim never uses files except [files.read, Snapshot.replace_if_unchanged]
+  claim before Snapshot.replace_if_unchanged(_, written_to, contents, _) {
+    written_to == path and contents == card.write(current).bytes
+  }
+
+  // It takes the place of no other dance, and of nothing that the caller hasn't seen, unless
+  // they've given that up.
+  claim before Snapshot.replace_if_unchanged(replaced, _, _, _) {
+    may_replace(replaced, current, id, replaceable, given_up)
+  }
+
+  claim succeeds == (Snapshot.replace_if_unchanged returned _)
+
+  snapshot = file_changes.snapshot(path) catch error { fail Setback.unread(error) }
+  written = Version { id, contents: card.write(current).into_bytes() }
+  if snapshot.bytes is some(contents) and contents != written.contents {
+    found = Version { id, contents }
+    if not replaceable.has(found) and given_up?.found != found { fail Setback.occupied(found) }
+  }
+
+  snapshot.replace_if_unchanged(path, written.contents, mode: new_file_mode) catch error {
+    fail Setback.unfinished(error, written)
+  }
+
+  written
+}
+
+spec fn may_replace(
+  found: Snapshot,
+  current: Dance,
+  id: DanceId,
+  replaceable: [Version],
+  given_up: Conflict?,
+) -> Bool {
+  contents = found.bytes else return true
+  contents == card.write(current).bytes
+    or replaceable.has(Version { id, contents })
+    or given_up?.found == Version { id, contents }
+}
+
+// Takes in what a failed save means for the open card. The next try needn't ask about a text that
+// was given up, or that this one may have left.
+fn CardFile.note_setback(edit self, setback: Setback, current: Dance, given_up: Conflict?) {
+  is_still_saved = match setback {
+    // Nothing was written, so what was found settles it.
+    :occupied(found) => @saved_text == found.contents
+    // There's no telling which dance the file has now, which matters only if they differ.
+    :unread(_) | :unfinished(_, _) => @saved == current
+  }
+
+  if not is_still_saved { @is_in_doubt = true }
+  if given_up is some(conflict) { @versions.push_unique(conflict.found) }
+  if setback is :unfinished(_, written) { @versions.push_unique(written) }
+}
+
+fn CardFile.cause(self, target: Target, found: Version) -> Cause {
+  if target is :by_title { return :name_taken }
+  is_known = @versions.any(known => known.contents == found.contents)
+  if is_known { :another_dance } else { :changed_elsewhere }
+}
+
+// Returns the path for a card with this title, and makes the folder of dances if need be.
+fn make_place_for(title: Str) -> Path {
+  name = card_name.from_title(title) else fail NoName {}
+  io.make_folders("dances")
+  in_dances(name)
 }
 
 fn in_dances(name: Str) -> Path {

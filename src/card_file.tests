@@ -10,10 +10,10 @@ test "a power cut at any point of a save leaves the old card or the new one" {
   (earlier, later) =
     (Dance { figures: repertoire.baby_rose() }, Dance { figures: repertoire.heartbeat() })
   var file = CardFile.open("dance.txt", Dance {})
-  file.save(earlier, first_id)
+  file.save(:open_card, earlier, first_id)
 
   Fs.power_loss_after = Fs.changes_tried + each(0..12)
-  file.save(later, first_id) catch _ {}
+  file.save(:open_card, later, first_id) catch _ {}
   Disk.restart(each(0..4))
 
   reopened = CardFile.open("dance.txt", Dance {}).saved
@@ -25,23 +25,23 @@ test "whichever step of a save fails, a dance counts as saved only if the file h
   (earlier, later) =
     (Dance { figures: repertoire.baby_rose() }, Dance { figures: repertoire.heartbeat() })
   var file = CardFile.open("dance.txt", Dance {})
-  file.save(earlier, first_id)
+  file.save(:open_card, earlier, first_id)
 
   Fs.failing_changes = [Fs.changes_tried + each(0..12)]
-  file.save(later, first_id) catch _ {}
+  file.save(:open_card, later, first_id) catch _ {}
 
   reopened = CardFile.open("dance.txt", Dance {}).saved
   expect [earlier, later].all(known => known == reopened or not file.holds(known))
 
   // Whichever card was left there is this program's own, so the next save has nothing to ask.
   Fs.failing_changes = []
-  file.save(Dance {}, first_id)
+  file.save(:open_card, Dance {}, first_id)
 }
 
 // Returns whether the dance was saved.
 fn try_saving(take opened: CardFile, current: Dance) -> Bool {
   var file = opened
-  file.save(current, first_id) catch _ { return false }
+  file.save(:open_card, current, first_id) catch _ { return false }
   true
 }
 
@@ -58,7 +58,7 @@ test "of two copies that save at the same time, just one is told that it saved" 
 
 test "a new card has the same permissions as any other new file" {
   var file = CardFile.open("dance.txt", Dance {})
-  file.save(Dance {}, first_id)
+  file.save(:open_card, Dance {}, first_id)
   io.save("other.txt", "")
   expect file_details.metadata("dance.txt", follow: true)?.mode
     == file_details.metadata("other.txt", follow: true)?.mode
@@ -73,11 +73,11 @@ test "whichever step of a save by title fails, the open card stays open, and isn
   opened: Path = each("dance.txt", "./dances/reel.txt")
   var file = CardFile.open(opened, earlier)
   io.make_folders("dances")
-  if each(false, true) { file.save(earlier, first_id) }
+  if each(false, true) { file.save(:open_card, earlier, first_id) }
 
   Fs.failing_changes = [Fs.changes_tried + each(0..16)]
   var is_saved = true
-  file.save_by_title(later, first_id) catch _ { is_saved = false }
+  file.save(:by_title, later, first_id) catch _ { is_saved = false }
   Fs.failing_changes = []
 
   expect file.path.display() == if is_saved { "dances/reel.txt" } else { opened.display() }
@@ -86,7 +86,7 @@ test "whichever step of a save by title fails, the open card stays open, and isn
   expect [earlier, later].all(known => known == reopened or not file.holds(known))
 
   // Whichever card was left there is this program's own, so the next save has nothing to ask.
-  file.save(Dance {}, first_id)
+  file.save(:open_card, Dance {}, first_id)
 }
 
 test "a dance that was saved by title outlasts a power cut, and so does its new folder" {
@@ -94,7 +94,7 @@ test "a dance that was saved by title outlasts a power cut, and so does its new 
   current = Dance { figures: repertoire.baby_rose() }
   var file = CardFile.open("dance.txt", Dance {})
   Fs.power_loss_after = Fs.changes_tried + each(0..16)
-  file.save_by_title(current, first_id) catch _ {}
+  file.save(:by_title, current, first_id) catch _ {}
   Disk.restart(each(0..4))
 
   reopened = CardFile.open("dances/untitled.txt", Dance {}).saved
@@ -104,7 +104,7 @@ test "a dance that was saved by title outlasts a power cut, and so does its new 
 // Returns whether the dance was saved.
 fn try_saving_by_title(current: Dance) -> Bool {
   var file = CardFile.open("dance.txt", Dance {})
-  file.save_by_title(current, first_id) catch _ { return false }
+  file.save(:by_title, current, first_id) catch _ { return false }
   true
 }
 
@@ -123,9 +123,9 @@ test "a link among the dances doesn't lead a save by title out of their folder" 
   io.make_folders("dances")
   file_details.make_symlink("../dance.txt", "dances/untitled.txt")
   var file = CardFile.open("dance.txt", Dance {})
-  if each(false, true) { file.save(Dance {}, first_id) }
+  if each(false, true) { file.save(:open_card, Dance {}, first_id) }
   before = copy Fs.files
-  expect file.save_by_title(Dance { line_up: :becket }, first_id) fails io.Error {
+  expect file.save(:by_title, Dance { line_up: :becket }, first_id) fails io.Error {
     reason: :denied,
     ..,
   }
@@ -136,6 +136,6 @@ test "a link among the dances doesn't lead a save by title out of their folder" 
 test "a file called dances is left alone" {
   Fs.write_file("dances", "milk")
   var file = CardFile.open("dance.txt", Dance {})
-  expect file.save_by_title(Dance {}, first_id) fails io.Error { path: "dances", .. }
+  expect file.save(:by_title, Dance {}, first_id) fails io.Error { path: "dances", .. }
   expect Fs.files.keys() == ["dances"] and Fs.files["dances"] == "milk"
 }

@@ -25,12 +25,12 @@ pub fn handle(edit app: App) {
   claim handle_editing called
   claim is_typed('S') called
   claim after is_typed(char) returned true {
-    if char == 'S' { App.save called }
+    if char == 'S' { App.save(_, :open_card) called }
   }
 
   claim is_typed('A') called
   claim after is_typed(char) returned true {
-    if char == 'A' { App.save_by_title called }
+    if char == 'A' { App.save(_, :by_title) called }
   }
 
   ui.intercept_keys(_ => {
@@ -43,8 +43,8 @@ pub fn handle(edit app: App) {
   if is_typed('?') { app.screen = :help }
   if is_typed('v') { app.screen = :card }
   if is_typed('T') { app.screen = :retitling("") }
-  if is_typed('S') or ui.is_pressed(:char('s'), mods: :ctrl) { _ = app.save() }
-  if is_typed('A') { app.save_by_title() }
+  if is_typed('S') or ui.is_pressed(:char('s'), mods: :ctrl) { _ = app.save(:open_card) }
+  if is_typed('A') { _ = app.save(:by_title) }
   if is_typed('q') {
     app.file.look_again()
     if app.has_unsaved_changes() { app.screen = :quitting } else { ui.quit() }

@@ -31,12 +31,13 @@ pub fn show(edit app: App) {
   }
 
   // Nor does it save over another dance or someone else's change, unless it's been told to.
-  claim before CardFile.give_up(_, _, _) {
-    old app.screen is :replacing(_) and ui.is_pressed(key: :char('R')) returned true
+  claim before CardFile.save(_, _, _, _, given_up) {
+    given_up is none
+      or (old app.screen is :replacing(_) and ui.is_pressed(key: :char('R')) returned true)
   }
 
   // The open card stays the one that the caller was last told of.
-  claim app.file.path == old app.file.path or CardFile.save_by_title returned _
+  claim app.file.path == old app.file.path or CardFile.save(target: :by_title) returned _
 
   // Ctrl-C still closes the screen. It's noted because a closed terminal ends it in the same way.
   ui.intercept_keys(event => {
@@ -115,7 +116,7 @@ fn quit_dialog(edit app: App) {
     ui.text("Saving writes it to {app.file.path.display()}.")
     if ui.is_pressed(:char('y'), help: "save and quit") {
       app.screen = :composing
-      if app.save() { ui.quit() }
+      if app.save(:open_card) { ui.quit() }
     }
 
     if ui.is_pressed(:char('n'), help: "discard") { ui.quit() }
