@@ -14,32 +14,44 @@ pub type CardFile {
   pub readonly path: Path,
   // The dance as it was last opened or saved.
   pub readonly saved: Dance,
-  // What the file held then, or none if there was no file.
-  saved_text: List<u8>? = none,
-  // A save can fail after it has replaced the file, and something else can turn out to have changed
-  // or removed it. Then the file may not hold that dance.
-  is_in_doubt: Bool = false,
-  // What a save may find in the file and replace: the text that was last opened or saved, that of
-  // any save that has failed since, and any change that the caller has given up.
+  status: Status = :no_file,
+  // What a save may find in the file and replace. First comes the text that was last opened or
+  // saved, if any. A save that fails adds its own text, and any that was given up for it.
   versions: List<Version> = [],
-}
+} where status is not :intact or versions.size > 0
+
+// Whether the file has the saved dance. A save can fail after it has replaced the file, and
+// something else can turn out to have changed or removed it. Only a save clears that doubt.
+type Status = no_file | intact | in_doubt
 
 // A text of the file, which only a save of that one dance may replace.
 data Version { id: DanceId, contents: List<u8> }
 
+// A file that has just been read or written, and so has that dance as this text.
+fn CardFile.intact(take path: Path, take saved: Dance, take version: Version) -> CardFile {
+  CardFile { path, saved, status: :intact, versions: [version] }
+}
+
+// What the file held when it was opened or saved, unless there was none or it's in doubt.
+fn CardFile.saved_text(self) -> [u8]? {
+  if @status is :intact { @versions[0].contents[..] } else { none }
+}
+
 // Whether opening the file again would bring back this dance, as far as this program has seen.
-pub fn CardFile.holds(self, current: Dance) -> Bool { not @is_in_doubt and @saved == current }
+pub fn CardFile.holds(self, current: Dance) -> Bool {
+  @status is not :in_doubt and @saved == current
+}
 
 // If there's no such file yet, the dance starts as `fresh`, and nothing is written until it's
 // saved.
 pub fn CardFile.open(take path: Path, take fresh: Dance) -> CardFile {
   claim never uses files except [files.read]
   claim before io.read_text(source, _) { source == path }
-  claim if succeeds { result.path == path and not result.is_in_doubt }
+  claim if succeeds { result.path == path and result.status is not :in_doubt }
   claim if succeeds {
     every io.read_text(_, _) returned contents {
       result.saved == card.read(contents)
-        and result.saved_text == contents.bytes
+        and result.saved_text() == contents.bytes
         and result.versions is [known]
         and known.id == first_id
         and known.contents == contents.bytes
@@ -51,22 +63,24 @@ pub fn CardFile.open(take path: Path, take fresh: Dance) -> CardFile {
   }
 
   saved = card.read(text)
-  contents = text.into_bytes()
-  CardFile { path, saved, saved_text: contents, versions: [Version { id: first_id, contents }] }
+  CardFile.intact(path, saved, Version { id: first_id, contents: text.into_bytes() })
 }
 
 // Reads the file, in case it has gone, changed or become unreadable since it was opened or saved.
 pub fn CardFile.look_again(edit self) {
   claim never uses files except [files.read]
   claim before io.read(source, _) { source == old @path }
-  claim identical(self, CardFile { ..old self, is_in_doubt: @is_in_doubt })
+  claim identical(self, CardFile { ..old self, status: @status })
 
   // A dance that had a file still counts as saved exactly when that has just been read, unchanged.
-  claim (not @is_in_doubt)
-    == (not old @is_in_doubt
-      and (@saved_text is none or any io.read(_, _) returned found { @saved_text == found }))
+  claim if old @saved_text() is some(text)
+      and not any io.read(_, _) returned found { found == text } {
+    @status is :in_doubt
+  } else {
+    @status == old @status
+  }
 
-  if @saved_text is some(text) and not is_known_to_hold(@path, text) { @is_in_doubt = true }
+  if @saved_text() is some(text) and not is_known_to_hold(@path, text) { @status = :in_doubt }
 }
 
 // Only a regular file is read, since a pipe in its place could keep the caller waiting forever.
@@ -141,19 +155,20 @@ pub fn CardFile.save(
   claim succeeds == (write returned _)
   claim if succeeds {
     @holds(current)
-      and @saved_text == card.write(current).bytes
+      and @saved_text() == card.write(current).bytes
       and old @leads_to(target, current, @path)
   }
 
   claim if fails {
-    @path == old @path and @saved == old @saved and @saved_text == old @saved_text
+    @path == old @path
+      and @saved == old @saved
+      and (@status is :in_doubt or (@status == old @status and @saved_text() == old @saved_text()))
   }
 
-  claim if fails and target is :open_card and not @is_in_doubt {
+  claim if fails and target is :open_card and @status is not :in_doubt {
     old @holds(current)
-      or (not old @is_in_doubt
-        and Snapshot.replace_if_unchanged never called
-        and any file_changes.snapshot(_, _) returned found { found.bytes == old @saved_text })
+      or (Snapshot.replace_if_unchanged never called
+        and any file_changes.snapshot(_, _) returned found { found.bytes == old @saved_text() })
   }
 
   path = if target is :by_title { make_place_for(current.title) } else { copy @path }
@@ -171,7 +186,7 @@ pub fn CardFile.save(
     }
   }
 
-  self = CardFile { path, saved: current, saved_text: written.contents, versions: [written] }
+  self = CardFile.intact(path, current, written)
 }
 
 // Whether a save to that target belongs at this path, which for a title is directly in `dances`.
@@ -246,12 +261,12 @@ spec fn may_replace(
 fn CardFile.note_setback(edit self, setback: Setback, current: Dance, given_up: Conflict?) {
   is_still_saved = match setback {
     // Nothing was written, so what was found settles it.
-    :occupied(found) => @saved_text == found.contents
+    :occupied(found) => @saved_text() == found.contents
     // There's no telling which dance the file has now, which matters only if they differ.
     :unread(_) | :unfinished(_, _) => @saved == current
   }
 
-  if not is_still_saved { @is_in_doubt = true }
+  if not is_still_saved { @status = :in_doubt }
   if given_up is some(conflict) { @versions.push_unique(conflict.found) }
   if setback is :unfinished(_, written) { @versions.push_unique(written) }
 }
