@@ -51,10 +51,20 @@ pub fn App.walked(self) -> Walkthrough {
   walkthrough.walk(@dance().figures, @dance().line_up)
 }
 
+// This goes by what was last seen of the file, which will do for the screen, but not for leaving.
 pub fn App.has_unsaved_changes(self) -> Bool {
   claim result or (@dance() == @file.saved and @file.holds(@dance()))
 
   not @file.holds(@dance())
+}
+
+// Whether leaving now would lose the dance. This reads the card again, since it may have gone.
+pub fn App.would_lose_dance(edit self) -> Bool {
+  claim result == @has_unsaved_changes() and @file.was_looked_at()
+  claim identical(self, App { ..old self, file: @file })
+
+  @file.look_again()
+  @has_unsaved_changes()
 }
 
 // Returns whether the dance was saved. If it wasn't, the notice says why, or the caller is asked

@@ -128,7 +128,7 @@ pub fn CardFile.save(
   claim if target is :open_card { write called }
   claim after io.make_folders(_, _) returned _ { write called }
   claim before write(path, saving, saving_id, _, passed_on) {
-    old @leads_to(target, current, path)
+    (old self).leads_to(target, current, path)
       and (saving == current and saving_id == id and identical(passed_on, given_up))
   }
 
@@ -156,7 +156,7 @@ pub fn CardFile.save(
   claim if succeeds {
     @holds(current)
       and @saved_text() == card.write(current).bytes
-      and old @leads_to(target, current, @path)
+      and (old self).leads_to(target, current, @path)
   }
 
   claim if fails {

@@ -46,8 +46,7 @@ pub fn handle(edit app: App) {
   if is_typed('S') or ui.is_pressed(:char('s'), mods: :ctrl) { _ = app.save(:open_card) }
   if is_typed('A') { _ = app.save(:by_title) }
   if is_typed('q') {
-    app.file.look_again()
-    if app.has_unsaved_changes() { app.screen = :quitting } else { ui.quit() }
+    if app.would_lose_dance() { app.screen = :quitting } else { ui.quit() }
   }
 }
 

@@ -66,22 +66,29 @@ fn run_on_screen(edit app: App, other_signals: SignalQueue) -> ui.Ending {
 
 // Nobody was asked whether to save, so the card that was opened is left alone. The work goes to the
 // terminal, and unless the caller pressed Ctrl-C, to a file of its own.
-fn keep_unsaved(app: App) {
+fn keep_unsaved(edit app: App) {
+  // Whether the dance is unsaved depends on the card as it has just been found.
+  claim app.file.was_looked_at() and identical(app, App { ..old app, file: app.file })
+
   claim (card_file.rescue called) == (app.has_unsaved_changes() and not app.has_pressed_ctrl_c)
-  claim before card_file.rescue(unsaved) { unsaved == app.dance() }
-  claim never uses files except [card_file.rescue]
+  claim before card_file.rescue(unsaved) { unsaved == old app.dance() }
+  claim never uses files except [card_file.rescue, CardFile.look_again]
   claim if app.has_unsaved_changes() { Console.print called }
-  claim before Console.print(printed) { printed.ends_with(card.printable(card.write(app.dance()))) }
+  claim before Console.print(printed) {
+    printed.ends_with(card.printable(card.write(old app.dance())))
+  }
 
   // A card with no character that's unsafe to print is printed whole.
   claim before Console.print(printed) {
-    if card.is_safe_to_print(card.write(app.dance())) { printed.ends_with(card.write(app.dance())) }
+    if card.is_safe_to_print(card.write(old app.dance())) {
+      printed.ends_with(card.write(old app.dance()))
+    }
   }
 
   // The file comes first, since printing can end the program if the terminal is gone.
   claim before card_file.rescue(_) { Console.print never called }
 
-  if not app.has_unsaved_changes() { return }
+  if not app.would_lose_dance() { return }
   heading = if app.has_pressed_ctrl_c { "This dance wasn't saved" } else { rescue(app.dance()) }
   Console.print("{heading}:\n\n{card.printable(card.write(app.dance()))}")
 }
@@ -100,19 +107,16 @@ fn compose(take file: CardFile, other_signals: SignalQueue) -> u8 {
   // However else the screen closes, unsaved work is kept.
   claim run_on_screen never called or run_on_screen returned :quit or keep_unsaved called
   claim if run_on_screen returned :quit { keep_unsaved never called }
-  claim before keep_unsaved(closed) { closed.file.was_looked_at() }
   claim before run_on_screen(_, _) { CardFile.look_again never called }
 
   var app = App.new(file)
   ending = run_on_screen(edit app, other_signals) catch e {
-    app.file.look_again()
-    keep_unsaved(app)
+    keep_unsaved(edit app)
     return io.report(1, "contra: can't use the terminal: {e}")
   }
 
   if ending is :quit { return 0 }
-  app.file.look_again()
-  keep_unsaved(app)
+  keep_unsaved(edit app)
   130  // as a shell reports Ctrl-C
 }
 
