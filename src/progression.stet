@@ -56,10 +56,26 @@ pub fn Standing.moved_on(self) -> Standing {
   Standing { ..self, formation: @formation.after(:pass_through(:along)), has_moved_on: true }
 }
 
+// Why a figure is out of reach.
+pub type Hindrance =
+  | slide(Hand, SlideObstacle)
+  | next_not_reached
+  | next_already_passed
+  // Someone can't get to the person that they need, in this hands four, which may be the next one.
+  | gaps(Standing)
+
 pub type SlideObstacle = neighbors_have_changed | not_side_by_side | wrong_way
 
-// Returns the first reason that the couples can't slide this way, if there is one.
-pub fn Standing.slide_obstacle(self, way: Hand) -> SlideObstacle? {
+// Returns the first reason that the figure is out of reach, if there is one.
+pub fn Standing.hindrance(self, figure: Figure) -> Hindrance? {
+  if figure.move is :slide(way) { return :slide(way, try @slide_obstacle(way)) }
+  if figure.is_with_next and not @can_reach_next() { return :next_not_reached }
+  if figure.is_with_next and @has_passed_next() { return :next_already_passed }
+  called = @called_for(figure)
+  if called.formation.can_dance(figure.move) { none } else { :gaps(called) }
+}
+
+fn Standing.slide_obstacle(self, way: Hand) -> SlideObstacle? {
   if @has_moved_on { return :neighbors_have_changed }
   if not @formation.has_couples_on_the_sides() { return :not_side_by_side }
 
@@ -70,7 +86,7 @@ pub fn Standing.slide_obstacle(self, way: Hand) -> SlideObstacle? {
 
 // The hands four that the figure calls on, whether or not they can dance it. For a slide, it's the
 // one that the slide leads to.
-pub inline fn Standing.called_for(self, figure: Figure) -> Standing {
+inline fn Standing.called_for(self, figure: Figure) -> Standing {
   if figure.move is :slide(way) and @slide_obstacle(way) is none {
     return Standing { ..self, has_moved_on: true }
   }
@@ -91,10 +107,7 @@ pub fn Standing.can_dance(self, figure: Figure) -> Bool {
       @formation.can_dance(figure.move)
     }
 
-  if figure.move is :slide(way) { return @slide_obstacle(way) is none }
-  called = @called_for(figure)
-  if figure.is_with_next and (not called.has_moved_on or called.has_passed_next()) { return false }
-  called.formation.can_dance(figure.move)
+  @hindrance(figure) is none
 }
 
 // Wherever the dance began, a slide left is from Becket, and a slide right from counterclockwise.

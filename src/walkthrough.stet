@@ -7,7 +7,6 @@ import ./progression { Standing }
 pub data Step { figure: Figure, start: Size, before: Standing }
 
 pub fn Step.end(self) -> Int { @start + @figure.beats }
-pub fn Step.called(self) -> Standing { @before.called_for(@figure) }
 pub fn Step.ready(self) -> Standing { @before.ready_for(@figure) }
 pub fn Step.is_danced(self) -> Bool { @before.can_dance(@figure) }
 pub fn Step.is_sliding(self) -> Bool { @figure.move is :slide(_) and @is_danced() }

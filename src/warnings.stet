@@ -1,6 +1,6 @@
 // What a caller should know before trying a dance. Warnings only inform: nothing that edits or
 // saves a dance depends on them.
-import ./figures { Hand, tune_beats }
+import ./figures { Hand, Move, tune_beats }
 import ./formation { Gap, Part }
 import ./hands { Handover, Hold }
 import ./progression { SlideObstacle, Standing }
@@ -87,13 +87,16 @@ spec fn busy_hold(walked: Walkthrough, index: Size, part: Part) -> Hold? {
 
 // Whether the text names everyone who can't do the figure.
 spec fn names_the_stranded(text: Str, step: Step) -> Bool {
-  called = step.called()
+  called = if step.figure.is_with_next { step.before.moved_on() } else { step.before }
   if step.figure.move is :slide(_)
       or (step.figure.is_with_next and called.has_moved_on and called.formation.has_ones_below()) {
     return every part in Part.all { text.contains(called.name(part)) }
   }
 
-  if called.has_moved_on or not step.figure.is_with_next { return names_gaps(text, step) }
+  if called.has_moved_on or not step.figure.is_with_next {
+    return names_gaps(text, called, step.figure.move)
+  }
+
   every part in Part.all {
     if (called.formation.corner(part).row is :upper) == part.is_one {
       text.contains(called.name(part))
@@ -102,10 +105,9 @@ spec fn names_the_stranded(text: Str, step: Step) -> Bool {
 }
 
 // Whether it names everyone who can't reach someone, and the person that they can't reach.
-spec fn names_gaps(text: Str, step: Step) -> Bool {
-  called = step.called()
+spec fn names_gaps(text: Str, called: Standing, move: Move) -> Bool {
   every part in Part.all {
-    if called.formation.gap(step.figure.move, part) is some(gap) {
+    if called.formation.gap(move, part) is some(gap) {
       text.contains(called.name(part)) and text.contains(called.name(gap.other))
     }
   }
@@ -143,18 +145,18 @@ fn reach_warning(step: Step, index: Size) -> Warning? {
     warning.elapsed == step.start and names_the_stranded(warning.detail, step)
   }
 
-  if step.is_danced() { return none }
-  called = step.called()
-  reason = if step.figure.move is :slide(way) and called.slide_obstacle(way) is some(obstacle) {
-    "{called.names(Part.all)} can't slide, since {slide_reason(obstacle, way)}"
-  } else if step.figure.is_with_next and not called.has_moved_on {
-    behind = Part.all.filter(part => not called.formation.has_passed(part))
-    "{called.names(behind)} can't reach the next neighbors without first passing these ones"
-  } else if step.figure.is_with_next and called.has_passed_next() {
-    "{called.names(Part.all)} have already passed the next neighbors. Leave off \"next\" to stay "
-      + "with that couple"
-  } else {
-    gaps_text(step)
+  before = step.before
+  reason = match try before.hindrance(step.figure) {
+    :slide(way, obstacle) =>
+      "{before.names(Part.all)} can't slide, since {slide_reason(obstacle, way)}"
+    :next_not_reached => {
+      behind = Part.all.filter(part => not before.formation.has_passed(part))
+      "{before.names(behind)} can't reach the next neighbors without first passing these ones"
+    }
+    :next_already_passed =>
+      "{before.names(Part.all)} have already passed the next neighbors. Leave off \"next\" to stay "
+        + "with that couple"
+    :gaps(called) => gaps_text(called, step.figure.move)
   }
 
   Warning { topic: :reach, elapsed: step.start, figure: index, detail: "{reason}. Nobody moves." }
@@ -168,13 +170,12 @@ fn slide_reason(obstacle: SlideObstacle, way: Hand) -> Text {
   }
 }
 
-fn gaps_text(step: Step) -> Text {
-  claim names_gaps(result, step)
+fn gaps_text(called: Standing, move: Move) -> Text {
+  claim names_gaps(result, called, move)
 
-  called = step.called()
   var phrases = List<Text>(), named = List<Part>()
   for part in Part.all {
-    gap = called.formation.gap(step.figure.move, part) else continue
+    gap = called.formation.gap(move, part) else continue
     if named.has(part) { continue }
     named.push(gap.other)
     phrases.push(gap_text(called, part, gap))
