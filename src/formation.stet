@@ -169,7 +169,7 @@ pub inline fn Formation.gap(self, move: Move, part: Part) -> Gap? {
     :hey(role, _) => if part.role == role { @middle_gap(part) } else { none }
     :balance_ring | :circle(_, _) | :star(_, _) | :petronella => none
     :long_lines | :pass_through(_) | :pause => none
-    // It takes all four out of their hands four, so `Standing.slide_obstacle` decides.
+    // It takes all four out of their hands four, so `Standing.hindrance` decides.
     :slide(_) => none
   }
 }

@@ -157,7 +157,7 @@ pub proof fn verdict_matches_the_hall(couples: Couples, upper_row: Int, end: Sta
   }
 
   claim if end.has_progressed() {
-    end.moved_on() == Standing { ..Standing.start(end.line_up), has_moved_on: true }
+    end.with_next_neighbors() == Standing { ..Standing.start(end.line_up), has_moved_on: true }
   }
 
   // The two couples have parted, so any neighbors that they have next are new.
@@ -169,6 +169,6 @@ pub proof fn nobody_jumps(couples: Couples, post: Post, role: Role, standing: St
   require 0 <= post.row < couples and not post.is_out(couples)
   require standing.can_reach_next() and not standing.has_moved_on
 
-  claim post.next(couples).spot(role, standing.moved_on().formation)
+  claim post.next(couples).spot(role, standing.with_next_neighbors().formation)
     == post.spot(role, standing.formation)
 }

@@ -62,9 +62,9 @@ fn Stage.at(walked: Walkthrough, now: Playhead) -> Stage {
 
   step = walked.steps[index]
   Stage {
-    has_moved_on: step.ready().has_moved_on,
+    has_moved_on: step.during().has_moved_on,
     is_sliding: step.is_sliding(),
-    from: step.ready().formation,
+    from: step.during().formation,
     to: step.after().formation,
     done: now.tick - step.start * ticks_per_beat,
     length: step.figure.beats * ticks_per_beat,

@@ -32,7 +32,7 @@ fn way_ahead(part: Part) -> Point {
 
 // Returns a dancer's pose when a share `done` of the step, from 0 to 1, has been danced.
 pub fn pose(step: Step, part: Part, done: F64) -> Pose {
-  formation = step.ready().formation
+  formation = step.during().formation
   corner = formation.corner(part)
   here = place(corner)
   if not step.is_danced() { return standing(here) }
@@ -117,7 +117,7 @@ fn allemande(here: Point, there: Point, turns: F64, done: F64) -> Pose {
 
 // The pair goes round about once in four beats, and half a turn more if they're to change places.
 fn swing(step: Step, who: Who, part: Part, done: F64) -> Pose {
-  formation = step.ready().formation
+  formation = step.during().formation
   here = place(formation.corner(part))
   there = other_place(formation, who, part) else return standing(here)
   is_trading = step.after().formation.corner(part) != formation.corner(part)

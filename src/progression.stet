@@ -41,7 +41,7 @@ pub fn Standing.has_passed_next(self) -> Bool {
 }
 
 // Takes hands four with the next neighbors, if they're in reach and that hasn't been done yet.
-pub fn Standing.moved_on(self) -> Standing {
+pub fn Standing.with_next_neighbors(self) -> Standing {
   // The dancers are grouped anew, but nobody takes a step.
   claim every part in Part.all {
     result.places_along(part) == @places_along(part)
@@ -71,8 +71,8 @@ pub fn Standing.hindrance(self, figure: Figure) -> Hindrance? {
   if figure.move is :slide(way) { return :slide(way, try @slide_obstacle(way)) }
   if figure.is_with_next and not @can_reach_next() { return :next_not_reached }
   if figure.is_with_next and @has_passed_next() { return :next_already_passed }
-  called = @called_for(figure)
-  if called.formation.can_dance(figure.move) { none } else { :gaps(called) }
+  hands_four = @regrouped_for(figure)
+  if hands_four.formation.can_dance(figure.move) { none } else { :gaps(hands_four) }
 }
 
 fn Standing.slide_obstacle(self, way: Hand) -> SlideObstacle? {
@@ -84,14 +84,11 @@ fn Standing.slide_obstacle(self, way: Hand) -> SlideObstacle? {
   none
 }
 
-// The hands four that the figure calls on, whether or not they can dance it. For a slide, it's the
-// one that the slide leads to.
-inline fn Standing.called_for(self, figure: Figure) -> Standing {
-  if figure.move is :slide(way) and @slide_obstacle(way) is none {
-    return Standing { ..self, has_moved_on: true }
-  }
-
-  if figure.is_with_next { @moved_on() } else { self }
+// The hands four that would dance the figure. This takes for granted that they can be reached, so
+// other modules use `during`.
+inline fn Standing.regrouped_for(self, figure: Figure) -> Standing {
+  if figure.move is :slide(_) { return Standing { ..self, has_moved_on: true } }
+  if figure.is_with_next { @with_next_neighbors() } else { self }
 }
 
 pub fn Standing.can_dance(self, figure: Figure) -> Bool {
@@ -102,7 +99,7 @@ pub fn Standing.can_dance(self, figure: Figure) -> Bool {
     == if figure.move is :slide(way) {
       self == Standing { ..self, formation: ready_to_slide(way), has_moved_on: false }
     } else if figure.is_with_next {
-      has_passed and not has_passed_both and @moved_on().formation.can_dance(figure.move)
+      has_passed and not has_passed_both and @with_next_neighbors().formation.can_dance(figure.move)
     } else {
       @formation.can_dance(figure.move)
     }
@@ -115,24 +112,29 @@ spec fn ready_to_slide(way: Hand) -> Formation {
   (if way is :left { LineUp.becket } else { LineUp.counterclockwise }).formation()
 }
 
-// The hands four that the dancers are in while the figure lasts. Only a figure with the next can
-// call on another hands four and still be out of reach.
-pub inline fn Standing.ready_for(self, figure: Figure) -> Standing {
-  if figure.is_with_next and not @can_dance(figure) { self } else { @called_for(figure) }
+// The hands four that the dancers are in while the figure lasts, standing as they do at its start.
+// For a slide, it's the one that the slide leads to.
+pub inline fn Standing.during(self, figure: Figure) -> Standing {
+  claim result == if @can_dance(figure) { @regrouped_for(figure) } else { self }
+
+  // This first test is only for speed. Checking the reach of every figure here makes each key about
+  // a quarter slower on a card of 100,000.
+  may_regroup = figure.is_with_next or figure.move is :slide(_)
+  if may_regroup and @can_dance(figure) { @regrouped_for(figure) } else { self }
 }
 
 pub fn Standing.after(self, figure: Figure) -> Standing {
   // A figure that's out of reach changes nothing, not even the neighbors while it lasts.
-  claim if not @can_dance(figure) { result == self and @ready_for(figure) == self }
+  claim if not @can_dance(figure) { result == self and @during(figure) == self }
 
   // Any other leads where its move does, with either set of neighbors.
   claim if @can_dance(figure) {
-    result.formation == @ready_for(figure).formation.after(figure.move)
+    result.formation == @during(figure).formation.after(figure.move)
   }
 
   if not @can_dance(figure) { return self }
-  called = @called_for(figure)
-  Standing { ..called, formation: called.formation.after(figure.move) }
+  hands_four = @regrouped_for(figure)
+  Standing { ..hands_four, formation: hands_four.formation.after(figure.move) }
 }
 
 // A slide takes everyone one place along their own line, to new neighbors, or else changes nothing.

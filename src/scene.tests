@@ -268,7 +268,10 @@ test "after each figure of every round, the floor agrees with a plain grid" (
       if step.figure.move is :slide(way) and step.is_danced() {
         grid.slide(way)
       } else {
-        if step.ready().has_moved_on and not step.before.has_moved_on { grid.take_new_hands_four() }
+        if step.during().has_moved_on and not step.before.has_moved_on {
+          grid.take_new_hands_four()
+        }
+
         grid.arrange(step.after().formation)
       }
 

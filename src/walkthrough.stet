@@ -3,11 +3,13 @@ import ./figures { Figure }
 import ./formation { Formation, LineUp, Part }
 import ./progression { Standing }
 
-// `start` counts the beats before the figure, so the first figure's is 0.
+// `start` counts the beats before the figure, so the first figure's is 0. `before` is where the
+// last figure left the dancers, `during` is the hands four that they dance this one in, and `after`
+// is where it leaves them.
 pub data Step { figure: Figure, start: Size, before: Standing }
 
 pub fn Step.end(self) -> Int { @start + @figure.beats }
-pub fn Step.ready(self) -> Standing { @before.ready_for(@figure) }
+pub fn Step.during(self) -> Standing { @before.during(@figure) }
 pub fn Step.is_danced(self) -> Bool { @before.can_dance(@figure) }
 pub fn Step.is_sliding(self) -> Bool { @figure.move is :slide(_) and @is_danced() }
 pub fn Step.after(self) -> Standing { @before.after(@figure) }
@@ -53,10 +55,10 @@ pub fn Walkthrough.change_of_neighbors(self) -> Change {
   claim every step in @steps { result.is_in_line_with(step) }
 
   proof steps_are_in_order(self)
-  match @steps.first_where(step => step.ready().has_moved_on) {
+  match @steps.first_where(step => step.during().has_moved_on) {
     some(step) => Change {
       beat: step.start,
-      formation: step.ready().formation,
+      formation: step.during().formation,
       slide_beats: if step.is_sliding() { step.figure.beats } else { 0 },
     }
     none => Change { beat: @beats, formation: @line_up.formation() }
@@ -64,13 +66,13 @@ pub fn Walkthrough.change_of_neighbors(self) -> Change {
 }
 
 pub spec fn Change.is_in_line_with(self, step: Step) -> Bool {
-  if not step.ready().has_moved_on { return step.start + step.figure.beats <= @beat }
+  if not step.during().has_moved_on { return step.start + step.figure.beats <= @beat }
   if step.before.has_moved_on {
     return step.start > @beat and step.start >= @beat + @slide_beats
   }
 
   step.start == @beat
-    and step.ready().formation == @formation
+    and step.during().formation == @formation
     and @slide_beats == (if step.is_sliding() { step.figure.beats } else { 0 })
 }
 
@@ -116,11 +118,11 @@ pub proof fn steps_are_in_order(walked: Walkthrough) {
 
   claim every step in walked.steps {
     step.start + step.figure.beats <= walked.beats
-      and (walked.end.has_moved_on or not step.ready().has_moved_on)
+      and (walked.end.has_moved_on or not step.during().has_moved_on)
   }
 }
 
 pub spec fn is_earlier(first: Step, second: Step) -> Bool {
   first.start + first.figure.beats <= second.start
-    and (second.before.has_moved_on or not first.ready().has_moved_on)
+    and (second.before.has_moved_on or not first.during().has_moved_on)
 }

@@ -76,8 +76,8 @@ spec fn busy_hold(walked: Walkthrough, index: Size, part: Part) -> Hold? {
   if not previous.is_danced() or not step.is_danced() { return none }
 
   // The neighbors change once in each round.
-  changes_before = if previous.ready().has_moved_on { 1 } else { 0 }
-  changes_now = (if index == 0 { 1 } else { 0 }) + (if step.ready().has_moved_on { 1 } else { 0 })
+  changes_before = if previous.during().has_moved_on { 1 } else { 0 }
+  changes_now = (if index == 0 { 1 } else { 0 }) + (if step.during().has_moved_on { 1 } else { 0 })
   Handover {
     from: previous.figure.move,
     to: step.figure.move,
@@ -87,35 +87,42 @@ spec fn busy_hold(walked: Walkthrough, index: Size, part: Part) -> Hold? {
 
 // Whether the text names everyone who can't do the figure.
 spec fn names_the_stranded(text: Str, step: Step) -> Bool {
-  called = if step.figure.is_with_next { step.before.moved_on() } else { step.before }
-  if step.figure.move is :slide(_)
-      or (step.figure.is_with_next and called.has_moved_on and called.formation.has_ones_below()) {
-    return every part in Part.all { text.contains(called.name(part)) }
+  hands_four = if step.figure.is_with_next {
+    step.before.with_next_neighbors()
+  } else {
+    step.before
   }
 
-  if called.has_moved_on or not step.figure.is_with_next {
-    return names_gaps(text, called, step.figure.move)
+  if step.figure.move is :slide(_)
+      or (step.figure.is_with_next
+        and hands_four.has_moved_on
+        and hands_four.formation.has_ones_below()) {
+    return every part in Part.all { text.contains(hands_four.name(part)) }
+  }
+
+  if hands_four.has_moved_on or not step.figure.is_with_next {
+    return names_gaps(text, hands_four, step.figure.move)
   }
 
   every part in Part.all {
-    if (called.formation.corner(part).row is :upper) == part.is_one {
-      text.contains(called.name(part))
+    if (hands_four.formation.corner(part).row is :upper) == part.is_one {
+      text.contains(hands_four.name(part))
     }
   }
 }
 
 // Whether it names everyone who can't reach someone, and the person that they can't reach.
-spec fn names_gaps(text: Str, called: Standing, move: Move) -> Bool {
+spec fn names_gaps(text: Str, hands_four: Standing, move: Move) -> Bool {
   every part in Part.all {
-    if called.formation.gap(move, part) is some(gap) {
-      text.contains(called.name(part)) and text.contains(called.name(gap.other))
+    if hands_four.formation.gap(move, part) is some(gap) {
+      text.contains(hands_four.name(part)) and text.contains(hands_four.name(gap.other))
     }
   }
 }
 
 spec fn names_busy_hands(text: Str, walked: Walkthrough, index: Size) -> Bool {
   step = walked.steps.get(index) else return false
-  standing = if index == 0 { walked.end.moved_on() } else { step.ready() }
+  standing = if index == 0 { walked.end.with_next_neighbors() } else { step.during() }
   every part in Part.all {
     if busy_hold(walked, index, part) is not none { text.contains(standing.name(part)) }
   }
@@ -156,7 +163,7 @@ fn reach_warning(step: Step, index: Size) -> Warning? {
     :next_already_passed =>
       "{before.names(Part.all)} have already passed the next neighbors. Leave off \"next\" to stay "
         + "with that couple"
-    :gaps(called) => gaps_text(called, step.figure.move)
+    :gaps(hands_four) => gaps_text(hands_four, step.figure.move)
   }
 
   Warning { topic: :reach, elapsed: step.start, figure: index, detail: "{reason}. Nobody moves." }
@@ -170,15 +177,15 @@ fn slide_reason(obstacle: SlideObstacle, way: Hand) -> Text {
   }
 }
 
-fn gaps_text(called: Standing, move: Move) -> Text {
-  claim names_gaps(result, called, move)
+fn gaps_text(hands_four: Standing, move: Move) -> Text {
+  claim names_gaps(result, hands_four, move)
 
   var phrases = List<Text>(), named = List<Part>()
   for part in Part.all {
-    gap = called.formation.gap(move, part) else continue
+    gap = hands_four.formation.gap(move, part) else continue
     if named.has(part) { continue }
     named.push(gap.other)
-    phrases.push(gap_text(called, part, gap))
+    phrases.push(gap_text(hands_four, part, gap))
   }
 
   phrases.join("; ")
@@ -210,7 +217,7 @@ fn handover_to(walked: Walkthrough, index: Size) -> Handover? {
   previous = walked.steps[if index == 0 { walked.steps.size - 1 } else { index - 1 }]
   if not (previous.is_danced() and step.is_danced()) { return none }
 
-  is_regrouped = not previous.ready().has_moved_on and (index == 0 or step.ready().has_moved_on)
+  is_regrouped = not previous.during().has_moved_on and (index == 0 or step.during().has_moved_on)
   Handover { from: previous.figure.move, to: step.figure.move, is_regrouped }
 }
 
@@ -223,7 +230,7 @@ fn hands_warning(walked: Walkthrough, index: Size) -> Warning? {
   handover = try handover_to(walked, index)
 
   // By the time the first figure comes round again, couple 1 is with its next neighbors.
-  standing = if index == 0 { walked.end.moved_on() } else { step.ready() }
+  standing = if index == 0 { walked.end.with_next_neighbors() } else { step.during() }
   phrases = Part.all.filter_map(part => {
     busy_text(standing, part, try handover.busy(part), handover.is_regrouped)
   })

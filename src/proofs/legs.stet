@@ -76,7 +76,7 @@ proof fn stages_join_up(walked: Walkthrough, couples: Couples, now: Playhead, ne
   spec index = now.step_index(walked)
   if index is some(i) {
     prove change.is_in_line_with(walked.steps[i])
-    prove first.has_moved_on == walked.steps[i].ready().has_moved_on
+    prove first.has_moved_on == walked.steps[i].during().has_moved_on
     prove first.to == walked.steps[i].after().formation
     prove walked.steps[i].after().has_moved_on == first.has_moved_on
     if i + 1 < walked.steps.size {
