@@ -66,8 +66,9 @@ pub type Hindrance =
 
 pub type SlideObstacle = neighbors_have_changed | not_side_by_side | wrong_way
 
-// Returns the first reason that the figure is out of reach, if there is one.
-pub fn Standing.hindrance(self, figure: Figure) -> Hindrance? {
+// Returns the first reason that the figure is out of reach, if there is one. It's inline so that
+// `can_dance` doesn't pay for a reason that it throws away.
+pub inline fn Standing.hindrance(self, figure: Figure) -> Hindrance? {
   if figure.move is :slide(way) { return :slide(way, try @slide_obstacle(way)) }
   if figure.is_with_next and not @can_reach_next() { return :next_not_reached }
   if figure.is_with_next and @has_passed_next() { return :next_already_passed }
