@@ -5,6 +5,9 @@ import ./repertoire
 
 with Fs, Disk, FileInfo, FileControl = FakeDisk.new()
 
+// The dance that the program would start with there, which is an empty one if there's no file.
+fn reopen(path: Path) -> Dance { CardFile.open(path, Dance {}).saved }
+
 test "a power cut at any point of a save leaves the old card or the new one" {
   run_as_written()
   (earlier, later) =
@@ -16,7 +19,7 @@ test "a power cut at any point of a save leaves the old card or the new one" {
   file.save(:open_card, later, first_id) catch _ {}
   Disk.restart(each(0..4))
 
-  reopened = CardFile.open("dance.txt", Dance {}).saved
+  reopened = reopen("dance.txt")
   expect reopened == later or (reopened == earlier and file.saved == earlier)
 }
 
@@ -30,7 +33,7 @@ test "whichever step of a save fails, a dance counts as saved only if the file h
   Fs.failing_changes = [Fs.changes_tried + each(0..12)]
   file.save(:open_card, later, first_id) catch _ {}
 
-  reopened = CardFile.open("dance.txt", Dance {}).saved
+  reopened = reopen("dance.txt")
   expect [earlier, later].all(known => known == reopened or not file.holds(known))
 
   // Whichever card was left there is this program's own, so the next save has nothing to ask.
@@ -53,7 +56,7 @@ test "of two copies that save at the same time, just one is told that it saved" 
   (is_mine_saved, is_theirs_saved) =
     tasks.all(() => try_saving(opened, mine), () => try_saving(opened, theirs))
   expect is_mine_saved != is_theirs_saved
-  expect CardFile.open("dance.txt", Dance {}).saved == if is_mine_saved { mine } else { theirs }
+  expect reopen("dance.txt") == if is_mine_saved { mine } else { theirs }
 }
 
 test "a new card has the same permissions as any other new file" {
@@ -97,7 +100,7 @@ test "a dance that was saved by title outlasts a power cut, and so does its new 
   file.save(:by_title, current, first_id) catch _ {}
   Disk.restart(each(0..4))
 
-  reopened = CardFile.open("dances/untitled.txt", Dance {}).saved
+  reopened = reopen("dances/untitled.txt")
   expect reopened == current or (reopened == Dance {} and not file.holds(current))
 }
 
@@ -114,10 +117,8 @@ test "of two copies that save under one title at the same time, just one is told
   (is_mine_saved, is_theirs_saved) =
     tasks.all(() => try_saving_by_title(mine), () => try_saving_by_title(theirs))
   expect is_mine_saved != is_theirs_saved
-  expect dance_in("dances/untitled.txt") == if is_mine_saved { mine } else { theirs }
+  expect reopen("dances/untitled.txt") == if is_mine_saved { mine } else { theirs }
 }
-
-fn dance_in(path: Path) -> Dance { CardFile.open(path, Dance {}).saved }
 
 test "a link among the dances doesn't lead a save by title out of their folder" {
   io.make_folders("dances")

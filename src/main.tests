@@ -3,6 +3,7 @@ import sockets { FakeSignals }
 import system { FakeDisk, FakeEnv, FakeLog, FakeStdin, FakeStdout }
 import unix { FakeTerminal, SignalKind }
 import ./repertoire
+import ./rig { dance_in }
 
 with Env = FakeEnv.new(),
   Fs, Disk, FileInfo, FileControl = FakeDisk.new(),
@@ -19,9 +20,7 @@ fn run_typing(groups: [Str]) -> u8 {
   main()
 }
 
-fn calls_in(name: Str) -> List<Text> {
-  card.read(Fs.files[name].utf8_lossy()).figures.map(figure => figure.call())
-}
+fn calls_in(name: Str) -> List<Text> { dance_in(name).figures.map(figure => figure.call()) }
 
 test "the first run shows a sample that works, and leaves no file and the terminal as it was" {
   expect run_typing(["q"]) == 0 and Terminal.mode is :normal and Fs.files.is_empty()
@@ -244,7 +243,7 @@ test "A saves a dance under its title, q doesn't ask, and the card opens again" 
   expect run_typing(["Nbscdwbwshx", "TThe Baby Rose\r", "A", "q"]) == 0
   expect Fs.files.keys() == ["dances/the-baby-rose.txt"]
   saved = copy Fs.files["dances/the-baby-rose.txt"]
-  expect card.read(saved.utf8_lossy())
+  expect dance_in("dances/the-baby-rose.txt")
     == Dance { title: "The Baby Rose", figures: repertoire.baby_rose() }
 
   Env.arguments = ["dances/the-baby-rose.txt"]

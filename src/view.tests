@@ -1,4 +1,3 @@
-// A Session runs the view with no terminal.
 import system { FakeDisk }
 import unicode
 import ./dance { Dance }
@@ -6,62 +5,18 @@ import ./figures { Figure, Kind }
 import ./formation { LineUp }
 import ./repertoire { figure }
 import ./revisions
+import ./rig {
+  Rig, asks_to_replace, baby_rose, dance_in, dancers_on, delete, end, floor_of, home, left,
+  left_side, right, screen_after, words_of,
+}
 import ./routes { ShortDance }
 import ./scene
 import ./walkthrough
 
 with Fs, Disk, FileInfo, FileControl = FakeDisk.new()
 
-const right = "\x1b[C"
-const left = "\x1b[D"
-const home = "\x1b[H"
-const end = "\x1b[F"
-const delete = "\x1b[3~"
-
-type Rig { app: App, session: ui.Session }
-
-fn Rig.new(take opened: Dance, size: (Int, Int) = (80, 24)) -> Rig {
-  Rig { app: App.new(CardFile.open("dance.txt", opened)), session: ui.Session.new(size) }
-}
-
-fn Rig.screen(edit self) -> Text {
-  @session.render((edit provider) => with ui.View = edit provider { show(edit @app) }).text()
-}
-
-fn Rig.press(edit self, typed: Str) -> Text {
-  @session.send_keys(typed)
-  @screen()
-}
-
-fn Rig.wait(edit self, beats: Int) -> Text {
-  for _ in 0..beats * playhead.ticks_per_beat {
-    @session.advance(tick_time)
-    _ = @screen()
-  }
-
-  @screen()
-}
-
-fn baby_rose() -> Rig {
-  Rig(Dance { title: "The Baby Rose", figures: repertoire.baby_rose() })
-}
-
-fn screen_after(typed: Str) -> Text {
-  var rig = Rig(Dance {})
-  rig.press(typed)
-}
-
-fn words_of(screen: Str) -> Text { screen.words().list().join(" ") }
-
-// Reads the dancers off the floor, row by row.
-fn dancers_on(screen: Str) -> Text {
-  labels = screen.words()
-    .filter(word => word.char_count() == 3 and word[0] is 'L' | 'R' and word[1].is_digit())
-  labels.join(" ")
-}
-
 test "an empty dance says how to begin, and has nothing to undo, adjust or save" {
-  var rig = opening("x.txt")
+  var rig = Rig(Dance {}, path: "x.txt")
   expect left_side(rig.screen()).contains("Press a figure's key to begin, such as b and then s.")
   expect rig.press("u").contains("There's nothing to undo.")
   expect rig.press("U").contains("There's nothing to redo.")
@@ -97,7 +52,7 @@ test "a pass with a third couple gets a warning and no tick, until its next is t
   )
 
   _ = rig.press("S")
-  expect card.read(Fs.files["dance.txt"].utf8_lossy()) == rig.app.dance()
+  expect dance_in("dance.txt") == rig.app.dance()
 
   mended = left_side(rig.press("n"))
   expect mended.contains("✓ Progresses:") and not mended.contains("Beat 5")
@@ -138,9 +93,9 @@ test "m swaps a slide's side, and n doesn't change it" {
 
 test "the floor starts in duple improper, and shows where a new figure leaves the dancers" {
   var rig = Rig(Dance {})
-  expect dancers_on(rig.screen()) == "R1↓ L1↓ L2↑ R2↑ R3↓ L3↓ L4↑ R4↑"
+  expect floor_of(rig.screen()) == "R1↓ L1↓ L2↑ R2↑ R3↓ L3↓ L4↑ R4↑"
   _ = rig.press("p")
-  expect dancers_on(rig.wait(3)) == "L2↑ R2↑ R1↓ L1↓ L4↑ R4↑ R3↓ L3↓"
+  expect floor_of(rig.wait(3)) == "L2↑ R2↑ R1↓ L1↓ L4↑ R4↑ R3↓ L3↓"
   expect rig.app.transport is :stopped
 }
 
@@ -153,7 +108,7 @@ test "F goes round the formations, which the top row names and the floor shows" 
   ]
   for (name, floor) in formations {
     screen = rig.press("F")
-    expect screen.lines()[1].contains("Take hands four: {name} ") and dancers_on(screen) == floor
+    expect screen.lines()[1].contains("Take hands four: {name} ") and floor_of(screen) == floor
   }
 }
 
@@ -190,17 +145,19 @@ test "a dancer can be followed down the hall, out at the end and back" {
   expect rig.press(",").contains("Round 7/8")
 }
 
+fn names_on(screen: Str) -> List<Text> { dancers_on(screen).map(drawn => drawn.name) }
+
 test "a Becket dancer can be stepped and followed round the end, and back in" {
   var rig = Rig(Dance { line_up: :becket, figures: repertoire.butter() })
   expect rig.press("ff").contains("Lark 2 is a two, going up")
   screen = rig.press(right + right)
   expect screen.contains("Lark 2 waits at the top")
-  expect labels_on(screen).join(" ") == "R2 L2 L4 R1 R4 L1 L3 R3"
+  expect names_on(screen).join(" ") == "R2 L2 L4 R1 R4 L1 L3 R3"
   expect screen.contains("L2↓") and screen.contains("L3↑") and screen.contains("L4→")
 
   later = rig.press(".")
   expect later.contains("Lark 2 is a one, going down")
-  expect labels_on(later).join(" ") == "L4 R2 R4 L2 L3 R1 R3 L1"
+  expect names_on(later).join(" ") == "L4 R2 R4 L2 L3 R1 R3 L1"
 }
 
 test "after composing, a caller can skip to the second round and play it" {
@@ -251,13 +208,6 @@ test "a long dance scrolls to the selected figure" {
   expect screen_after("t" + "z".repeat(40) + "g").contains("Partners California twirl")
 }
 
-// Returns the words in the left-hand panels at 80 columns, as one line.
-fn left_side(screen: Str) -> Text {
-  words_of(
-    screen.lines().map(line => unicode.first_graphemes(line, 49).replace("│", " ")).join(" ")
-  )
-}
-
 test "Tab brings each warning into view in turn, and selects its figure" {
   var rig = Rig(Dance {})
   _ = rig.press("hl-yg")
@@ -288,16 +238,6 @@ test "each figure that has a warning is marked in the list" {
   expect screen.contains("!Robins chain") and not screen.contains("!Long lines")
 }
 
-// Reads the dancers off the floor, row by row, even where an arm or a trail touches their label.
-fn labels_on(screen: Str) -> List<Text> {
-  var labels = List<Text>()
-  for at in 1..screen.size {
-    if screen[at - 1] is 'L' | 'R' and screen[at].is_digit() { labels.push(screen[at - 1..at + 1]) }
-  }
-
-  labels
-}
-
 test "the screen draws each dancer where the floor has them, in any round" (
   opened: ShortDance,
   round: u8,
@@ -311,7 +251,7 @@ test "the screen draws each dancer where the floor has them, in any round" (
     .filter(seen => not seen.1.post.is_out(couples))
     .sorted_by(seen => (seen.1.pose.at.y, seen.1.pose.at.x))
     .map(seen => "{seen.0.name()[..1]}{seen.0.couple}")
-  expect labels_on(rig.screen()).filter(label => dancing.has(label)) == dancing
+  expect names_on(rig.screen()).filter(label => dancing.has(label)) == dancing
 }
 
 test "a warning about all four dancers is shown in full, under the verdict" {
@@ -442,7 +382,7 @@ test "whatever has been pressed, a figure can be inserted and the dance saved" (
   }
 
   expect rig.app.dance().figures.size == count + 1
-  expect card.read(Fs.files[open_card].utf8_lossy()) == rig.app.dance()
+  expect dance_in(open_card) == rig.app.dance()
 }
 
 // The figures and the cursor, as the page of help says that the keys change them.
@@ -509,8 +449,7 @@ fn expect_edits(take opened: List<Figure>, keys: [Char]) {
   }
 
   _ = rig.press("TReel\rS")
-  expect card.read(Fs.files["dance.txt"].utf8_lossy())
-    == Dance { title: "Reel", figures: model.figures }
+  expect dance_in("dance.txt") == Dance { title: "Reel", figures: model.figures }
 }
 
 // This has a warning of every kind, and doesn't progress.
@@ -538,8 +477,7 @@ test "undo, redo and a new title work on a dance that's full of warnings" {
   _ = rig.press("j{delete}u")
   expect rig.app.dance().figures == troubled()
   _ = rig.press("UTKnot\r\x13")
-  expect card.read(Fs.files["dance.txt"].utf8_lossy())
-    == Dance { title: "Knot", figures: troubled()[1..] }
+  expect dance_in("dance.txt") == Dance { title: "Knot", figures: troubled()[1..] }
 }
 
 test "a screen of any size can be drawn" (columns: u8, rows: u8) {
@@ -559,7 +497,7 @@ test "a second copy of the program doesn't wipe out the dance that the first one
   var first = Rig(Dance {}), second = Rig(Dance {})
   _ = first.press("bscS")
   _ = second.press(each("lS", "lqy"))
-  expect card.read(Fs.files["dance.txt"].utf8_lossy()) == first.app.dance()
+  expect dance_in("dance.txt") == first.app.dance()
   expect not second.session.has_quit()
 }
 
@@ -667,13 +605,6 @@ test "F keeps the title, the figures and the notes, and N goes back to duple imp
   expect rig.press("UN").contains("Take hands four: Duple improper") and rig.app.dance() == Dance {}
 }
 
-// Starts as the program does when it's given a file's name.
-fn opening(path: Path) -> Rig {
-  Rig { app: App.new(CardFile.open(path, Dance {})), session: ui.Session.new((80, 24)) }
-}
-
-fn dance_in(name: Str) -> Dance { card.read(Fs.files[name].utf8_lossy()) }
-
 test "a variation is saved beside its original, and the card that A wrote last is the open one" {
   butter = Dance {
     title: "Butter",
@@ -683,7 +614,7 @@ test "a variation is saved beside its original, and the card that A wrote last i
   }
 
   Fs.write_file("b.txt", card.write(butter))
-  var rig = opening("b.txt")
+  var rig = Rig(Dance {}, path: "b.txt")
   variation = "dances/butter-2-short-swing.txt"
   screen = rig.press("G-TButter #2 (short swing)\rA")
   expect screen.contains("Saved the calling card in {variation}.")
@@ -714,7 +645,7 @@ test "A names the file after the title, and says where it is" {
 }
 
 test "if A can't save, it says why, and the card that was open stays open" {
-  var rig = opening("x.txt")
+  var rig = Rig(Dance {}, path: "x.txt")
   expect rig.press("bsT?!\rA").contains("Not saved: the title needs a letter or a digit.")
   expect not Fs.is_folder("dances")
 
@@ -779,7 +710,8 @@ test "agreeing that A may replace a file doesn't give up a later change to it" {
 
 test "A saves to the open card as S does, however its path was spelled" {
   Fs.write_file("dances/rose.txt", noted_card)
-  var rig = opening(each<Path>("dances/rose.txt", "./dances/rose.txt", "/here/dances/rose.txt"))
+  var rig =
+    Rig(Dance {}, path: each<Path>("dances/rose.txt", "./dances/rose.txt", "/here/dances/rose.txt"))
   expect rig.press("lA").contains("Saved the calling card in dances/rose.txt.")
   expect rig.press("hA").contains("Saved") and dance_in("dances/rose.txt") == rig.app.dance()
 
@@ -817,10 +749,6 @@ test "saving the next dance on the way out asks before it replaces the one that 
   expect rig.session.has_quit() and Fs.files["dances/the-baby-rose.txt"] == kept
 }
 
-fn asks_to_replace(screen: Str, name: Str) -> Bool {
-  screen.contains("shift+r replace it") and screen.contains(name)
-}
-
 test "a second untitled dance takes the first one's card only after R, and then it's its own" {
   var rig = Rig(Dance {})
   _ = rig.press("NbsA")
@@ -836,7 +764,7 @@ test "a second untitled dance takes the first one's card only after R, and then 
 }
 
 test "undoing N goes back to the earlier dance, whose card may by then be the later one's" {
-  var rig = opening("x.txt")
+  var rig = Rig(Dance {}, path: "x.txt")
   expect rig.press("bsS").contains("Saved") and rig.press("NuzS").contains("Saved")
   earlier = copy rig.app.dance()
   expect asks_to_replace(rig.press("NcS"), "x.txt") and rig.press("R").contains("Saved")
@@ -845,7 +773,7 @@ test "undoing N goes back to the earlier dance, whose card may by then be the la
 }
 
 test "redoing N goes back to the dance that it began, but pressing it again begins a third" {
-  var rig = opening("x.txt")
+  var rig = Rig(Dance {}, path: "x.txt")
   expect rig.press("NcSuuUzS").contains("Saved") and dance_in("x.txt") == rig.app.dance()
   expect asks_to_replace(rig.press("uuNlS"), "x.txt")
 }
@@ -865,7 +793,7 @@ test "a dance whose card was spared is still saved when undo brings it back" {
 }
 
 test "each question about a card has its own heading, and R doesn't go on to quit" {
-  var rig = opening("x.txt")
+  var rig = Rig(Dance {}, path: "x.txt")
   screen = rig.press("bsANcA")
   expect screen.contains("Not saved: that name is taken")
   expect asks_to_replace(screen, "dances/untitled.txt")
@@ -981,7 +909,7 @@ test "q asks if the saved card has been overwritten, and y asks about that chang
 }
 
 test "a card that q found missing stays unsaved until the next save, even if it's put back" {
-  var rig = opening("x.txt")
+  var rig = Rig(Dance {}, path: "x.txt")
   _ = rig.press("bsS")
   saved = Fs.files.swap_remove("x.txt") else panic("it was saved")
   expect rig.press("q").contains("Save the dance before you go?")
@@ -996,19 +924,19 @@ test "a card that q found missing stays unsaved until the next save, even if it'
 }
 
 test "N says that an unsaved dance may go, so q doesn't ask about it" {
-  var rig = opening("x.txt")
+  var rig = Rig(Dance {}, path: "x.txt")
   _ = rig.press("bsNq")
   expect rig.session.has_quit() and Fs.files.is_empty()
 }
 
 test "q asks about an unsaved dance that undo has brought back from before N" {
-  var rig = opening("x.txt")
+  var rig = Rig(Dance {}, path: "x.txt")
   expect rig.press("bsNuq").contains("Save the dance before you go?")
   expect not rig.session.has_quit()
 }
 
 test "the dance after N takes a card that the one before was never saved to" {
-  var rig = opening("x.txt")
+  var rig = Rig(Dance {}, path: "x.txt")
   _ = rig.press("bsNcSq")
   expect rig.session.has_quit() and dance_in("x.txt").figures == [figure(8, :circle(:left, 3))]
 }
@@ -1051,14 +979,10 @@ test "a couple that's out has one dancer in each line when a round lines up" {
 
 // The columns in which a couple's two dancers are drawn, from left to right.
 fn columns_of(screen: Str, couple: Int) -> List<Int> {
-  var columns = List<Int>()
-  for line in screen.lines() {
-    for label in ["L{couple}", "R{couple}"] {
-      if line.cut_text(label) is (before, some(_)) { columns.push(before.char_count()) }
-    }
-  }
-
-  columns.sorted()
+  dancers_on(screen)
+    .filter(drawn => drawn.name.ends_with("{couple}"))
+    .map(drawn => drawn.column)
+    .sorted()
 }
 
 test "after a swing on the diagonal the ones face down and the twos up, and on a side, across" {
