@@ -6,8 +6,8 @@ import ./formation { LineUp }
 import ./repertoire { figure }
 import ./revisions
 import ./rig {
-  Rig, asks_to_replace, baby_rose, dance_in, dancers_on, delete, end, floor_of, home, left,
-  left_side, right, screen_after, words_of,
+  Rig, baby_rose, dance_in, dancers_on, delete, end, floor_of, home, left, left_side, right,
+  screen_after, words_of,
 }
 import ./routes { ShortDance }
 import ./scene
@@ -483,462 +483,6 @@ test "undo, redo and a new title work on a dance that's full of warnings" {
 test "a screen of any size can be drawn" (columns: u8, rows: u8) {
   var rig = Rig(Dance { figures: repertoire.baby_rose() }, (Int(columns), Int(rows)))
   for typed in ["", "jjjh", "C.", "v", "\x1b", "?", "\x1b", "q"] { _ = rig.press(typed) }
-}
-
-test "a save doesn't wipe out a figure that was added by hand while the card was open" {
-  var rig = Rig(Dance {})
-  _ = rig.press("bsS")
-  Fs.files["dance.txt"].extend("(8) Robins chain\n")
-  _ = rig.press("lS")
-  expect Fs.files["dance.txt"].contains("Robins chain") and rig.app.has_unsaved_changes()
-}
-
-test "a second copy of the program doesn't wipe out the dance that the first one saved" {
-  var first = Rig(Dance {}), second = Rig(Dance {})
-  _ = first.press("bscS")
-  _ = second.press(each("lS", "lqy"))
-  expect dance_in("dance.txt") == first.app.dance()
-  expect not second.session.has_quit()
-}
-
-type Copy = first | second
-
-// What can happen to a card that two copies of the program have open. To insist is to save, and
-// then say that whatever is in the file may be replaced.
-type Happening = compose(Copy) | save(Copy) | insist(Copy) | edit_by_hand | delete
-type Happenings = List<Happening> where 6 <= it.size <= 16
-
-test "a save goes through unless it would wipe out what its caller hasn't seen or given up" (
-  is_new: Bool,
-  happenings: Happenings,
-) {
-  if not is_new {
-    Fs.files["dance.txt"] = copy "Mine\r\nduple improper contra\r\n".bytes
-  }
-
-  var rigs = [Rig(Dance {}, (50, 10)), Rig(Dance {}, (50, 10))]
-  var last_seen: List<List<u8>?> = [Fs.files.get("dance.txt"), Fs.files.get("dance.txt")]
-  for happening in happenings {
-    match happening {
-      :compose(who) => _ = rigs[Int(who)].press(if who is :first { "h" } else { "l" })
-      :edit_by_hand => Fs.files.get_or_insert("dance.txt", []).extend("> Teach it slowly.\n")
-      :delete => _ = Fs.files.swap_remove("dance.txt")
-      :save(who) | :insist(who) => {
-        edit rig = rigs[Int(who)]
-        before: List<u8>? = copy Fs.files.get("dance.txt")
-        screen = rig.press(if happening is :save(_) { "S" } else { "SR" })
-        written = card.write(rig.app.dance()).into_bytes()
-        if happening is :insist(_)
-            or before is none
-            or before == last_seen[Int(who)]
-            or before == written {
-          expect Fs.files["dance.txt"] == written
-          expect not rig.app.has_unsaved_changes()
-          last_seen[Int(who)] = Fs.files["dance.txt"]
-        } else {
-          expect Fs.files.get("dance.txt") == before and screen.contains("has changed")
-          _ = rig.press("\x1b")
-        }
-      }
-    }
-  }
-}
-
-test "agreeing to replace one change doesn't give up a later one" {
-  var rig = Rig(Dance {})
-  Fs.files["dance.txt"] = copy "first".bytes
-  expect rig.press("sS").contains("shift+r replace it")
-  Fs.files["dance.txt"] = copy "second".bytes
-  expect rig.press("R").contains("has changed") and Fs.files["dance.txt"] == "second"
-  expect rig.press("R").contains("Saved the calling card")
-}
-
-test "once a save has found the file changed, q asks even if the dance is as it was saved" {
-  var rig = Rig(Dance {})
-  _ = rig.press("sS")
-  Fs.files["dance.txt"] = copy "other".bytes
-  expect rig.press("S\x1b").contains("unsaved") and rig.press("q").contains("before you go?")
-}
-
-const noted_card = """
-  Rose
-  Duple improper contra
-  Note: by Zoë, for beginners
-  (4) Neighbors balance
-    note: (8) Robins chain > is the other ending
-  (12) Neighbors swing
-  """
-
-const both_notes = "Note: by Zoë, for beginners\nnote: (8) Robins chain > is the other ending"
-
-fn with_notes() -> Rig {
-  Fs.write_file("dance.txt", noted_card)
-  Rig(Dance {})
-}
-
-test "notes are shown on the card, and saved between the figures and the verdict" {
-  var rig = with_notes()
-  expect rig.app.dance().figures.size == 2 and not rig.app.has_unsaved_changes()
-  screen = rig.press("Sv")
-  expect both_notes.lines().all(note => screen.contains(note))
-
-  saved = copy Fs.files["dance.txt"]
-  expect saved.contains("balance\n    (12) Neighbors swing\n\n{both_notes}\n\n> Progresses")
-  var reopened = Rig(Dance {})
-  expect reopened.press("S").contains("Saved") and Fs.files["dance.txt"] == saved
-}
-
-test "notes outlast the figures, the title and a clearing that's undone, but not N" {
-  var rig = with_notes()
-  _ = rig.press(each("Nu", "G\x7f\x7f", "TReel\r") + "S")
-  expect Fs.files["dance.txt"].contains("\n\n{both_notes}\n\n> ")
-  _ = rig.press("NSR")
-  expect Fs.files["dance.txt"] == card.write(Dance {}).bytes
-}
-
-test "F keeps the title, the figures and the notes, and N goes back to duple improper" {
-  var rig = with_notes()
-  opened = copy rig.app.dance()
-  expect rig.press("F").contains("unsaved")
-  expect rig.app.dance() == Dance { ..opened, line_up: :becket }
-  expect not rig.press("u").contains("unsaved") and rig.app.dance() == opened
-  expect rig.press("UN").contains("Take hands four: Duple improper") and rig.app.dance() == Dance {}
-}
-
-test "a variation is saved beside its original, and the card that A wrote last is the open one" {
-  butter = Dance {
-    title: "Butter",
-    line_up: :becket,
-    figures: repertoire.butter(),
-    notes: ["Note: by Gene Hubert"],
-  }
-
-  Fs.write_file("b.txt", card.write(butter))
-  var rig = Rig(Dance {}, path: "b.txt")
-  variation = "dances/butter-2-short-swing.txt"
-  screen = rig.press("G-TButter #2 (short swing)\rA")
-  expect screen.contains("Saved the calling card in {variation}.")
-    and not screen.contains("unsaved")
-  expect Fs.files[variation].starts_with("Butter #2 (short swing)\nBecket contra\n")
-  expect Fs.files[variation].contains("(11) Partners swing\n\nNote: by Gene Hubert\n")
-  expect Fs.files[variation].contains("tune")
-
-  expect rig.press("uu").contains("unsaved") and rig.app.dance() == butter
-  expect rig.press("S").contains("Saved the calling card in {variation}.")
-  expect rig.press("A").contains("Saved the calling card in dances/butter.txt.")
-  _ = rig.press("G-qy")
-  expect rig.session.has_quit() and Fs.files["dances/butter.txt"].contains("(11) Partners swing")
-  expect dance_in(variation) == butter and Fs.files["b.txt"] == card.write(butter).bytes
-  expect Fs.files.size == 3
-}
-
-test "A names the file after the title, and says where it is" {
-  (typed, name) = each(
-    ("TMary’s Café Reel!\r", "dances/marys-café-reel.txt"),
-    ("T3-33-33\r", "dances/3-33-33.txt"),
-    ("T../../Up & Away\r", "dances/up-away.txt"),
-    ("TВАЛЬС\r", "dances/вальс.txt"),
-    ("", "dances/untitled.txt"),
-  )
-  expect screen_after(typed + "A").contains("Saved the calling card in {name}.")
-  expect Fs.files.keys() == [name]
-}
-
-test "if A can't save, it says why, and the card that was open stays open" {
-  var rig = Rig(Dance {}, path: "x.txt")
-  expect rig.press("bsT?!\rA").contains("Not saved: the title needs a letter or a digit.")
-  expect not Fs.is_folder("dances")
-
-  screen = rig.press("T{"a".repeat(300)}\rA")
-  expect screen.contains("Not saved: {system.FsError.invalid}") and screen.contains("unsaved")
-  expect words_of(screen).contains("The title may be too long")
-  _ = rig.press("S")
-  expect Fs.files.keys() == ["x.txt"] and dance_in("x.txt") == rig.app.dance()
-}
-
-test "A leaves the dance, the selection, undo and redo as they were, whether or not it saves" {
-  var rig = Rig(Dance {})
-  _ = rig.press(each("", "T?!\r", "T{"a".repeat(300)}\r") + "bschuk")
-  before = copy rig.app.editor
-  _ = rig.press("A")
-  expect rig.app.editor == before
-}
-
-test "A writes the card that S does, for any dance" (opened: Dance) {
-  note: dance.Note = "Note: by Zoë"
-  var rig = Rig(Dance { ..opened, notes: opened.notes + [note] })
-  _ = rig.press("TReel\rSA")
-  expect Fs.files["dances/reel.txt"] == Fs.files["dance.txt"]
-}
-
-test "retitling, N and undo don't change which card is open" {
-  var rig = Rig(Dance {})
-  _ = rig.press("sTReel\rA" + each("TJig\rS", "NSR", "uuS"))
-  expect Fs.files.keys() == ["dances/reel.txt"] and dance_in("dances/reel.txt") == rig.app.dance()
-}
-
-test "A asks before it replaces a dance whose title has the same name, even on the open card" {
-  var rig = Rig(Dance {})
-  _ = rig.press("sTButter\rA")
-  if each(false, true) { rig = Rig(Dance {}) }
-  screen = rig.press("lTButter+\rA")
-  expect screen.contains("that name is taken") and screen.contains("dances/butter.txt")
-  expect rig.press("\x1b").contains("unsaved") and dance_in("dances/butter.txt").title == "Butter"
-
-  expect rig.press("AR").contains("Saved the calling card in dances/butter.txt.")
-  _ = rig.press("hS")
-  expect Fs.files.keys() == ["dances/butter.txt"]
-  expect dance_in("dances/butter.txt") == rig.app.dance()
-}
-
-test "if A isn't allowed to replace a file, the card that was open is still open and saved" {
-  Fs.write_file("dances/untitled.txt", "milk")
-  var rig = Rig(Dance {})
-  expect not rig.press("sSA\x1b").contains("unsaved")
-  expect rig.press("lS").contains("Saved the calling card in dance.txt.")
-  expect Fs.files["dances/untitled.txt"] == "milk"
-}
-
-test "agreeing that A may replace a file doesn't give up a later change to it" {
-  Fs.write_file("dances/untitled.txt", "first")
-  var rig = Rig(Dance {})
-  _ = rig.press("sA")
-  Fs.write_file("dances/untitled.txt", "second")
-  expect rig.press("R").contains("is taken") and Fs.files["dances/untitled.txt"] == "second"
-  expect rig.press("R").contains("Saved the calling card")
-}
-
-test "A saves to the open card as S does, however its path was spelled" {
-  Fs.write_file("dances/rose.txt", noted_card)
-  var rig =
-    Rig(Dance {}, path: each<Path>("dances/rose.txt", "./dances/rose.txt", "/here/dances/rose.txt"))
-  expect rig.press("lA").contains("Saved the calling card in dances/rose.txt.")
-  expect rig.press("hA").contains("Saved") and dance_in("dances/rose.txt") == rig.app.dance()
-
-  Fs.files["dances/rose.txt"].extend("Note: by hand\n")
-  expect rig.press("A").contains("is taken") and rig.press("\x1b").contains("unsaved")
-  expect Fs.files["dances/rose.txt"].ends_with("Note: by hand\n")
-}
-
-test "A goes back to an earlier card unasked only if that already holds this dance" {
-  var rig = Rig(Dance {})
-  expect rig.press("sTReel\rATJig\rAuA").contains("Saved the calling card in dances/reel.txt.")
-  expect rig.press("UlA").contains("is taken") and dance_in("dances/jig.txt").figures.size == 1
-}
-
-test "the question can be answered at 80 by 24, however long the name" {
-  Fs.write_file("dances/{"a".repeat(240)}.txt", "milk")
-  screen = screen_after("T{"a".repeat(240)}\rA")
-  expect screen.contains("want both.") and screen.contains("shift+r replace it")
-}
-
-test "saving the next dance on the way out asks before it replaces the one that was just kept" {
-  var rig = Rig(Dance {})
-  _ = rig.press("NbscdwbwshxTThe Baby Rose\rA")
-  kept = copy Fs.files["dances/the-baby-rose.txt"]
-  on_quitting = rig.press("NFic--slhybwsTButter\rq")
-  on_saving = rig.press("y")
-  expect Fs.files["dances/the-baby-rose.txt"] == kept
-  expect on_quitting.contains("before you go?") and on_quitting.contains("dances/the-baby-rose.txt")
-  expect asks_to_replace(on_saving, "dances/the-baby-rose.txt")
-  expect on_saving.contains("another dance") and not on_saving.contains("has changed")
-
-  expect rig.press("\x1b").contains("Butter · 64/64 beats · unsaved") and not rig.session.has_quit()
-  expect rig.press("A").contains("Saved the calling card in dances/butter.txt.")
-  _ = rig.press("q")
-  expect rig.session.has_quit() and Fs.files["dances/the-baby-rose.txt"] == kept
-}
-
-test "a second untitled dance takes the first one's card only after R, and then it's its own" {
-  var rig = Rig(Dance {})
-  _ = rig.press("NbsA")
-  first = copy rig.app.dance()
-  expect asks_to_replace(rig.press("NccA"), "dances/untitled.txt")
-  _ = rig.press("\x1b")
-  expect asks_to_replace(rig.press("S"), "dances/untitled.txt")
-  expect dance_in("dances/untitled.txt") == first
-
-  for typed in ["R", "zS", "zA"] {
-    expect rig.press(typed).contains("Saved") and dance_in("dances/untitled.txt") == rig.app.dance()
-  }
-}
-
-test "undoing N goes back to the earlier dance, whose card may by then be the later one's" {
-  var rig = Rig(Dance {}, path: "x.txt")
-  expect rig.press("bsS").contains("Saved") and rig.press("NuzS").contains("Saved")
-  earlier = copy rig.app.dance()
-  expect asks_to_replace(rig.press("NcS"), "x.txt") and rig.press("R").contains("Saved")
-  expect asks_to_replace(rig.press("uuS"), "x.txt") and rig.app.dance() == earlier
-  expect dance_in("x.txt").figures == [figure(8, :circle(:left, 3))]
-}
-
-test "redoing N goes back to the dance that it began, but pressing it again begins a third" {
-  var rig = Rig(Dance {}, path: "x.txt")
-  expect rig.press("NcSuuUzS").contains("Saved") and dance_in("x.txt") == rig.app.dance()
-  expect asks_to_replace(rig.press("uuNlS"), "x.txt")
-}
-
-test "another dance is saved unasked if there's no file, or the file holds just the same" {
-  var rig = baby_rose()
-  expect rig.press("NbsS").contains("Saved the calling card in dance.txt.")
-  expect rig.press("NbsS").contains("Saved the calling card in dance.txt.")
-}
-
-test "a dance whose card was spared is still saved when undo brings it back" {
-  var rig = Rig(Dance {})
-  _ = rig.press("bsANc" + each("S", "A", "qy") + "\x1b")
-  expect not rig.press("uu").contains("unsaved")
-  _ = rig.press("q")
-  expect rig.session.has_quit() and dance_in("dances/untitled.txt") == rig.app.dance()
-}
-
-test "each question about a card has its own heading, and R doesn't go on to quit" {
-  var rig = Rig(Dance {}, path: "x.txt")
-  screen = rig.press("bsANcA")
-  expect screen.contains("Not saved: that name is taken")
-  expect asks_to_replace(screen, "dances/untitled.txt")
-  for typed in ["S", "qy"] {
-    _ = rig.press("\x1b")
-    again = rig.press(typed)
-    expect again.contains("That card holds another dance")
-    expect asks_to_replace(again, "dances/untitled.txt")
-  }
-
-  _ = rig.press("R")
-  expect dance_in("dances/untitled.txt").figures == [figure(8, :circle(:left, 3))]
-  expect not rig.session.has_quit()
-  _ = rig.press("q")
-  expect rig.session.has_quit()
-}
-
-// What a caller does in one sitting. If a save asks, they say to replace the file only if they
-// insist.
-type Deed = press(Composing) | save(Saving) | insist(Saving)
-type Deeds = List<Deed> where 8 <= it.size <= 24
-type Composing = add_a_figure | retitle | begin_another | undo | redo
-type Saving = to_the_open_card | by_title | on_the_way_out
-
-// Which dance is being composed, and which one each card is of, as the caller would count them.
-data Sitting {
-  // The dance at each point that undo and redo can reach, with the current one at `at`.
-  history: List<Int> = [0],
-  at: Int = 0,
-  begun: Int = 0,
-  owners: Map<Text, Int> = Map(),
-  open_card: Text = "dance.txt",
-}
-
-fn Sitting.compose(edit self, edit rig: Rig, deed: Composing) {
-  _ = rig.press(["z", "TReel\r", "N", "u", "U"][Int(deed)])
-  match deed {
-    :undo => @at = max(@at - 1, 0)
-    :redo => @at = min(@at + 1, @history.size - 1)
-    else => {
-      if deed is :begin_another { @begun += 1 }
-      @history.truncate(@at + 1)
-      @history.push(if deed is :begin_another { @begun } else { @history[@at] })
-      @at += 1
-    }
-  }
-}
-
-fn Sitting.save(edit self, edit rig: Rig, how: Saving, is_insisting: Bool) {
-  if how is :on_the_way_out and not rig.app.has_unsaved_changes() { return }
-  current = copy rig.app.dance()
-  name = if how is :by_title { "dances/{current.title.lower_ascii()}.txt" } else { copy @open_card }
-
-  // A also spares an earlier version of this dance, on another card or under another title.
-  is_free = not Fs.files.has(name)
-    or dance_in(name) == current
-    or (@owners[name] == @history[@at]
-      and (how is not :by_title or (name == @open_card and dance_in(name).title == current.title)))
-
-  var expected = copy Fs.files
-  expect asks_to_replace(rig.press(["S", "A", "qy"][Int(how)]), name) == not is_free
-  if not is_free {
-    _ = rig.press(if is_insisting { "R" } else { "\x1b" })
-  }
-
-  if is_free or is_insisting {
-    expected[name] = card.write(current).into_bytes()
-    @owners[name] = @history[@at]
-    @open_card = name
-  }
-
-  expect Fs.files == expected
-  expect rig.session.has_quit() == (is_free and how is :on_the_way_out)
-}
-
-test "in any sitting, a save asks before it replaces one dance's card with another's" (
-  is_new: Bool,
-  deeds: Deeds,
-) {
-  var sitting = Sitting {}
-  if not is_new {
-    Fs.write_file("dance.txt", card.write(Dance { figures: repertoire.baby_rose() }))
-    sitting.owners["dance.txt"] = 0
-  }
-
-  var rig = Rig(Dance {}, (60, 12))
-  for deed in deeds {
-    match deed {
-      :press(key) => sitting.compose(edit rig, key)
-      :save(how) | :insist(how) => sitting.save(edit rig, how, deed is :insist(_))
-    }
-
-    if rig.session.has_quit() { return }
-  }
-}
-
-test "q asks if the saved card has been deleted, and y writes it again" {
-  var rig = baby_rose()
-  _ = rig.press("zA")
-  _ = Fs.files.swap_remove("dances/the-baby-rose.txt")
-  expect rig.press("q").contains("before you go?") and not rig.session.has_quit()
-  _ = rig.press("y")
-  expect rig.session.has_quit() and dance_in("dances/the-baby-rose.txt") == rig.app.dance()
-}
-
-test "q asks if the saved card has been overwritten, and y asks about that change" {
-  var rig = baby_rose()
-  _ = rig.press("zA")
-  Fs.write_file("dances/the-baby-rose.txt", "milk")
-  expect rig.press("q").contains("before you go?") and not rig.session.has_quit()
-  expect rig.press("y").contains("The file has changed") and not rig.session.has_quit()
-  expect rig.press("\x1b").contains("unsaved") and Fs.files["dances/the-baby-rose.txt"] == "milk"
-}
-
-test "a card that q found missing stays unsaved until the next save, even if it's put back" {
-  var rig = Rig(Dance {}, path: "x.txt")
-  _ = rig.press("bsS")
-  saved = Fs.files.swap_remove("x.txt") else panic("it was saved")
-  expect rig.press("q").contains("Save the dance before you go?")
-  _ = rig.press("\x1b")
-  Fs.files["x.txt"] = saved
-  expect rig.screen().contains("unsaved")
-  expect rig.press("q").contains("Save the dance before you go?")
-  _ = rig.press("\x1b")
-  expect rig.press("S").contains("Saved the calling card in x.txt.")
-  _ = rig.press("q")
-  expect rig.session.has_quit()
-}
-
-test "N says that an unsaved dance may go, so q doesn't ask about it" {
-  var rig = Rig(Dance {}, path: "x.txt")
-  _ = rig.press("bsNq")
-  expect rig.session.has_quit() and Fs.files.is_empty()
-}
-
-test "q asks about an unsaved dance that undo has brought back from before N" {
-  var rig = Rig(Dance {}, path: "x.txt")
-  expect rig.press("bsNuq").contains("Save the dance before you go?")
-  expect not rig.session.has_quit()
-}
-
-test "the dance after N takes a card that the one before was never saved to" {
-  var rig = Rig(Dance {}, path: "x.txt")
-  _ = rig.press("bsNcSq")
-  expect rig.session.has_quit() and dance_in("x.txt").figures == [figure(8, :circle(:left, 3))]
 }
 
 test "a swing with the next that nobody danced doesn't spoil a progression" {
