@@ -82,6 +82,8 @@ pub fn dancers_on(screen: Str) -> List<Drawn> {
   found
 }
 
+pub fn names_on(screen: Str) -> List<Text> { dancers_on(screen).map(drawn => drawn.name) }
+
 // Lists those dancers as in "R1↓ L1↓ L2↑ R2↑".
 pub fn floor_of(screen: Str) -> Text {
   dancers_on(screen).map(drawn => "{drawn.name}{drawn.arrow}").join(" ")
