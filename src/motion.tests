@@ -1,9 +1,11 @@
-import ./figures { Figure, Move }
+import ./figures { Beats, Figure, Move }
 import ./progression { Standing }
+import ./routes
 
-fn step_of(move: Move, formation: Formation) -> Step {
+// The first step of a dance, for dancers who stand like this.
+pub fn step_of(move: Move, formation: Formation, beats: Beats = 8) -> Step {
   Step {
-    figure: Figure { move, beats: 8 },
+    figure: Figure { move, beats },
     start: 0,
     before: Standing { line_up: :improper, formation, has_moved_on: false },
   }
@@ -11,24 +13,8 @@ fn step_of(move: Move, formation: Formation) -> Step {
 
 fn is_near(a: Point, b: Point) -> Bool { a.to(b).length() < 0.000001 }
 
-// Every way that four dancers can stand.
-fn all_formations() -> List<Formation> {
-  var found: List<Formation> = [Formation.improper()], next = 0
-  while next < found.size {
-    from = copy found[next]
-    found.push_unique(from.after(:circle(:left, 1)))
-    found.push_unique(from.after(:allemande(:ones, :right, 1)))
-    found.push_unique(from.after(:allemande(:larks, :right, 1)))
-    next += 1
-  }
-
-  found
-}
-
-expect all_formations().size == 24
-
 test "every path starts where the dancer stood, and ends where the verdict puts them" {
-  for formation in all_formations() {
+  for formation in routes.formations {
     for move in figures.all_moves() {
       step = step_of(move, formation)
       for part in Part.all {
@@ -40,9 +26,9 @@ test "every path starts where the dancer stood, and ends where the verdict puts 
 }
 
 test "a swing of any length ends where the verdict puts the dancers" {
-  swung = Figure { move: :swing(each(Who.all)), beats: each(1..=64) }
-  for formation in all_formations() {
-    step = Step { ..step_of(swung.move, formation), figure: swung }
+  (who, beats): (Who, Beats) = (each(Who.all), each(1..=64))
+  for formation in routes.formations {
+    step = step_of(:swing(who), formation, beats)
     for part in Part.all {
       expect is_near(pose(step, part, 1.0).at, place(step.after().formation.corner(part)))
     }
@@ -51,7 +37,7 @@ test "a swing of any length ends where the verdict puts the dancers" {
 
 test "wherever a lark and a robin swing, they end facing one way, with the robin on the right" {
   who: Who = each(:neighbors, :partners, :ones, :twos)
-  step = step_of(:swing(who), all_formations()[each(0..24)])
+  step = step_of(:swing(who), each(routes.formations))
   if not step.is_danced() { return }
   for part in [Part.lark_one, :lark_two] {
     other = part.paired_with(who) else continue
@@ -67,7 +53,7 @@ test "wherever a lark and a robin swing, they end facing one way, with the robin
 }
 
 test "nobody jumps, collides or strays into another hands four" {
-  formation = all_formations()[each(0..24)]
+  formation = each(routes.formations)
   for move in figures.all_moves() {
     step = step_of(move, formation)
     var previous = Part.all.map(part => pose(step, part, 0.0).at)

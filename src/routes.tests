@@ -1,6 +1,6 @@
 // Ways to get the dancers anywhere, for tests that have to start from every place.
 import ./figures { Figure }
-import ./formation { LineUp }
+import ./formation { Formation, LineUp }
 import ./progression { Standing }
 import ./repertoire { figure, with_next }
 import ./walkthrough
@@ -35,6 +35,13 @@ pub fn all_from(line_up: LineUp) -> List<List<Figure>> {
 }
 
 expect LineUp.all.all(line_up => all_from(line_up).size == 48)
+
+// Every way that four dancers can stand.
+pub const formations: List<Formation> = from(Standing.start(:improper))
+  .filter(known => not known.0.has_moved_on)
+  .map(known => known.0.formation)
+
+expect formations.size == 24
 
 pub type ShortDance = List<Figure> where it.size <= 6
 

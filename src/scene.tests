@@ -5,22 +5,33 @@ import ./repertoire { figure, with_next }
 import ./routes { ShortDance }
 import ./walkthrough
 
-// Plays every round, and returns where everyone is at the end.
-fn play_checked(dance: [Figure], couples: Couples, line_up: LineUp = :improper) -> List<Point> {
-  walked = walkthrough.walk(dance, line_up)
+// Plays this many rounds, and returns where everyone is at the end. Nobody may collide, or go as
+// far as `jump` in one tick.
+fn play_rounds(
+  walked: Walkthrough,
+  couples: Couples,
+  rounds: Size,
+  jump: fn(Dancer, Playhead) -> F64,
+) -> List<Point> {
   var now = Playhead {}
   var places = dancers(couples).map(dancer => find(dancer, walked, couples, now).pose.at)
-  while now.next_tick(walked, couples) is some(next) {
+  while now.next_tick(walked, couples) is some(next) and next.round < rounds {
     now = next
     for index, dancer in dancers(couples) {
       at = find(dancer, walked, couples, now).pose.at
-      expect at.to(places[index]).length() < 0.5
+      expect at.to(places[index]).length() < jump(dancer, now)
       expect places[..index].all(other => at.to(other).length() > 0.4)
       places[index] = at
     }
   }
 
   places
+}
+
+// Plays every round of a dance that has no figure crammed into too few beats.
+fn play_checked(dance: [Figure], couples: Couples, line_up: LineUp = :improper) -> List<Point> {
+  walked = walkthrough.walk(dance, line_up)
+  play_rounds(walked, couples, playhead.rounds(walked, couples), (_, _) => 0.5)
 }
 
 fn expect_everyone_home(dance: [Figure], couples: Couples) {
@@ -293,18 +304,9 @@ test "through two rounds of any dance, nobody jumps or collides" (
   line_up = each(LineUp.all)
   dance = each(routes.completed(opening, line_up), routes.with_slide(opening, line_up))
   walked = walkthrough.walk(dance, line_up)
-  var now = Playhead {}
-  var places = dancers(couples).map(dancer => find(dancer, walked, couples, now).pose.at)
-  while now.next_tick(walked, couples) is some(next) and next.round < 2 {
-    now = next
-    for index, dancer in dancers(couples) {
-      at = find(dancer, walked, couples, now).pose.at
-      expect at.to(places[index]).length()
-        < max(0.5, 32.0 / F64(dancer.leg(walked, couples, now).length))
-      expect places[..index].all(other => at.to(other).length() > 0.4)
-      places[index] = at
-    }
-  }
+  _ = play_rounds(walked, couples, 2, (dancer, now) => {
+    max(0.5, 32.0 / F64(dancer.leg(walked, couples, now).length))
+  })
 }
 
 test "a dance that doesn't progress ends after one round, where the dancers really are" {

@@ -1,10 +1,8 @@
 import ./figures { Kind }
 import ./formation { Formation, Part }
 import ./motion
-import ./progression { Standing }
 import ./repertoire { figure }
 import ./revisions
-import ./walkthrough { Step }
 
 test beat_name {
   0  => "Beat 1 (A1:1)"
@@ -67,11 +65,7 @@ fn pace(danced: Figure) -> F64 {
     Formation.improper().after(:swing(:neighbors)),
     Formation.improper().after(:circle(:left, 1)),
   ].first_where(formation => formation.can_dance(danced.move)) else panic("it can be danced")
-  step = Step {
-    figure: danced,
-    start: 0,
-    before: Standing { line_up: :improper, formation: start, has_moved_on: false },
-  }
+  step = motion.step_of(danced.move, start, danced.beats)
 
   var longest = 0.0
   for part in Part.all {
