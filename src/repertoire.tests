@@ -1,4 +1,4 @@
-// Well-known dances, which halls full of people have shown to work.
+// Dances for the tests: first some well-known ones, and then some that were made up.
 import ./figures { Beats, Figure, Move }
 import ./formation { LineUp }
 
@@ -79,6 +79,18 @@ pub fn butter() -> List<Figure> {
   ]
 }
 
+// The dances above, which halls full of people have shown to work.
+pub fn well_known() -> List<(LineUp, List<Figure>)> {
+  [
+    (:improper, baby_rose()),
+    (:improper, airpants()),
+    (:improper, heartbeat()),
+    (:improper, simplicity_swing()),
+    (:becket, butter()),
+  ]
+}
+
+// The rest are made up. This one is Butter with a pass through in place of its slide.
 pub fn butter_passing_through() -> List<Figure> {
   opening: List<Figure> = [
     figure(6, :circle(:left, 3)),
@@ -88,11 +100,12 @@ pub fn butter_passing_through() -> List<Figure> {
   opening + butter()[3..]
 }
 
+// Butter with its slide moved to the end.
 pub fn butter_sliding_last() -> List<Figure> {
   [figure(8, :circle(:left, 3))] + butter()[2..7] + [figure(10, :swing(:partners)), butter()[0]]
 }
 
-// This one is duple improper.
+// A duple improper dance with a slide.
 pub fn sliding_midway() -> List<Figure> {
   [
     figure(4, :balance(:neighbors)),
@@ -107,7 +120,7 @@ pub fn sliding_midway() -> List<Figure> {
   ]
 }
 
-// Dances that progress by a slide, with no warnings.
+// Butter, and made-up dances that progress by a slide too, with no warnings.
 pub fn with_slides() -> List<(LineUp, List<Figure>)> {
   [
     (:becket, butter()),
@@ -116,8 +129,6 @@ pub fn with_slides() -> List<(LineUp, List<Figure>)> {
     (:improper, sliding_midway()),
   ]
 }
-
-pub fn all() -> List<List<Figure>> { [baby_rose(), airpants(), heartbeat(), simplicity_swing()] }
 
 // A plain dance of 64 beats, whose dancers meet the next neighbors after this many.
 pub fn changing_neighbors_after(beats: Int) -> List<Figure> {

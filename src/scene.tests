@@ -34,20 +34,27 @@ fn play_checked(dance: [Figure], couples: Couples, line_up: LineUp = :improper) 
   play_rounds(walked, couples, playhead.rounds(walked, couples), (_, _) => 0.5)
 }
 
-fn expect_everyone_home(dance: [Figure], couples: Couples) {
-  for index, at in play_checked(dance, couples) {
-    // Couple 1 starts with the lark in the right line, couple 2 with the robin, and so on.
+fn expect_everyone_home(dance: [Figure], couples: Couples, line_up: LineUp = :improper) {
+  for index, at in play_checked(dance, couples, line_up) {
+    // In duple improper, couple 1 starts with the lark in the right line, couple 2 with the robin,
+    // and so on.
     improper = Point { x: [1.0, -1.0, -1.0, 1.0][index % 4], y: F64(index / 2 * 2) }
 
     // An odd couple begins partway through its wait, so it may be on either side.
-    start = find(dancers(couples)[index], walkthrough.walk(dance), couples, Playhead {})
-    home = if start.post.is_out(couples) { start.pose.at } else { improper }
+    start = find(dancers(couples)[index], walkthrough.walk(dance, line_up), couples, Playhead {})
+    home = if line_up is :improper and not start.post.is_out(couples) {
+      improper
+    } else {
+      start.pose.at
+    }
+
     expect at.to(home).length() < 0.000001
   }
 }
 
 test "through every round of a well-known dance, nobody jumps or collides, and all come home" {
-  expect_everyone_home(repertoire.all()[each(0..4)], each(4, 5, 6))
+  (line_up, dance) = each(repertoire.well_known())
+  expect_everyone_home(dance, each(4, 5, 6), line_up)
 }
 
 test "a couple comes back in on whichever side the next neighbors need them" {

@@ -4,7 +4,8 @@ import ./routes
 fn verdict(dance: [Figure]) -> Text { walk(dance).verdict() }
 
 test "well-known dances progress" {
-  walked = walk(repertoire.all()[each(0..4)])
+  (line_up, dance) = each(repertoire.well_known())
+  walked = walk(dance, line_up)
   expect walked.end.has_progressed() and walked.beats == 64
   expect walked.steps.all(step => step.is_danced())
 }

@@ -15,7 +15,11 @@ fn texts(dance: [Figure], topic: Topic, line_up: LineUp = :improper) -> List<Tex
 }
 
 test "well-known dances get no warnings" {
-  expect find(walkthrough.walk(repertoire.all()[each(0..4)])) == []
+  (line_up, dance) = each(repertoire.well_known())
+  expect find(walkthrough.walk(dance, line_up)) == []
+}
+
+test "a Becket dance can progress by passing through, with no warnings" {
   expect find(walkthrough.walk(repertoire.butter_passing_through(), :becket)) == []
 }
 
