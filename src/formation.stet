@@ -272,15 +272,6 @@ fn Formation.after_swing(self, who: Who, part: Part) -> Corner {
   if is_here_right == (part.role is :robin) { here } else { there }
 }
 
-// However the dancers stood, a swing on the sides leaves them ready to chain, and moves nobody over
-// to the other line.
-pub proof fn swing_ends_with_robins_on_the_right(start: Formation, who: Who, part: Part) {
-  require who is :neighbors | :partners and start.can_dance(:swing(who))
-
-  claim start.after(:swing(who)).corner(part).is_on_the_right() == (part.role is :robin)
-  claim start.after(:swing(who)).corner(part).line == start.corner(part).line
-}
-
 // Where every swing ends, as the help gives it.
 pub proof fn swing_ends_as_explained(start: Formation, who: Who, part: Part) {
   require start.can_dance(:swing(who))
@@ -310,15 +301,7 @@ spec fn Formation.is_right_of(self, part: Part, other: Part) -> Bool {
   }
 }
 
-// Everyone can swing exactly when the person they're to swing is on their own side of the set.
-pub proof fn nobody_swings_across_the_set(start: Formation) {
-  claim start.can_dance(:swing(:partners))
-    == (start.corner(:lark_one).line == start.corner(:robin_one).line)
-  claim start.can_dance(:swing(:neighbors))
-    == (start.corner(:lark_one).line == start.corner(:robin_two).line)
-}
-
-// Whom the other figures need in reach, as the help gives it.
+// Whom each figure needs in reach, as the help gives it.
 pub proof fn reach_is_as_explained(start: Formation, move: Move) {
   spec far_corner = start.corner(:lark_one).diagonal()
   claim start.can_dance(move) == match move {

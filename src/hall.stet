@@ -164,7 +164,9 @@ pub proof fn verdict_matches_the_hall(couples: Couples, upper_row: Int, end: Sta
   claim ones.next(couples).upper_row() != twos.next(couples).upper_row()
 }
 
-// Taking hands four with the next neighbors moves nobody.
+// Taking hands four with the next neighbors moves nobody. `legs_join_up` says that only of what the
+// floor shows, and this is also of the hands four that a warning names, even if nobody dances in
+// it.
 pub proof fn nobody_jumps(couples: Couples, post: Post, role: Role, standing: Standing) {
   require 0 <= post.row < couples and not post.is_out(couples)
   require standing.can_reach_next() and not standing.has_moved_on

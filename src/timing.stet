@@ -25,6 +25,8 @@ pub data Comfort { fewest: Beats, most: Beats }
 
 pub fn comfort(move: Move) -> Comfort {
   // Any figure can be given a length that's neither rushed nor drags, within one phrase.
+  claim never panics
+  claim terminates
   claim result.fewest <= min(result.most, 16)
 
   (fewest, most) = match move {

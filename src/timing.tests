@@ -90,7 +90,3 @@ test "at a comfortable length nobody runs a place in one beat, or dawdles over o
 test "each figure starts at a comfortable length" {
   expect awkwardness(each(Kind.all).figure_after(none), 0) == []
 }
-
-test "every move has a comfortable length that fits in a phrase" (move: Move) {
-  expect comfort(move).fewest <= min(comfort(move).most, 16)
-}
