@@ -19,10 +19,10 @@ const remark_columns = 70
 const remark_openings: List<Text> = ["Progresses", "Doesn't progress", "Warning."]
 
 pub fn write(written: Dance) -> Text {
-  claim result.starts_with("{written.title}\n{formation_line(written.line_up)}\n")
+  claim result.starts_with("{written.title}\n{line_up_text(written.line_up)}\n")
 
   walked = walkthrough.walk(written.figures, written.line_up)
-  var card = "{written.title}\n{formation_line(written.line_up)}\n"
+  var card = "{written.title}\n{line_up_text(written.line_up)}\n"
   for row in sheet.rows(walked) {
     entry = match row.entry {
       :begins(index) => figure_text(written.figures[index])
@@ -64,7 +64,7 @@ pub spec fn is_safe_to_print(card: Str) -> Bool {
   card.chars.all(char => char == '\n' or char == '\t' or not char.is_unsafe_to_print())
 }
 
-fn formation_line(line_up: LineUp) -> Text { "{line_up.title} contra" }
+fn line_up_text(line_up: LineUp) -> Text { "{line_up.title} contra" }
 
 fn figure_text(figure: Figure) -> Text { "{"({figure.beats})".pad_start(4)} {figure.call()}" }
 
@@ -79,7 +79,7 @@ fn remark(text: Str) -> Text {
 
 pub table Problem | message: LogLine {
   no_title        | "expected the dance's title"
-  no_formation    | "expected \"Duple improper contra\", \"Becket contra\" or \"Counterclockwise Becket contra\""
+  no_line_up      | "expected \"Duple improper contra\", \"Becket contra\" or \"Counterclockwise Becket contra\""
   bad_beats       | "expected from 1 to 64 beats in parentheses, as in \"(8) Robins chain\""
   unknown_call    | "that isn't a figure that this program knows"
   unknown_remark  | "\">\" is for the program's own remarks, so begin your note with \"Note:\" instead"
@@ -90,15 +90,13 @@ pub data Unreadable { line_number: Size, problem: Problem }
 // The phrase headings and the program's remarks are skipped, since they follow from the figures.
 // Any other line that isn't a figure or a note is refused, because the next save would drop it.
 pub fn read(card: Str) -> Dance {
-  claim if succeeds {
-    read_formation(card.lines().get(1) else "") == result.line_up
-  }
+  claim if succeeds { read_line_up(card.lines().get(1) else "") == result.line_up }
 
   lines = card.lines()
   title = dance.title_from(lines.first() else "")
     else fail Unreadable { line_number: 1, problem: :no_title }
-  line_up = read_formation(lines.get(1) else "")
-    else fail Unreadable { line_number: 2, problem: :no_formation }
+  line_up = read_line_up(lines.get(1) else "")
+    else fail Unreadable { line_number: 2, problem: :no_line_up }
 
   var listed = List<Figure>(), notes = List<Note>()
   for index in 2..lines.size {
@@ -120,19 +118,19 @@ pub fn read(card: Str) -> Dance {
   Dance { title, line_up, figures: listed, notes }
 }
 
-// Whatever its title, a card that's read back is in the formation that it was written in.
-pub proof fn opens_in_the_same_formation(written: Dance) {
+// Whatever its title, a card that's read back has the line-up that it was written with.
+pub proof fn opens_in_the_same_line_up(written: Dance) {
   claim if read(write(written)) returns opened { opened.line_up == written.line_up }
 
   title_is_one_line(written.title)
-  formation_reads_back(written.line_up)
+  line_up_reads_back(written.line_up)
   if write(written) returns card {
-    second_line_is(card, written.title, formation_line(written.line_up))
+    second_line_is(card, written.title, line_up_text(written.line_up))
   }
 }
 
-fn read_formation(line: Str) -> LineUp? {
-  LineUp.all.first_where(line_up => line.trim().equals_no_case_ascii(formation_line(line_up)))
+fn read_line_up(line: Str) -> LineUp? {
+  LineUp.all.first_where(line_up => line.trim().equals_no_case_ascii(line_up_text(line_up)))
 }
 
 fn remark_on(line: Str) -> Str? {

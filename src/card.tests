@@ -101,9 +101,9 @@ test "a card's second line names its formation, in any case" {
 test "any other second line is refused, with all three formations" {
   expect read(
     "Mine\n" + each("", "Becket", "Clockwise Becket contra", "Becket contra dance")
-  ) fails Unreadable { line_number: 2, problem: :no_formation }
+  ) fails Unreadable { line_number: 2, problem: :no_line_up }
   for line_up in LineUp.all {
-    expect "{Problem.no_formation.message}".contains("\"{formation_line(line_up)}\"")
+    expect "{Problem.no_line_up.message}".contains("\"{line_up_text(line_up)}\"")
   }
 }
 
@@ -118,7 +118,7 @@ test "a slide with the next is refused by its line" {
 
 test "a line that can't be read is refused by its number" {
   expect read("") fails Unreadable { line_number: 1, problem: :no_title }
-  expect read("milk\neggs\n") fails Unreadable { line_number: 2, problem: :no_formation }
+  expect read("milk\neggs\n") fails Unreadable { line_number: 2, problem: :no_line_up }
   top = "Mine\nDuple improper contra\n\n"
   expect read(
     top + each("(8) Mad robin", "(2) Slide left with the next", "(2) Slide right with the next")

@@ -38,7 +38,9 @@ test "any title with a letter or a digit has a name, which is its own name too" 
 
 type Picks = List<u8> where it.size <= 12
 
-test "a plain title is named as the ticket's words say, taken one at a time" (picks: Picks) {
+test "a plain title's name is its words, lowered and less apostrophes, with hyphens between" (
+  picks: Picks,
+) {
   alphabet = "aZ7 -/.'’".char_list()
   title = picks.map(pick => "{alphabet[pick % alphabet.size]}").join("")
   plain = title.lower_ascii().replace("'", "").replace("’", "")

@@ -17,16 +17,16 @@ pub type Edit =
   | move_up
   | move_down
   | retitle(Title)
-  | change_formation
-  | clear
+  | change_line_up
+  | begin_another
 
 pub fn Draft.selected(self) -> Figure? { @dance.figures.get(@cursor - 1) }
 
 // Returns the draft after the edit, or none if there's nothing for the edit to change.
 pub fn Draft.edited(self, change: Edit, unused_id: DanceId) -> Draft? {
-  // Clearing begins another dance, and any other edit leaves it the same one.
+  // Another dance gets an id of its own, and any other edit leaves it the same dance.
   claim if result is some(draft) {
-    draft.id == (if change is :clear { unused_id } else { @id })
+    draft.id == (if change is :begin_another { unused_id } else { @id })
   }
 
   // Any figure can go anywhere, and the figures around it are kept.
@@ -68,21 +68,23 @@ pub fn Draft.edited(self, change: Edit, unused_id: DanceId) -> Draft? {
     result is some(draft) and draft.dance == Dance { ..@dance, title }
   }
 
-  claim if change is :change_formation {
+  claim if change is :change_line_up {
     result is some(draft) and draft.dance == Dance { ..@dance, line_up: @dance.line_up.next() }
   }
 
-  claim if change is not :change_formation | :clear and result is some(draft) {
+  claim if change is not :change_line_up | :begin_another and result is some(draft) {
     draft.dance.line_up == @dance.line_up
   }
 
-  claim if change is :clear { result is some(draft) and draft.dance == Dance {} }
-  claim if change is not :retitle(_) | :clear and result is some(draft) {
+  claim if change is :begin_another { result is some(draft) and draft.dance == Dance {} }
+  claim if change is not :retitle(_) | :begin_another and result is some(draft) {
     draft.dance.title == @dance.title
   }
 
-  // Only clearing the dance touches its notes.
-  claim if change is not :clear and result is some(draft) { draft.dance.notes == @dance.notes }
+  // Only beginning another dance touches the notes.
+  claim if change is not :begin_another and result is some(draft) {
+    draft.dance.notes == @dance.notes
+  }
 
   var id = @id, dance = @dance, cursor = @cursor
   match change {
@@ -110,8 +112,8 @@ pub fn Draft.edited(self, change: Edit, unused_id: DanceId) -> Draft? {
       cursor += 1
     }
     :retitle(title) => dance.title = title
-    :change_formation => dance.line_up = dance.line_up.next()
-    :clear => (id, dance, cursor) = (unused_id, Dance {}, 0)
+    :change_line_up => dance.line_up = dance.line_up.next()
+    :begin_another => (id, dance, cursor) = (unused_id, Dance {}, 0)
   }
 
   Draft { id, dance, cursor }

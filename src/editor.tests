@@ -5,13 +5,13 @@ fn calls_after(edits: [Edit]) -> Text {
 }
 
 test calls_after {
-  [:remove, :move_up, :move_down, :revise(:longer)]                 => ""
-  [:insert(:balance), :revise(:other_dancers), :insert(:swing)]     => "4 Partners balance, 12 Partners swing"
+  [:remove, :move_up, :move_down, :revise(:longer)]                  => ""
+  [:insert(:balance), :revise(:other_dancers), :insert(:swing)]      => "4 Partners balance, 12 Partners swing"
   [:insert(:circle), :revise(:mirrored), :revise(:further), :revise(:longer)] => "9 Circle right once"
-  [:insert(:pass_through), :revise(:shorter), :revise(:shorter)]    => "1 Pass through along"
+  [:insert(:pass_through), :revise(:shorter), :revise(:shorter)]     => "1 Pass through along"
   [:insert(:pause), :insert(:chain), :move_up, :insert(:petronella)] => "8 Robins chain, 4 Petronella turn, 4 Pause"
-  [:insert(:pause), :insert(:chain), :move_up, :move_down, :remove] => "4 Pause"
-  [:insert(:pause), :clear]                                         => ""
+  [:insert(:pause), :insert(:chain), :move_up, :move_down, :remove]  => "4 Pause"
+  [:insert(:pause), :begin_another]                                  => ""
 }
 
 test "every edit can be undone and redone" (start: Dance, edits: List<Edit>) {

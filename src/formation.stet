@@ -94,7 +94,7 @@ pub fn Formation.improper() -> Formation {
   }
 }
 
-// The formations that a dance can start in.
+// How a dance can start. The screen and the card call this its formation, as callers do.
 pub table LineUp   | title: Str {
   improper         | "Duple improper"
   becket           | "Becket"

@@ -4,17 +4,17 @@ import ./figures { Move }
 import ./formation { LineUp }
 import ./timing
 
-pub fn line_up(formation: LineUp) -> Text {
-  places = match formation {
+pub fn line_up(start: LineUp) -> Text {
+  places = match start {
     :improper => "the ones face down the hall and the twos face up"
     :becket => "the ones are in the right line, facing across"
     :counterclockwise => "the ones are in the left line, facing across"
   }
 
-  "{formation.title}: {places}, with each robin (R) on the right of a lark (L)."
+  "{start.title}: {places}, with each robin (R) on the right of a lark (L)."
 }
 
-pub const formations: Text =
+pub const line_ups: Text =
   "Becket is duple improper circled one place left, and counterclockwise Becket is circled one "
     + "place right. The ones always progress down the hall, and each dancer's places are counted "
     + "from their own starting spot."

@@ -124,7 +124,7 @@ spec fn spot_at_end(post: Post, role: Role, end: Standing, couples: Couples) -> 
   (if end.has_moved_on { post.next(couples) } else { post }).spot(role, end.formation)
 }
 
-// One place along from where this dancer lines up, written out for each formation.
+// One place along from where this dancer lines up, written out for each line-up.
 spec fn spot_one_place_along(line_up: LineUp, part: Part, upper_row: Int) -> Spot {
   (rows_down, line): (Int, Line) = match (line_up, part) {
     (:improper, :lark_one) => (1, :right)

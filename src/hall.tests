@@ -1,5 +1,5 @@
 // Lists the couples from the band down, with a v for a one, a ^ for a two, or a - if they're out.
-fn line_up(couples: Couples, changes: Size) -> Text {
+fn order_of_couples(couples: Couples, changes: Size) -> Text {
   var rows = List.filled(couples, Text())
   for couple in 1..=couples {
     at = post(couples, couple, changes)
@@ -11,7 +11,7 @@ fn line_up(couples: Couples, changes: Size) -> Text {
   rows.join(" ")
 }
 
-test line_up {
+test order_of_couples {
   4, 0 => "1v 2^ 3v 4^"
   4, 1 => "2- 1v 4^ 3-"
   4, 2 => "2v 4^ 1v 3^"
@@ -22,7 +22,7 @@ test line_up {
 
 test "each row has one couple, and each one who isn't out faces a two" {
   couples: Couples = each(4, 5, 6)
-  rows = line_up(couples, each(0..13)).split(' ').list()
+  rows = order_of_couples(couples, each(0..13)).split(' ').list()
   for row, couple in rows {
     expect couple.size == 2
     if couple.ends_with("v") { expect rows[row + 1].ends_with("^") }
@@ -32,5 +32,5 @@ test "each row has one couple, and each one who isn't out faces a two" {
 
 test "two rounds for each couple bring everyone home" {
   couples: Couples = each(4, 5, 6)
-  expect line_up(couples, 2 * couples) == line_up(couples, 0)
+  expect order_of_couples(couples, 2 * couples) == order_of_couples(couples, 0)
 }

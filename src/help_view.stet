@@ -95,7 +95,7 @@ pub fn page() {
   ui.label("")
   ui.label("Formations", style: Style { bold: true })
   for line_up in LineUp.all { ui.text(glossary.line_up(line_up)) }
-  ui.text(glossary.formations)
+  ui.text(glossary.line_ups)
 
   ui.label("")
   ui.label("Changing neighbors", style: Style { bold: true })

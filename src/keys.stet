@@ -15,8 +15,8 @@ const edit_keys: List<(Char, Edit)> = [
   ('n', :revise(:with_next)),
   ('K', :move_up),
   ('J', :move_down),
-  ('F', :change_formation),
-  ('N', :clear),
+  ('F', :change_line_up),
+  ('N', :begin_another),
 ]
 
 fn is_typed(char: Char) -> Bool { ui.is_pressed(:char(char)) }

@@ -34,7 +34,7 @@ test "notes are shown on the card, and saved between the figures and the verdict
   expect reopened.press("S").contains("Saved") and Fs.files["dance.txt"] == saved
 }
 
-test "notes outlast the figures, the title and a clearing that's undone, but not N" {
+test "notes outlast the figures, the title and an N that's undone, but not one that stands" {
   var rig = with_notes()
   _ = rig.press(each("Nu", "G\x7f\x7f", "TReel\r") + "S")
   expect Fs.files["dance.txt"].contains("\n\n{both_notes}\n\n> ")

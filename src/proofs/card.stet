@@ -8,10 +8,10 @@ proof fn title_is_one_line(title: dance.Title) {
   if title.find('\n') is some(at) { prove title == title[..at] + title[at..] }
 }
 
-proof fn formation_reads_back(line_up: LineUp) {
-  claim formation_line(line_up) returns _
-  claim read_formation(formation_line(line_up)) == line_up
-  claim not formation_line(line_up).has('\n') and not formation_line(line_up).has('\r')
+proof fn line_up_reads_back(line_up: LineUp) {
+  claim line_up_text(line_up) returns _
+  claim read_line_up(line_up_text(line_up)) == line_up
+  claim not line_up_text(line_up).has('\n') and not line_up_text(line_up).has('\r')
 }
 
 proof fn second_line_is(card: Str, first: Str, second: Str) {
